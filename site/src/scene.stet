@@ -1,0 +1,65 @@
+// Follows a ray from the figure's eye, off the mirror and into the room. The picture, the side view
+// and the head counter all get their rays here.
+import ./heads { Head, find_heads }
+import ./optics { Ray, reflect }
+import ./room { Landing }
+import ./surface { Strip, Surface }
+import ./vector { Point, Vector }
+
+// The figure is a flat cutout that faces the mirror. Its head is an oval with the eye in the
+// middle.
+pub const eye_height = 1.4
+pub const head_half_width = 0.235
+pub const head_half_height = 0.22
+
+pub const nearest = 1.0
+pub const furthest = 2.7
+
+// They're 2 millimeters apart on the mirror, which is less than a pixel of the picture.
+pub const center_ray_count = 800
+
+// `distance` is how far the figure stands from the mirror.
+pub data Scene { surface: Surface, distance: F64 }
+
+// What becomes of one ray. `crossing` is where it passes the figure's plane, if it gets that far.
+pub data Sight { reflected: Ray, crossing: Point?, landing: Landing }
+
+pub fn Scene.eye(self) -> Vector { Vector { y: eye_height, z: @distance } }
+
+pub fn Scene.look(self, strip: Strip, x: F64) -> Sight {
+  patch = strip.patch(x)
+  origin = Vector { x, y: strip.y, z: patch.depth }
+  reflected = Ray { origin, direction: reflect(origin - @eye(), patch.slope) }
+  landing = room.land(reflected)
+  Sight { reflected, crossing: @crossing(reflected, landing), landing }
+}
+
+fn Scene.crossing(self, ray: Ray, landing: Landing) -> Point? {
+  if landing.at.z <= @distance { return none }
+  at = ray.at((@distance - ray.origin.z) / ray.direction.z)
+  Point { x: at.x, y: at.y }
+}
+
+pub fn Scene.look_at_center(self, y: F64) -> Sight { @look(@surface.strip(y), 0.0) }
+
+// How high up the mirror a ray of the center line is.
+pub fn center_ray_y(ray: Int) -> F64 {
+  surface.bottom + (F64(ray) + 0.5) / F64(center_ray_count) * surface.height
+}
+
+// From the bottom of the mirror to the top.
+pub fn Scene.heads(self) -> List<Head> {
+  find_heads(List.filled_by(center_ray_count, ray => @look_at_center(center_ray_y(ray)).on_head()))
+}
+
+// The height at which the ray lands on the head, if it does.
+fn Sight.on_head(self) -> F64? {
+  at = try @crossing
+  from_eye = Point { x: at.x / head_half_width, y: (at.y - eye_height) / head_half_height }
+  if from_eye.length() <= 1.0 { at.y } else { none }
+}
+
+// How high up the mirror the middle of a head is seen.
+pub fn middle_of(head: Head) -> F64 {
+  (center_ray_y(head.start) + center_ray_y(head.end - 1)) / 2.0
+}

@@ -1,0 +1,63 @@
+import math { tau }
+import ./heads { Facing }
+
+fn facings(scene: Scene) -> List<Facing> { scene.heads().map(head => head.facing) }
+
+// A trough or a ridge at eye level, which is hollow if its radius is positive.
+fn curved(radius: F64, distance: F64) -> Scene {
+  Scene { surface: Surface.shaped((_, y) => (y - eye_height).powi(2) / (2.0 * radius)), distance }
+}
+
+fn span(head: Head) -> F64 { center_ray_y(head.end) - center_ray_y(head.start) }
+
+test "a flat mirror shows one upright head, half its real size, from any distance" {
+  [head] = Scene { surface: Surface.flat(), distance: each(1.0, 1.9, 2.7) }.heads() else {
+    panic("there should be one head")
+  }
+
+  expect head.facing == :upright and not head.is_folded
+  expect span(head).is_near(0.22, 0.004) and middle_of(head).is_near(1.4, 0.002)
+}
+
+test "a flat mirror shows the feet at half the eye's height, and the floor below that" {
+  scene = Scene { surface: Surface.flat(), distance: 2.0 }
+  at = scene.look(scene.surface.strip(0.71), 0.1).crossing else panic("it should reach the figure")
+  expect at.x.is_near(0.2, 1e-9) and at.y.is_near(0.02, 1e-9)
+
+  lower = scene.look_at_center(0.69)
+  expect lower.crossing is none and lower.landing.wall == :floor
+}
+
+test "a hollow mirror turns the head over once the figure is beyond its center of curvature" {
+  expect facings(curved(1.5, 1.0)) == [:upright]
+  expect facings(curved(1.5, 2.7)) == [:inverted]
+}
+
+// By the mirror equation, the head covers 0.22 / |1 - distance / radius| meters of the mirror.
+test "a curved mirror shows the head at the size that the mirror equation gives" {
+  expect curved(-2.0, 2.0).heads().sum(span).is_near(0.11, 0.004)
+  expect curved(0.9, 2.7).heads().sum(span).is_near(0.11, 0.004)
+}
+
+// The wave's slope reaches 0.63, and looking back at the eye takes 0.4 at most. So there's a head
+// near each of its crests and troughs, which are 0.2 meters apart. Crests bulge, and troughs are
+// hollow.
+test "a wavy mirror shows heads that take turns upright and inverted" {
+  wave = Surface.shaped((_, y) => 0.04 * (tau * (y - 1.3) / 0.4).cos())
+  heads = Scene { surface: wave, distance: 2.7 }.heads()
+  expect heads.size == 8
+  for i, head in heads {
+    expect middle_of(head).is_near(0.5 + 0.2 * F64(i), 0.045)
+    expect (head.facing == :upright) == (i % 2 == 0)
+  }
+}
+
+test "a head that's thrown to one side of the center line isn't counted" {
+  expect facings(Scene { surface: Surface.shaped((x, _) => 0.05 * x), distance: 2.0 }) == [:upright]
+  expect facings(Scene { surface: Surface.shaped((x, _) => 0.07 * x), distance: 2.0 }) == []
+}
+
+test "a ray that leaves the mirror backward never reaches the figure" {
+  steep = Scene { surface: Surface.shaped((_, y) => 2.0 * (y - eye_height)), distance: 2.0 }
+  expect steep.look_at_center(eye_height).crossing is none
+}
