@@ -1,0 +1,98 @@
+// Paints the mirror from the front, with the booth that it hangs in.
+import browser
+import ./cutout { Cutout }
+import ./frame { front }
+import ./pen { Pen, draw_line, fill_box, fill_circle, fill_polygon, set_frame }
+import ./picture
+import ./scene { Scene }
+import ./surface { Surface }
+import ./vector { Point, Vector }
+
+const gold = "#f6c453"
+const dark_gold = "#8a5a1c"
+const rod_y = surface.top + 0.055
+
+pub fn paint_front(pen: Pen, scene: Scene, figure: Cutout, rows: Int) {
+  set_frame(pen, front)
+  rim = rim_of(scene.surface)
+  paint_curtain(pen)
+  fill_polygon(pen, rim.map(shadow_of), "rgb(20 4 20 / 0.45)")
+  paint_reflection(pen, scene, figure, rows)
+  paint_rim(pen, rim.map(at => Point { x: at.x, y: at.y }))
+  paint_rod(pen)
+  paint_bulbs(pen)
+}
+
+// The sheet's outline as it's drawn, up the right side and down the left.
+fn rim_of(shape: Surface) -> List<Vector> {
+  right = List.filled_by(65, i => edge_at(shape, surface.bottom + F64(i) / 64.0 * surface.height))
+  right + right.reversed().map(at => Vector { ..at, x: -at.x }) + [right[0]]
+}
+
+fn edge_at(shape: Surface, y: F64) -> Vector {
+  strip = shape.strip(y)
+  Vector { x: surface.half_width * picture.zoom(strip), y, z: strip.patch(0.0).depth }
+}
+
+// The further the sheet is from the curtain, the further its shadow falls.
+fn shadow_of(at: Vector) -> Point { Point { x: at.x + 0.04 + 0.15 * at.z, y: at.y - 0.04 } }
+
+fn paint_curtain(pen: Pen) {
+  folds = pen.create_linear_gradient(front.left, 0, front.right, 0)
+  for i in 0..=28 {
+    folds.add_color_stop(F64(i) / 28.0, if i % 2 == 0 { "#4a0f2e" } else { "#7d1c42" })
+  }
+
+  pen.fill_style = folds
+  pen.fill_rect(front.left, front.bottom, front.width(), front.height())
+}
+
+fn paint_reflection(pen: Pen, scene: Scene, figure: Cutout, rows: Int) {
+  columns = picture.columns_for(rows)
+  pixels = picture.trace_picture(scene, figure, rows)
+
+  // Pixels can't be scaled as they're put down, so they go by way of a spare canvas.
+  spare = OffscreenCanvas(columns, rows)
+  spare_pen = spare.get_context("2d") else return
+  spare_pen.put_image_data(ImageData(pixels, columns, rows), 0, 0)
+
+  width = surface.height * F64(columns) / F64(rows)
+  pen.save()
+  pen.scale(1, -1)
+  pen.draw_image(spare, -width / 2.0, -surface.top, width, surface.height)
+  pen.restore()
+}
+
+fn paint_rim(pen: Pen, rim: [Point]) {
+  draw_line(pen, rim, 0.03, "#2b1230")
+  draw_line(pen, rim, 0.02, "#b9c6de")
+  draw_line(pen, rim, 0.007, "#ffffff")
+}
+
+fn paint_rod(pen: Pen) {
+  ends = [Point { x: -0.74, y: rod_y }, Point { x: 0.74, y: rod_y }]
+  draw_line(pen, ends, 0.036, dark_gold)
+  draw_line(pen, ends, 0.022, gold)
+  for end in ends {
+    fill_circle(pen, end, 0.04, dark_gold)
+    fill_circle(pen, end, 0.032, gold)
+  }
+
+  for i in -2..=2 {
+    x = F64(i) * 0.27
+    hook = [Point { x, y: rod_y + 0.016 }, Point { x, y: surface.top }]
+    draw_line(pen, hook, 0.026, "#2b1230")
+    draw_line(pen, hook, 0.015, "#dfe6f5")
+  }
+}
+
+fn paint_bulbs(pen: Pen) {
+  for y in [front.top - 0.035, front.bottom + 0.035] {
+    fill_box(pen, front.left, y - 0.035, front.width(), 0.07, "#2b0c25")
+    for i in -7..=7 {
+      bulb = Point { x: F64(i) * 0.12, y }
+      fill_circle(pen, bulb, 0.028, "rgb(255 190 80 / 0.22)")
+      fill_circle(pen, bulb, 0.015, "#ffe9a8")
+    }
+  }
+}

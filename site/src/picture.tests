@@ -1,0 +1,56 @@
+import random
+import ./color { hex }
+import ./scene { center_ray_count, eye_height, head_half_height, head_half_width }
+import ./shapes { dot, oval }
+import ./surface { Surface }
+
+const green = hex(0x00ff00)
+
+fn green_at(pixels: [u8], rows: Int, column: Int, row: Int) -> Bool {
+  at = 4 * (row * columns_for(rows) + column)
+  pixels[at] < 40 and pixels[at + 1] > 215 and pixels[at + 2] < 40
+}
+
+// With 160 rows a pixel is a centimeter, and column 70 is on the center line.
+test "a flat mirror shows a spot halfway between it and the eye" {
+  spot = Cutout([dot(0.4, 0.6, 0.05, green)])
+  pixels = trace_picture(Scene { surface: Surface.flat(), distance: 2.0 }, spot, 160)
+  expect green_at(pixels, 160, 90, 100)
+  expect not green_at(pixels, 160, 50, 100) and not green_at(pixels, 160, 90, 95)
+}
+
+// The sheet is level with the eye at row 60, where a slope of 0.1 sends the ray 2 * 0.2 / 0.99
+// down.
+test "tilting the mirror moves what it shows" {
+  spot = Cutout([dot(0.0, eye_height - 0.404, 0.04, green)])
+  tilted = Surface.shaped((_, y) => 0.1 * (y - eye_height))
+  pixels = trace_picture(Scene { surface: tilted, distance: 2.0 }, spot, 160)
+  expect green_at(pixels, 160, 70, 60) and not green_at(pixels, 160, 70, 80)
+}
+
+test "the whole sheet is painted, and nothing beside it" {
+  pixels = trace_picture(Scene { surface: Surface.flat(), distance: 2.0 }, Cutout([]), 160)
+  for i in 0..pixels.size / 4 {
+    from_center = (i % 141 - 70).abs()
+    if from_center <= 60 { expect pixels[4 * i + 3] == 255 }
+    if from_center > 61 { expect pixels[4 * i + 3] == 0 }
+  }
+}
+
+// The first and last rays of a head may be on its softened edge, so they could go either way.
+test "the picture shows the head on the center line just where the counter finds it" {
+  var dice = random.new(each(1..=6))
+  (size, waves, twist) = (0.02 + 0.03 * dice.float(), 10.0 + 10.0 * dice.float(), dice.float())
+  wavy = Surface.shaped((x, y) => (size + 0.05 * twist * x) * (waves * y).sin())
+  scene = Scene { surface: wavy, distance: 1.0 + 1.7 * dice.float() }
+  head = Cutout([oval(0.0, eye_height, head_half_width, head_half_height, green).bare()])
+  rows = center_ray_count
+  pixels = trace_picture(scene, head, rows)
+  heads = scene.heads()
+  expect heads.size > 1
+  for ray in 0..rows {
+    is_green = green_at(pixels, rows, columns_for(rows) / 2, rows - 1 - ray)
+    if is_green { expect heads.any(found => found.start <= ray < found.end) }
+    if heads.any(found => found.start + 2 <= ray < found.end - 2) { expect is_green }
+  }
+}
