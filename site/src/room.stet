@@ -10,7 +10,7 @@ pub const back = 3.15
 pub const tile = 0.35
 
 pub table Wall | light: Color  | dark: Color {
-  floor        | hex(0xfdf0d5) | hex(0x35204d)
+  floor        | hex(0xfdf0d5) | hex(0x44305f)
   ceiling      | hex(0x6a55b8) | hex(0x4a3a92)
   side         | hex(0xf2866b) | hex(0xc94f57)
   back         | hex(0x5cc4bd) | hex(0x3ba2a8)

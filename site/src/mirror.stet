@@ -1,0 +1,60 @@
+// The mirror that a visitor plays with: the sheet, and whatever has hold of it.
+import ./sheet { Grip, Sheet }
+import ./surface { Surface }
+import ./vector { Point }
+
+// How deep a press goes, and how far a pull comes out.
+pub const poke_depth = 0.11
+
+// More hands than this in one spot would be too stiff for the sheet's steps.
+const max_hands = 10
+
+// Even the quickest tap holds on for this many seconds, so that it makes a ripple.
+const shortest_touch = 0.14
+
+// A pointer's id, which tells one finger from another.
+pub data Hand { id: Int, grip: Grip, seconds_held: F64 = 0.0, is_lifted: Bool = false }
+
+pub type Mirror { sheet: Sheet, pub readonly hands: List<Hand>, pub readonly is_still: Bool }
+  claim @hands.size <= max_hands
+
+pub fn Mirror.new() -> Mirror { Mirror { sheet: Sheet(), hands: [], is_still: true } }
+
+pub fn Mirror.surface(self) -> Surface { @sheet.surface }
+
+// A hand that holds one spot at a depth.
+pub fn palm(at: Point, depth: F64) -> Grip {
+  Grip { at: nearest_on_sheet(at), depth, reach: Point { x: 0.2, y: 0.08 }, strength: 1200.0 }
+}
+
+// The top of the sheet is on the rod, where there's no give, so a hand stays a little below it.
+pub fn nearest_on_sheet(at: Point) -> Point {
+  Point {
+    x: at.x.clamp(-surface.half_width, surface.half_width),
+    y: at.y.clamp(surface.bottom, surface.top - 0.2),
+  }
+}
+
+// Puts a hand on the sheet, or moves it if it's there already.
+pub fn Mirror.hold(edit self, id: Int, grip: Grip) {
+  @is_still = false
+  if @hands.find_where(hand => hand.id == id) is some(i) {
+    if @hands[i].is_lifted { @hands[i] = Hand { id, grip } } else { @hands[i].grip = grip }
+  } else if @hands.size < max_hands {
+    @hands.push(Hand { id, grip })
+  }
+}
+
+pub fn Mirror.lift(edit self, id: Int) {
+  i = @hands.find_where(hand => hand.id == id) else return
+  @hands[i].is_lifted = true
+  @is_still = false
+}
+
+pub fn Mirror.advance(edit self, seconds: F64) {
+  if seconds <= 0.0 { return }
+  @hands.retain(hand => not hand.is_lifted or hand.seconds_held < shortest_touch)
+  for edit hand in @hands { hand.seconds_held += seconds }
+  @sheet.advance(seconds, @hands.map(hand => hand.grip))
+  @is_still = @sheet.is_settled and not @hands.any(hand => hand.is_lifted)
+}

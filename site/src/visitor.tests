@@ -1,0 +1,42 @@
+// What the page tests do with the mirror, in meters. These helpers have their own numbers for
+// where things are, so that a mistake in the page's can't hide.
+import test_tabs { BrowserTab, TestColor, css, open_blank_tab }
+
+pub fn mirror_canvas() -> Text { css("#mirror") }
+
+// Ten frames a second is the least at which the mirror keeps up with the clock.
+pub fn walk_in() -> BrowserTab {
+  tab = open_blank_tab()
+  tab.set_frame_rate(10)
+  tab.visit("/")
+  tab
+}
+
+pub fn on_mirror(tab: BrowserTab, x: F64, y: F64) -> (F64, F64) {
+  scale = tab.bounding_box(mirror_canvas()).width / 1.84
+  ((x + 0.92) * scale, (2.2 - y) * scale)
+}
+
+pub fn point_at_mirror(tab: BrowserTab, x: F64, y: F64) {
+  (across, down) = on_mirror(tab, x, y)
+  tab.point_at(mirror_canvas(), across, down)
+}
+
+pub fn press_mirror(tab: BrowserTab, x: F64, y: F64) {
+  point_at_mirror(tab, x, y)
+  tab.pointer_down()
+}
+
+pub fn seen_at(tab: BrowserTab, x: F64, y: F64) -> TestColor {
+  (across, down) = on_mirror(tab, x, y)
+  tab.color_at(mirror_canvas(), across, down)
+}
+
+pub fn is_color(color: TestColor, code: Int) -> Bool {
+  (color.r - (code >> 16)).abs() <= 12
+    and (color.g - ((code >> 8) & 255)).abs() <= 12
+    and (color.b - (code & 255)).abs() <= 12
+}
+
+// In a flat mirror the shoe at (0.16, 0.04) is seen halfway between there and the eye.
+pub fn is_shoe_in_place(tab: BrowserTab) -> Bool { is_color(seen_at(tab, 0.08, 0.72), 0xe8283c) }
