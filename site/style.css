@@ -13,16 +13,21 @@
   --cream: #fdf0d5;
   --faint: #cdb8dc;
   --gold: #f6c453;
+  --upright: #7df0a8;
+  --inverted: #ff9ad5;
 }
 
+html { background: var(--night); }
+
 body {
+  min-height: 100dvh;
   color: var(--cream);
   background: radial-gradient(ellipse at 45% 30%, #38163f, var(--night) 70%) fixed var(--night);
 }
 
 main {
   display: grid;
-  grid-template: "header" "stage";
+  grid-template: "header header" "stage science" / auto minmax(300px, 30rem);
   gap: 12px 18px;
   justify-content: center;
   align-items: start;
@@ -49,3 +54,8 @@ canvas { display: block; width: 100%; touch-action: none; user-select: none; }
 .booth canvas { cursor: pointer; }
 .toolbar { display: flex; flex-wrap: wrap; gap: 8px; justify-content: center; }
 .hint { font-size: 0.9rem; text-align: center; }
+
+.science { grid-area: science; display: grid; gap: 12px; }
+.panel { display: grid; gap: 8px; padding: 12px 14px; background: var(--panel); border-radius: 14px; }
+.panel h2 { margin: 0; font-size: 1.05rem; color: var(--gold); }
+.panel p { margin: 0; }

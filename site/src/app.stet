@@ -1,4 +1,5 @@
 import site
+import ./counter { Counter }
 import ./front_view { FrontView, Hint, Tools }
 
 const config = site.Config { base: "./", wasm: ["site/src/picture"] }
@@ -14,5 +15,6 @@ view Page() {
       <div class="toolbar"><Tools/></div>
       <Hint/>
     </section>
+    <div class="science"><Counter/></div>
   </main>
 }

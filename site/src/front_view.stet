@@ -1,6 +1,7 @@
 // The mirror from the front, where it's pressed and pulled.
 import browser
 import icons { Icon }
+import ./counter { HeadTags }
 import ./cutout { Cutout }
 import ./figure { figure }
 import ./frame { front }
@@ -75,6 +76,7 @@ pub view FrontView() {
       on.pointerup={end_touch(event.id)}
       on.pointercancel={end_touch(event.id)}
     ></canvas>
+    <HeadTags/>
   </div>
 }
 

@@ -5,12 +5,15 @@ import ./scene { Scene, center_ray_count }
 import ./sheet { Grip }
 
 pub var glass = Mirror()
-pub var distance = 1.6
+pub var distance = 1.9
 
 var detail = Detail()
 
 // Everything that the page shows of the mirror is worked out from this.
 pub live current = Scene { surface: @glass.surface(), distance: @distance }
+
+// From the top of the mirror down, which is how they're numbered.
+pub live heads = @current.heads().reversed()
 
 pub live is_moving = not @glass.is_still
 

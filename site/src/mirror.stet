@@ -4,7 +4,7 @@ import ./surface { Surface }
 import ./vector { Point }
 
 // How deep a press goes, and how far a pull comes out.
-pub const poke_depth = 0.11
+pub const poke_depth = 0.14
 
 // More hands than this in one spot would be too stiff for the sheet's steps.
 const max_hands = 10

@@ -11,8 +11,8 @@ const gravity = 12.0
 const tension = 0.6
 const stiffness = 0.012
 const side_stiffness = 16.0
-const air_drag = 0.9
-const inner_friction = 0.004
+const air_drag = 0.8
+const inner_friction = 0.003
 
 // The stiffest grip would make longer steps unstable.
 const longest_step = 1.0 / 360.0

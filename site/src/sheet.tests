@@ -37,7 +37,7 @@ test "a dent that's let go swings back past flat, and slowly settles" {
   }
 
   expect furthest_out > 0.02
-  sheet.advance(15.0, [])
+  sheet.advance(20.0, [])
   expect sheet.is_settled and sheet.widest_swing() < 0.0005
 }
 

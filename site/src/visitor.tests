@@ -40,3 +40,10 @@ pub fn is_color(color: TestColor, code: Int) -> Bool {
 
 // In a flat mirror the shoe at (0.16, 0.04) is seen halfway between there and the eye.
 pub fn is_shoe_in_place(tab: BrowserTab) -> Bool { is_color(seen_at(tab, 0.08, 0.72), 0xe8283c) }
+
+// Which way up the page says that each head is, from the top down. The total has to agree.
+pub fn listed_heads(tab: BrowserTab) -> List<Text> {
+  heads = tab.texts(css("#heads li"))
+  expect tab.texts(css("#count")) == ["{heads.size}"]
+  heads.map(head => if head.contains("▼ inverted") { "inverted" } else { "upright" })
+}
