@@ -59,3 +59,9 @@ canvas { display: block; width: 100%; touch-action: none; user-select: none; }
 .panel { display: grid; gap: 8px; padding: 12px 14px; background: var(--panel); border-radius: 14px; }
 .panel h2 { margin: 0; font-size: 1.05rem; color: var(--gold); }
 .panel p { margin: 0; }
+.panel canvas { border-radius: 8px; cursor: ew-resize; }
+.note { font-size: 0.85rem; color: var(--faint); }
+
+.slider { display: grid; grid-template-columns: 4.6rem 1fr 4.4rem; gap: 8px; align-items: center; margin: 0; }
+.slider input { width: 100%; min-width: 0; margin: 0; accent-color: var(--gold); }
+.slider span:last-child { font-variant-numeric: tabular-nums; text-align: right; color: var(--faint); }

@@ -1,4 +1,5 @@
 import site
+import ./side_view { SideView }
 import ./counter { Counter }
 import ./front_view { FrontView, Hint, Tools }
 
@@ -15,6 +16,6 @@ view Page() {
       <div class="toolbar"><Tools/></div>
       <Hint/>
     </section>
-    <div class="science"><Counter/></div>
+    <div class="science"><Counter/><SideView/></div>
   </main>
 }

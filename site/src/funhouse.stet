@@ -1,16 +1,20 @@
 // The page's state, and the loop that moves it.
+import ./cutout { Cutout }
 import ./detail { Detail }
+import ./figure { figure }
 import ./mirror { Mirror }
-import ./scene { Scene, center_ray_count }
+import ./scene { Distance, Scene, center_ray_count, furthest, nearest }
 import ./sheet { Grip }
 
 pub var glass = Mirror()
-pub var distance = 1.9
+pub var distance: Distance = 1.9
 
 var detail = Detail()
 
 // Everything that the page shows of the mirror is worked out from this.
 pub live current = Scene { surface: @glass.surface(), distance: @distance }
+
+pub live cutout = Cutout(figure())
 
 // From the top of the mirror down, which is how they're numbered.
 pub live heads = @current.heads().reversed()
@@ -28,7 +32,7 @@ task wobble {
     now = await Window.next_frame()
 
     // A hidden tab gets no frames, so a long gap counts as a short one.
-    @glass.advance(min(now - last_frame, 100.0) / 1000.0)
+    @glass.advance(min(now - last_frame, 250.0) / 1000.0)
     @detail.note_frame(now - last_frame)
     last_frame = now
   }
@@ -36,3 +40,13 @@ task wobble {
 
 pub fn hold(id: Int, grip: Grip) { @glass.hold(id, grip) }
 pub fn lift(id: Int) { @glass.lift(id) }
+
+// A button or a key that's let go in another window is never reported.
+task let_go_on_leaving {
+  loop {
+    await Window.wait_for(["blur"])
+    for id in @glass.hands.map(hand => hand.id) { lift(id) }
+  }
+}
+
+pub fn stand_at(wanted: F64) { @distance = wanted.round_to(2).clamp(nearest, furthest) }

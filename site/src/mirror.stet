@@ -6,6 +6,8 @@ import ./vector { Point }
 // How deep a press goes, and how far a pull comes out.
 pub const poke_depth = 0.14
 
+const arms_reach = 0.22
+
 // More hands than this in one spot would be too stiff for the sheet's steps.
 const max_hands = 10
 
@@ -27,6 +29,14 @@ pub fn palm(at: Point, depth: F64) -> Grip {
   Grip { at: nearest_on_sheet(at), depth, reach: Point { x: 0.2, y: 0.08 }, strength: 1200.0 }
 }
 
+// Two hands that hold the whole width of the sheet at a depth.
+pub fn both_hands(y: F64, depth: F64) -> Grip {
+  Grip {
+    ..palm(Point { x: 0.0, y }, depth.clamp(-arms_reach, arms_reach)),
+    reach: Point { x: 2.0, y: 0.08 },
+  }
+}
+
 // The top of the sheet is on the rod, where there's no give, so a hand stays a little below it.
 pub fn nearest_on_sheet(at: Point) -> Point {
   Point {
@@ -43,6 +53,11 @@ pub fn Mirror.hold(edit self, id: Int, grip: Grip) {
   } else if @hands.size < max_hands {
     @hands.push(Hand { id, grip })
   }
+}
+
+// The grip of a hand that hasn't been lifted.
+pub fn Mirror.grip_of(self, id: Int) -> Grip? {
+  @hands.first_where(hand => hand.id == id and not hand.is_lifted)?.grip
 }
 
 pub fn Mirror.lift(edit self, id: Int) {

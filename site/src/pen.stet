@@ -2,6 +2,7 @@
 import browser
 import math { tau }
 import ./frame { Frame }
+import ./shapes { Shape, ink, ink_width }
 import ./vector { Point }
 
 pub type Pen = CanvasRenderingContext2D
@@ -41,4 +42,20 @@ pub fn draw_line(pen: Pen, points: [Point], width: F64, color: Str) {
 fn follow(pen: Pen, points: [Point]) {
   pen.begin_path()
   for point in points { pen.line_to(point.x, point.y) }
+}
+
+pub fn draw_shape(pen: Pen, shape: Shape) {
+  path = Path2D(shape.path())
+  if shape.is_outlined { draw_padded(pen, path, shape.padding + ink_width, ink.css()) }
+  draw_padded(pen, path, shape.padding, shape.color.css())
+}
+
+fn draw_padded(pen: Pen, path: Path2D, padding: F64, color: Str) {
+  pen.fill_style = color
+  pen.fill(path, :nonzero)
+  if padding > 0.0 {
+    pen.stroke_style = color
+    pen.line_width = 2.0 * padding
+    pen.stroke(path)
+  }
 }

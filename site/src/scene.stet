@@ -15,11 +15,13 @@ pub const head_half_height = 0.22
 pub const nearest = 1.0
 pub const furthest = 2.7
 
+// How far the figure stands from the mirror, which is always beyond the sheet's widest swing.
+pub type Distance = F64 where nearest <= it <= furthest
+
 // They're 2 millimeters apart on the mirror, which is less than a pixel of the picture.
 pub const center_ray_count = 800
 
-// `distance` is how far the figure stands from the mirror.
-pub data Scene { surface: Surface, distance: F64 }
+pub data Scene { surface: Surface, distance: Distance }
 
 // What becomes of one ray. `crossing` is where it passes the figure's plane, if it gets that far.
 pub data Sight { reflected: Ray, crossing: Point?, landing: Landing }

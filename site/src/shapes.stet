@@ -97,3 +97,20 @@ fn passes_right_of(at: Point, from: Point, to: Point) -> Bool {
   (from.y > at.y) != (to.y > at.y)
     and at.x < from.x + (at.y - from.y) / (to.y - from.y) * (to.x - from.x)
 }
+
+// The form as an SVG path, to be stroked by twice the padding.
+pub fn Shape.path(self) -> Text {
+  match @form {
+    :oval(center, radii) => {
+      arc = "a {radii.x} {radii.y} 0 0 0"
+      "M {center.x - radii.x} {center.y} {arc} {2.0 * radii.x} 0 {arc} {-2.0 * radii.x} 0 Z"
+    }
+    // A line comes back along itself, so that filling it adds nothing.
+    :line(points) => path_through(points + points.reversed())
+    :polygon(points) => path_through(points)
+  }
+}
+
+fn path_through(points: [Point]) -> Text {
+  "M {points.map(point => "{point.x} {point.y}").join(" L ")} Z"
+}

@@ -4,10 +4,10 @@ import test_tabs { BrowserTab, TestColor, css, open_blank_tab }
 
 pub fn mirror_canvas() -> Text { css("#mirror") }
 
-// Ten frames a second is the least at which the mirror keeps up with the clock.
+// Four frames a second is the least at which the mirror keeps up with the clock.
 pub fn walk_in() -> BrowserTab {
   tab = open_blank_tab()
-  tab.set_frame_rate(10)
+  tab.set_frame_rate(4)
   tab.visit("/")
   tab
 }
@@ -46,4 +46,21 @@ pub fn listed_heads(tab: BrowserTab) -> List<Text> {
   heads = tab.texts(css("#heads li"))
   expect tab.texts(css("#count")) == ["{heads.size}"]
   heads.map(head => if head.contains("▼ inverted") { "inverted" } else { "upright" })
+}
+
+pub fn side_canvas() -> Text { css("#side") }
+
+pub fn on_side(tab: BrowserTab, distance: F64, y: F64) -> (F64, F64) {
+  scale = tab.bounding_box(side_canvas()).width / 3.73
+  ((distance + 0.5) * scale, (2.53 - y) * scale)
+}
+
+pub fn point_at_side(tab: BrowserTab, distance: F64, y: F64) {
+  (across, down) = on_side(tab, distance, y)
+  tab.point_at(side_canvas(), across, down)
+}
+
+pub fn seen_from_side(tab: BrowserTab, distance: F64, y: F64) -> TestColor {
+  (across, down) = on_side(tab, distance, y)
+  tab.color_at(side_canvas(), across, down)
 }

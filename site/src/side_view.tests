@@ -1,0 +1,45 @@
+import test_tabs { css, wait }
+import ./visitor { is_color, is_shoe_in_place, point_at_side, seen_from_side, walk_in }
+
+with test_tabs
+
+const sheet_color = 0xdfe6f5
+
+test "the figure is dragged about the room, but not into the mirror or the wall" {
+  tab = walk_in()
+  point_at_side(tab, 1.9, 1.0)
+  tab.pointer_down()
+  point_at_side(tab, 2.5, 1.0)
+  expect tab.value("Distance") == "2.5"
+  expect is_color(seen_from_side(tab, 2.5 + 0.13, 0.04), 0xe8283c)
+  point_at_side(tab, -0.2, 1.0)
+  expect tab.texts(css("#distance")) == ["1.00 m"]
+  point_at_side(tab, 3.2, 1.0)
+  tab.pointer_up()
+  point_at_side(tab, 1.5, 1.0)
+  expect tab.texts(css("#distance")) == ["2.70 m"]
+  expect is_shoe_in_place(tab)
+}
+
+test "the slider moves the figure too" {
+  tab = walk_in()
+  tab.type("Distance", "1.2")
+  expect is_color(seen_from_side(tab, 1.2 + 0.13, 0.04), 0xe8283c)
+}
+
+test "the part of a flat mirror that shows the head is lit up" {
+  tab = walk_in()
+  expect is_color(seen_from_side(tab, 0.0, each(1.3, 1.5)), 0x7df0a8)
+  expect is_color(seen_from_side(tab, 0.0, each(1.22, 1.58)), sheet_color)
+}
+
+test "the sheet is bent by dragging it from the side" {
+  tab = walk_in()
+  point_at_side(tab, 0.0, 0.6)
+  tab.pointer_down()
+  point_at_side(tab, 0.15, 0.6)
+  wait(4s)
+  expect is_color(seen_from_side(tab, 0.15, 0.6), sheet_color)
+  expect not is_color(seen_from_side(tab, 0.0, 0.6), sheet_color)
+  expect not is_shoe_in_place(tab) and tab.value("Distance") == "1.9"
+}
