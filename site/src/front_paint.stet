@@ -1,5 +1,6 @@
 // Paints the mirror from the front, with the booth that it hangs in.
 import browser
+import ./clamps { Clamps }
 import ./cutout { Cutout }
 import ./frame { front }
 import ./pen { Pen, draw_line, fill_box, fill_circle, fill_polygon, set_frame }
@@ -8,6 +9,7 @@ import ./scene { Scene }
 import ./surface { Surface }
 import ./vector { Point, Vector }
 
+pub const clamp_color = "#ff8a2b"
 const gold = "#f6c453"
 const dark_gold = "#8a5a1c"
 const rod_y = surface.top + 0.055
@@ -93,6 +95,22 @@ fn paint_bulbs(pen: Pen) {
       bulb = Point { x: F64(i) * 0.12, y }
       fill_circle(pen, bulb, 0.028, "rgb(255 190 80 / 0.22)")
       fill_circle(pen, bulb, 0.015, "#ffe9a8")
+    }
+  }
+}
+
+// A clamp has a jaw on each edge, at the end of an arm from the side of the booth.
+pub fn paint_front_clamps(pen: Pen, shape: Surface, clamps: Clamps) {
+  for y in clamps.heights() {
+    for side in [-1.0, 1.0] {
+      edge = edge_at(shape, y).x
+      arm = [Point { x: side * front.right, y }, Point { x: side * edge, y }]
+      jaw = [Point { x: side * (edge + 0.05), y }, Point { x: side * (edge - 0.015), y }]
+      draw_line(pen, arm, 0.026, "#2b1230")
+      draw_line(pen, arm, 0.012, "#b9c6de")
+      draw_line(pen, jaw, 0.075, "#2b1230")
+      draw_line(pen, jaw, 0.058, clamp_color)
+      fill_circle(pen, jaw[0], 0.014, "#2b1230")
     }
   }
 }

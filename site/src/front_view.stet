@@ -1,9 +1,11 @@
 // The mirror from the front, where it's pressed and pulled.
 import browser
 import icons { Icon }
+import ./clamp_controls { ClampControls }
+import ./clamps { nearest_eyelet }
 import ./counter { HeadTags }
 import ./frame { front }
-import ./front_paint { paint_front }
+import ./front_paint { paint_front, paint_front_clamps }
 import ./funhouse
 import ./mirror { palm, poke_depth }
 import ./surface
@@ -12,6 +14,7 @@ import ./vector { Point }
 table Tool | label: Str | hint: Str {
   press    | "Press"    | "Poke the mirror, or hold it down and slide."
   pull     | "Pull"     | "Pluck the mirror toward you, or hold it out and slide."
+  clamp    | "Clamp"    | "Tap the mirror to fasten a clamp there, and again to take it off."
 }
 
 var tool = Tool.press
@@ -22,7 +25,11 @@ fn is_on_mirror(at: Point) -> Bool {
 
 fn touch(id: Int, at: Point) {
   if not is_on_mirror(at) { return }
-  funhouse.hold(id, palm(at, if @tool == :press { -poke_depth } else { poke_depth }))
+  match @tool {
+    :press => funhouse.hold(id, palm(at, -poke_depth))
+    :pull => funhouse.hold(id, palm(at, poke_depth))
+    :clamp => funhouse.toggle_clamp(nearest_eyelet(at.y))
+  }
 }
 
 fn slide(id: Int, to: Point) {
@@ -33,10 +40,11 @@ pub view FrontView() {
   var pen: CanvasRenderingContext2D? = none
 
   task paint {
-    restart on @pen, funhouse.current, funhouse.picture_rows
+    restart on @pen, funhouse.current, funhouse.picture_rows, funhouse.glass.clamps
 
     if @pen is some(pen) {
       paint_front(pen, funhouse.current, funhouse.cutout, funhouse.picture_rows)
+      paint_front_clamps(pen, funhouse.current.surface, funhouse.glass.clamps)
     }
   }
 
@@ -54,6 +62,7 @@ pub view FrontView() {
       on.pointercancel={funhouse.lift(event.id)}
     ></canvas>
     <HeadTags/>
+    if @tool == :clamp { <ClampControls/> }
   </div>
 }
 
@@ -64,6 +73,7 @@ pub view Tools() {
         match choice {
           :press => <Icon name={icons.pointer}/>
           :pull => <Icon name={icons.hand_grab}/>
+          :clamp => <Icon name={icons.paperclip}/>
         }
         {choice.label}
       </button>

@@ -1,4 +1,5 @@
 // The page's state, and the loop that moves it.
+import ./clamps { Clamps, Eyelet, Setting }
 import ./cutout { Cutout }
 import ./detail { Detail }
 import ./figure { figure }
@@ -50,3 +51,11 @@ task let_go_on_leaving {
 }
 
 pub fn stand_at(wanted: F64) { @distance = wanted.round_to(2).clamp(nearest, furthest) }
+
+pub fn set_clamps(clamps: Clamps) { @glass.set_clamps(clamps) }
+
+pub fn toggle_clamp(eyelet: Eyelet) { set_clamps(@glass.clamps.toggled(eyelet)) }
+
+pub fn adjust_clamp(eyelet: Eyelet, setting: Setting) {
+  set_clamps(@glass.clamps.adjusted(eyelet, setting))
+}

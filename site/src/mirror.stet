@@ -1,4 +1,5 @@
 // The mirror that a visitor plays with: the sheet, and whatever has hold of it.
+import ./clamps { Clamps }
 import ./sheet { Grip, Sheet }
 import ./surface { Surface }
 import ./vector { Point }
@@ -17,10 +18,15 @@ const shortest_touch = 0.14
 // A pointer's id, which tells one finger from another.
 pub data Hand { id: Int, grip: Grip, seconds_held: F64 = 0.0, is_lifted: Bool = false }
 
-pub type Mirror { sheet: Sheet, pub readonly hands: List<Hand>, pub readonly is_still: Bool }
+pub type Mirror {
+  sheet: Sheet = Sheet(),
+  pub readonly hands: List<Hand> = [],
+  pub readonly clamps: Clamps = Clamps {},
+  pub readonly is_still: Bool = true,
+}
   claim @hands.size <= max_hands
 
-pub fn Mirror.new() -> Mirror { Mirror { sheet: Sheet(), hands: [], is_still: true } }
+pub fn Mirror.new() -> Mirror { Mirror {} }
 
 pub fn Mirror.surface(self) -> Surface { @sheet.surface }
 
@@ -66,10 +72,15 @@ pub fn Mirror.lift(edit self, id: Int) {
   @is_still = false
 }
 
+pub fn Mirror.set_clamps(edit self, clamps: Clamps) {
+  @clamps = clamps
+  @is_still = false
+}
+
 pub fn Mirror.advance(edit self, seconds: F64) {
   if seconds <= 0.0 { return }
   @hands.retain(hand => not hand.is_lifted or hand.seconds_held < shortest_touch)
   for edit hand in @hands { hand.seconds_held += seconds }
-  @sheet.advance(seconds, @hands.map(hand => hand.grip))
+  @sheet.advance(seconds, @hands.map(hand => hand.grip) + @clamps.grips())
   @is_still = @sheet.is_settled and not @hands.any(hand => hand.is_lifted)
 }

@@ -42,3 +42,24 @@ test "a crowd of hands in one spot doesn't blow the sheet up" {
   mirror.run_for(3.0)
   expect mirror.depth(1.0).is_near(-poke_depth, 0.015)
 }
+
+test "a clamp holds its whole row, even against a shove beside it" {
+  var mirror = Mirror()
+  mirror.set_clamps(Clamps { settings: [none, none, 12, none, none, -5, none] })
+  mirror.hold(1, palm(Point { x: 0.5, y: 0.6 }, -poke_depth))
+  mirror.run_for(8.0)
+  for x in [-0.6, 0.0, 0.6] {
+    expect mirror.surface().depth_at(x, 0.9).is_near(0.12, 0.02)
+    expect mirror.surface().depth_at(x, 1.5).is_near(-0.05, 0.01)
+  }
+}
+
+test "the sheet comes to rest in any clamps, and hangs flat once they're off" (clamps: Clamps) {
+  var mirror = Mirror()
+  mirror.set_clamps(clamps)
+  mirror.advance(30.0)
+  expect mirror.is_still
+  mirror.set_clamps(Clamps {})
+  mirror.advance(30.0)
+  expect mirror.is_still and mirror.surface().depths.all(depth => depth.abs() < 0.0005)
+}

@@ -1,8 +1,10 @@
 // Paints the room from the side, with the rays of the center line.
 import browser
+import ./clamps { Clamps }
 import ./cutout { Cutout }
 import ./fan { Bounce, beam, fan }
 import ./frame { side }
+import ./front_paint { clamp_color }
 import ./heads { Facing, Head }
 import ./pen { Pen, draw_line, draw_shape, fill_box, fill_circle, fill_polygon, set_frame }
 import ./room { Wall }
@@ -90,4 +92,13 @@ fn paint_sheet(pen: Pen, shape: Surface) {
   draw_line(pen, [Point { ..rod, x: room.front }, rod], 0.025, "#8a5a1c")
   draw_line(pen, profile, 0.036, "#dfe6f5")
   fill_circle(pen, rod, 0.045, "#f6c453")
+}
+
+pub fn paint_side_clamps(pen: Pen, shape: Surface, clamps: Clamps) {
+  for y in clamps.heights() {
+    jaw = Point { x: shape.depth_at(0.0, y), y }
+    draw_line(pen, [Point { x: room.front, y }, jaw], 0.022, "#b9c6de")
+    fill_circle(pen, jaw, 0.06, "#2b1230")
+    fill_circle(pen, jaw, 0.047, clamp_color)
+  }
 }

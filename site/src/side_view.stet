@@ -1,43 +1,64 @@
 // The room from the side, where the figure is moved and the sheet is bent by hand.
 import browser
+import ./clamps { Eyelet, eyelet_y, nearest_eyelet, nearest_setting }
 import ./frame { side }
 import ./funhouse
 import ./mirror { both_hands }
 import ./scene { furthest, nearest }
-import ./side_paint { paint_side }
+import ./side_paint { paint_side, paint_side_clamps }
 import ./surface
 import ./vector { Point }
 
-// The pointer that's carrying the figure.
-var carrier: Int? = none
+type Held = figure | sheet(y: F64) | clamp(Eyelet)
+
+// What each pointer is dragging.
+var drags = Map<Int, Held>()
+
+fn held_at(at: Point) -> Held? {
+  if at.x > 0.55 { return :figure }
+  if not (surface.bottom - 0.2 <= at.y <= surface.top) { return none }
+  eyelet = nearest_eyelet(at.y)
+  is_on_clamp =
+    funhouse.glass.clamps.settings[eyelet] is not none and (at.y - eyelet_y(eyelet)).abs() <= 0.1
+  if is_on_clamp { :clamp(eyelet) } else { :sheet(at.y) }
+}
 
 fn grab(id: Int, at: Point) {
-  if at.x > 0.55 {
-    @carrier = id
-    funhouse.stand_at(at.x)
-  } else if surface.bottom - 0.2 <= at.y <= surface.top {
-    funhouse.hold(id, both_hands(at.y, at.x))
-  }
+  @drags[id] = held_at(at) else return
+  drag(id, at)
 }
 
 fn drag(id: Int, to: Point) {
-  if @carrier == id { funhouse.stand_at(to.x) }
-  if funhouse.glass.grip_of(id) is some(grip) { funhouse.hold(id, both_hands(grip.at.y, to.x)) }
+  held = @drags.get(id) else return
+  match held {
+    :figure => funhouse.stand_at(to.x)
+    :sheet(y) => funhouse.hold(id, both_hands(y, to.x))
+    :clamp(eyelet) => funhouse.adjust_clamp(eyelet, nearest_setting(to.x))
+  }
 }
 
 fn drop(id: Int) {
-  if @carrier == id { @carrier = none }
+  @drags.swap_remove(id)
   funhouse.lift(id)
+}
+
+// A button that's let go in another window is never reported.
+task drop_on_leaving {
+  loop {
+    await Window.wait_for(["blur"])
+    @drags = Map()
+  }
 }
 
 pub view SideView() {
   var pen: CanvasRenderingContext2D? = none
 
   task paint {
-    restart on @pen, funhouse.current
+    restart on @pen, funhouse.current, funhouse.glass.clamps
 
     if @pen is some(pen) {
       paint_side(pen, funhouse.current, funhouse.cutout, funhouse.heads)
+      paint_side_clamps(pen, funhouse.current.surface, funhouse.glass.clamps)
     }
   }
 
@@ -56,7 +77,7 @@ pub view SideView() {
       on.pointercancel={drop(event.id)}
     ></canvas>
     <p class="note">
-      "Each bright beam leaves your eye and comes back to your head. Drag the figure, or grab the sheet and wave it."
+      "Each bright beam leaves your eye and comes back to your head. Drag the figure, the sheet or a clamp."
     </p>
     <div class="slider">
       <label for="distance-slider">"Distance"</label>

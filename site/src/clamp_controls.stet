@@ -1,0 +1,48 @@
+// A button on each eyelet, and a slider beside each clamp, laid over the mirror's left edge.
+import icons { Icon }
+import ./clamps { Eyelet, Setting, eyelet_count, eyelet_y, max_setting }
+import ./frame { front }
+import ./funhouse
+
+pub view ClampControls() {
+  for eyelet in reverse 0..eyelet_count {
+    <ClampControl eyelet={eyelet} setting={funhouse.glass.clamps.settings[eyelet]}/>
+  }
+}
+
+view ClampControl(eyelet: Eyelet, setting: Setting?) {
+  live name = "Clamp at {eyelet_y(eyelet).to_fixed(1)} m"
+
+  <div class="eyelet" style.top="{front.percent_down(eyelet_y(eyelet))}%">
+    <button
+      class="plain"
+      aria-label={@name}
+      aria-pressed={setting is not none}
+      on.click={funhouse.toggle_clamp(eyelet)}
+    >
+      <Icon name={if setting is none { icons.plus } else { icons.x }}/>
+    </button>
+    if setting is some(centimeters) {
+      <div class="screw">
+        <small aria-hidden="true">{describe(centimeters)}</small>
+        <input
+          type="range"
+          aria-label="{@name}, depth"
+          aria-valuetext={describe(centimeters)}
+          min={-max_setting}
+          max={max_setting}
+          value={centimeters}
+          on.input={funhouse.adjust_clamp(eyelet, value)}
+        />
+      </div>
+    }
+  </div>
+}
+
+fn describe(setting: Setting) -> Text {
+  if setting == 0 {
+    "flat"
+  } else {
+    "{setting.abs()} cm {if setting < 0 { "in" } else { "out" }}"
+  }
+}
