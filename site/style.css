@@ -65,3 +65,7 @@ canvas { display: block; width: 100%; touch-action: none; user-select: none; }
 .slider { display: grid; grid-template-columns: 4.6rem 1fr 4.4rem; gap: 8px; align-items: center; margin: 0; }
 .slider input { width: 100%; min-width: 0; margin: 0; accent-color: var(--gold); }
 .slider span:last-child { font-variant-numeric: tabular-nums; text-align: right; color: var(--faint); }
+
+button.primary { color: var(--night); background: var(--gold); border-color: var(--gold); }
+button.primary:hover { background: #ffd978; }
+button.freeze[aria-pressed="true"] { color: var(--night); background: #b5e6ff; }

@@ -1,5 +1,6 @@
 import site
 import ./side_view { SideView }
+import ./controls { Actions, SyrupSlider }
 import ./counter { Counter }
 import ./front_view { FrontView, Hint, Tools }
 
@@ -13,9 +14,9 @@ view Page() {
     </header>
     <section class="stage" aria-label="The booth">
       <FrontView/>
-      <div class="toolbar"><Tools/></div>
+      <div class="toolbar"><Tools/><Actions/></div>
       <Hint/>
     </section>
-    <div class="science"><Counter/><SideView/></div>
+    <div class="science"><Counter/><SideView/><section class="panel"><SyrupSlider/></section></div>
   </main>
 }

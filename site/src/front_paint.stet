@@ -3,6 +3,7 @@ import browser
 import ./clamps { Clamps }
 import ./cutout { Cutout }
 import ./frame { front }
+import ./mirror { Syrup }
 import ./pen { Pen, draw_line, fill_box, fill_circle, fill_polygon, set_frame }
 import ./picture
 import ./scene { Scene }
@@ -10,6 +11,7 @@ import ./surface { Surface }
 import ./vector { Point, Vector }
 
 pub const clamp_color = "#ff8a2b"
+const amber = "#e8920c"
 const gold = "#f6c453"
 const dark_gold = "#8a5a1c"
 const rod_y = surface.top + 0.055
@@ -112,5 +114,20 @@ pub fn paint_front_clamps(pen: Pen, shape: Surface, clamps: Clamps) {
       draw_line(pen, jaw, 0.058, clamp_color)
       fill_circle(pen, jaw[0], 0.014, "#2b1230")
     }
+  }
+}
+
+// Syrup drips from the hem, and never covers the reflection.
+pub fn paint_syrup(pen: Pen, shape: Surface, syrup: Syrup) {
+  if syrup == 0 { return }
+  thickness = F64(syrup) / 100.0
+  edge = edge_at(shape, surface.bottom).x
+  y = surface.bottom - 0.012
+  draw_line(pen, [Point { x: -edge, y }, Point { x: edge, y }], 0.012 + 0.02 * thickness, amber)
+  for i, length in [0.5, 0.9, 0.3, 0.7, 1.0, 0.35, 0.6, 0.25, 0.85, 0.45, 0.75] {
+    x = edge * (F64(i) - 5.0) / 5.3
+    tip = Point { x, y: y - 0.11 * length * thickness }
+    draw_line(pen, [Point { x, y }, tip], 0.01 + 0.014 * thickness, amber)
+    fill_circle(pen, tip, 0.006 + 0.012 * thickness, amber)
   }
 }

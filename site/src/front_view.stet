@@ -5,7 +5,7 @@ import ./clamp_controls { ClampControls }
 import ./clamps { nearest_eyelet }
 import ./counter { HeadTags }
 import ./frame { front }
-import ./front_paint { paint_front, paint_front_clamps }
+import ./front_paint { paint_front, paint_front_clamps, paint_syrup }
 import ./funhouse
 import ./mirror { palm, poke_depth }
 import ./surface
@@ -40,10 +40,11 @@ pub view FrontView() {
   var pen: CanvasRenderingContext2D? = none
 
   task paint {
-    restart on @pen, funhouse.current, funhouse.picture_rows, funhouse.glass.clamps
+    restart on @pen, funhouse.current, funhouse.picture_rows, funhouse.glass.clamps, funhouse.syrup
 
     if @pen is some(pen) {
       paint_front(pen, funhouse.current, funhouse.cutout, funhouse.picture_rows)
+      paint_syrup(pen, funhouse.current.surface, funhouse.syrup)
       paint_front_clamps(pen, funhouse.current.surface, funhouse.glass.clamps)
     }
   }
@@ -81,4 +82,12 @@ pub view Tools() {
   </div>
 }
 
-pub view Hint() { <p class="hint">{@tool.hint}</p> }
+pub view Hint() {
+  <p class="hint">
+    if funhouse.is_frozen {
+      "Frozen mid-wobble. Touch the mirror to thaw it."
+    } else {
+      {@tool.hint}
+    }
+  </p>
+}

@@ -3,12 +3,14 @@ import ./clamps { Clamps, Eyelet, Setting }
 import ./cutout { Cutout }
 import ./detail { Detail }
 import ./figure { figure }
-import ./mirror { Mirror }
+import ./mirror { Mirror, Syrup }
 import ./scene { Distance, Scene, center_ray_count, furthest, nearest }
 import ./sheet { Grip }
 
 pub var glass = Mirror()
 pub var distance: Distance = 1.9
+pub var syrup: Syrup = 0
+pub var is_frozen = false
 
 var detail = Detail()
 
@@ -20,7 +22,7 @@ pub live cutout = Cutout(figure())
 // From the top of the mirror down, which is how they're numbered.
 pub live heads = @current.heads().reversed()
 
-pub live is_moving = not @glass.is_still
+pub live is_moving = not @glass.is_still and not @is_frozen
 
 // At rest, the picture's center line has the very rays that the head counter has.
 pub live picture_rows = if @is_moving { @detail.rows() } else { center_ray_count }
@@ -33,13 +35,27 @@ task wobble {
     now = await Window.next_frame()
 
     // A hidden tab gets no frames, so a long gap counts as a short one.
-    @glass.advance(min(now - last_frame, 250.0) / 1000.0)
+    @glass.advance(min(now - last_frame, 250.0) / 1000.0, syrup: @syrup)
     @detail.note_frame(now - last_frame)
     last_frame = now
   }
 }
 
-pub fn hold(id: Int, grip: Grip) { @glass.hold(id, grip) }
+pub fn set_syrup(thickness: Syrup) { @syrup = thickness }
+pub fn toggle_freeze() { @is_frozen = not @is_frozen }
+
+// Doing anything new to a frozen mirror thaws it. A hand that was already on it doesn't, so that a
+// press can be frozen and then let go.
+pub fn hold(id: Int, grip: Grip) {
+  if @glass.grip_of(id) is none { @is_frozen = false }
+  @glass.hold(id, grip)
+}
+
+pub fn shake() {
+  @is_frozen = false
+  @glass.shake()
+}
+
 pub fn lift(id: Int) { @glass.lift(id) }
 
 // A button or a key that's let go in another window is never reported.
@@ -52,7 +68,10 @@ task let_go_on_leaving {
 
 pub fn stand_at(wanted: F64) { @distance = wanted.round_to(2).clamp(nearest, furthest) }
 
-pub fn set_clamps(clamps: Clamps) { @glass.set_clamps(clamps) }
+pub fn set_clamps(clamps: Clamps) {
+  @is_frozen = false
+  @glass.set_clamps(clamps)
+}
 
 pub fn toggle_clamp(eyelet: Eyelet) { set_clamps(@glass.clamps.toggled(eyelet)) }
 

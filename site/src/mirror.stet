@@ -1,4 +1,5 @@
 // The mirror that a visitor plays with: the sheet, and whatever has hold of it.
+import math { tau }
 import ./clamps { Clamps }
 import ./sheet { Grip, Sheet }
 import ./surface { Surface }
@@ -15,6 +16,16 @@ const max_hands = 10
 // Even the quickest tap holds on for this many seconds, so that it makes a ripple.
 const shortest_touch = 0.14
 
+// A long frame is cut into ticks, so that a tap or a shake is the same at any frame rate.
+const longest_tick = 0.02
+
+const shake_seconds = 1.2
+const shakes_a_second = 2.5
+const shake_depth = 0.055
+
+// At 0 the sheet hangs in air, and at 100 it moves ten times as slowly.
+pub type Syrup = Int where 0 <= it <= 100
+
 // A pointer's id, which tells one finger from another.
 pub data Hand { id: Int, grip: Grip, seconds_held: F64 = 0.0, is_lifted: Bool = false }
 
@@ -22,6 +33,7 @@ pub type Mirror {
   sheet: Sheet = Sheet(),
   pub readonly hands: List<Hand> = [],
   pub readonly clamps: Clamps = Clamps {},
+  shake_left: F64 = 0.0,
   pub readonly is_still: Bool = true,
 }
   claim @hands.size <= max_hands
@@ -77,10 +89,40 @@ pub fn Mirror.set_clamps(edit self, clamps: Clamps) {
   @is_still = false
 }
 
-pub fn Mirror.advance(edit self, seconds: F64) {
-  if seconds <= 0.0 { return }
+pub fn Mirror.shake(edit self) {
+  @shake_left = shake_seconds
+  @is_still = false
+}
+
+// Lets `seconds` pass on the visitor's clock. The sheet has a clock of its own, which syrup slows.
+pub fn Mirror.advance(edit self, seconds: F64, syrup: Syrup = 0) {
+  var left = seconds
+  while left > 0.0 {
+    @tick(min(left, longest_tick) * @pace(syrup))
+    left -= longest_tick
+  }
+}
+
+// Syrup slows the sheet less while it's being handled, or it would seem not to answer.
+fn Mirror.pace(self, syrup: Syrup) -> F64 {
+  pace = (0.1).pow(F64(syrup) / 100.0)
+  if @hands.is_empty() and @shake_left <= 0.0 { pace } else { pace.sqrt() }
+}
+
+fn Mirror.tick(edit self, seconds: F64) {
   @hands.retain(hand => not hand.is_lifted or hand.seconds_held < shortest_touch)
   for edit hand in @hands { hand.seconds_held += seconds }
-  @sheet.advance(seconds, @hands.map(hand => hand.grip) + @clamps.grips())
-  @is_still = @sheet.is_settled and not @hands.any(hand => hand.is_lifted)
+  @sheet.advance(seconds, @grips())
+  @shake_left = max(0.0, @shake_left - seconds)
+  @is_still = @sheet.is_settled and @shake_left <= 0.0 and not @hands.any(hand => hand.is_lifted)
+}
+
+fn Mirror.grips(self) -> List<Grip> {
+  var grips = @hands.map(hand => hand.grip) + @clamps.grips()
+  if @shake_left > 0.0 {
+    swing = (tau * shakes_a_second * @shake_left).sin()
+    grips.push(both_hands(surface.bottom, shake_depth * swing))
+  }
+
+  grips
 }

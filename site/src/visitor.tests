@@ -64,3 +64,5 @@ pub fn seen_from_side(tab: BrowserTab, distance: F64, y: F64) -> TestColor {
   (across, down) = on_side(tab, distance, y)
   tab.color_at(side_canvas(), across, down)
 }
+
+pub fn is_wobbling(tab: BrowserTab) -> Bool { tab.attribute(css(".total"), "aria-busy") == "true" }

@@ -1,0 +1,34 @@
+// The buttons and the slider that act on the whole mirror.
+import icons { Icon }
+import ./funhouse
+import ./mirror { Syrup }
+
+table consistency(syrup: Syrup) -> Str {
+  0       => "none"
+  1..=33  => "maple"
+  34..=66 => "honey"
+  else    => "molasses"
+}
+
+pub view Actions() {
+  <button class="primary" on.click={funhouse.shake()}><Icon name={icons.waves}/>"Shake"</button>
+  <button class="freeze" aria-pressed={funhouse.is_frozen} on.click={funhouse.toggle_freeze()}>
+    <Icon name={icons.snowflake}/>
+    "Freeze"
+  </button>
+}
+
+pub view SyrupSlider() {
+  <div class="slider">
+    <label for="syrup-slider">"Syrup"</label>
+    <input
+      type="range"
+      id="syrup-slider"
+      min="0"
+      max="100"
+      value={funhouse.syrup}
+      on.input={funhouse.set_syrup(value)}
+    />
+    <span id="syrup">{consistency(funhouse.syrup)}</span>
+  </div>
+}

@@ -1,0 +1,61 @@
+import test_tabs { BrowserTab, becomes_true, css, wait }
+import ./visitor { is_shoe_in_place, is_wobbling, listed_heads, press_mirror, walk_in }
+
+with test_tabs
+
+fn freeze_three_heads(tab: BrowserTab) {
+  press_mirror(tab, 0.0, 1.2)
+  wait(6s)
+  tab.press_in("Freeze", "enter")
+  tab.pointer_up()
+}
+
+test "a shake makes extra heads, and dies away" {
+  set_time_limit(120s)
+  tab = walk_in()
+  tab.click("Shake")
+  expect becomes_true(3s, () => listed_heads(tab).size >= 3)
+  wait(25s)
+  expect not is_wobbling(tab) and listed_heads(tab) == ["upright"] and is_shoe_in_place(tab)
+}
+
+test "in syrup the mirror is still rippling when it would have stopped in air" {
+  set_time_limit(120s)
+  tab = walk_in()
+  tab.type("Syrup", "100")
+  expect tab.texts(css("#syrup")) == ["molasses"]
+  tab.click("Shake")
+  wait(25s)
+  expect is_wobbling(tab) and becomes_true(10s, () => listed_heads(tab).size > 1)
+}
+
+test "a frozen mirror keeps its shape, and still reflects the figure as it moves" {
+  tab = walk_in()
+  freeze_three_heads(tab)
+  wait(1m)
+  expect listed_heads(tab) == ["upright", "inverted", "upright"]
+  expect tab.has_text(css(".hint"), "Frozen")
+  tab.type("Distance", "1")
+  expect listed_heads(tab).size < 3
+
+  tab.click("Freeze")
+  wait(10s)
+  expect listed_heads(tab) == ["upright"]
+}
+
+test "touching, shaking or clamping a frozen mirror thaws it" {
+  tab = walk_in()
+  tab.click("Clamp")
+  tab.click("Freeze")
+  expect tab.attribute("Freeze", "aria-pressed") == "true"
+  match each("touch", "shake", "clamp") {
+    "touch" => {
+      tab.click("Pull")
+      press_mirror(tab, 0.0, 1.0)
+    }
+    "shake" => tab.click("Shake")
+    else => tab.click("Clamp at 1.1 m")
+  }
+
+  expect tab.attribute("Freeze", "aria-pressed") == "false" and is_wobbling(tab)
+}
