@@ -2,6 +2,10 @@
 pub data Color { red: F64 = 0.0, green: F64 = 0.0, blue: F64 = 0.0 }
 pub Color is vector
 
+pub const white = hex(0xfffdf7)
+pub const red = hex(0xe8283c)
+pub const gold = hex(0xf6c453)
+
 pub fn hex(code: Int) -> Color {
   Color { red: F64(code >> 16), green: F64((code >> 8) & 255), blue: F64(code & 255) }
 }

@@ -1,5 +1,6 @@
 import ./color { hex }
 import ./figure { figure }
+import ./outfit { Face, Hair, Hat, Legs, Outfit, Pose, Top }
 import ./shapes { dot }
 
 const blue = hex(0x0000ff)
@@ -12,8 +13,18 @@ test "a later shape is in front, and has an outline" {
   expect cutout.covers(Point { x: 0.29, y: 1.0 }) and not cutout.covers(Point { x: 0.31, y: 1.0 })
 }
 
-test "the grid gives the same colors as trying every shape" {
-  cutout = Cutout(figure())
+test "the grid gives the same colors as trying every shape, for everything in the wardrobe" {
+  i = each(0..5)
+  outfit = Outfit {
+    hat: Hat.all[i],
+    hair: Hair.all[i],
+    face: Face.all[i],
+    top: Top.all[i],
+    legs: Legs.all[i],
+    pose: Pose.all[i],
+  }
+
+  cutout = Cutout(figure(outfit))
   for across in -70..=70 {
     for up in 0..=190 {
       at = Point { x: F64(across) * 0.0123, y: F64(up) * 0.0123 }

@@ -4,6 +4,7 @@ import ./cutout { Cutout }
 import ./detail { Detail }
 import ./figure { figure }
 import ./mirror { Mirror, Syrup }
+import ./outfit { Outfit }
 import ./scene { Distance, Scene, center_ray_count, furthest, nearest }
 import ./sheet { Grip }
 
@@ -17,7 +18,7 @@ var detail = Detail()
 // Everything that the page shows of the mirror is worked out from this.
 pub live current = Scene { surface: @glass.surface(), distance: @distance }
 
-pub live cutout = Cutout(figure())
+pub live cutout = Cutout(figure(Outfit {}))
 
 // From the top of the mirror down, which is how they're numbered.
 pub live heads = @current.heads().reversed()

@@ -1,5 +1,5 @@
 // The picture in the mirror, with a ray for every pixel. The page runs this module as Wasm.
-import ./color { Color }
+import ./color as colors { Color }
 import ./cutout { Cutout }
 import ./scene { Scene, Sight }
 import ./surface { Strip }
