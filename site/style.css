@@ -27,7 +27,7 @@ body {
 
 main {
   display: grid;
-  grid-template: "header header" "stage science" / auto minmax(300px, 30rem);
+  grid-template: "header header header" "wardrobe stage science" / minmax(220px, 17rem) auto minmax(330px, 34rem);
   gap: 12px 18px;
   justify-content: center;
   align-items: start;
@@ -46,7 +46,8 @@ button:hover { background: var(--edge); }
 .segmented button { color: var(--cream); background: none; }
 .segmented button[aria-pressed="true"] { color: var(--night); background: var(--gold); }
 
-canvas { display: block; width: 100%; touch-action: none; user-select: none; }
+canvas { display: block; width: 100%; user-select: none; }
+#mirror, #side { touch-action: none; }
 
 /* The mirror is as large as it can be while its tools stay on the screen. */
 .stage { grid-area: stage; display: grid; gap: 8px; width: calc((100dvh - 160px) * 0.94); }
@@ -59,7 +60,7 @@ canvas { display: block; width: 100%; touch-action: none; user-select: none; }
 .panel { display: grid; gap: 8px; padding: 12px 14px; background: var(--panel); border-radius: 14px; }
 .panel h2 { margin: 0; font-size: 1.05rem; color: var(--gold); }
 .panel p { margin: 0; }
-.panel canvas { border-radius: 8px; cursor: ew-resize; }
+#side { border-radius: 8px; cursor: ew-resize; }
 .note { font-size: 0.85rem; color: var(--faint); }
 
 .slider { display: grid; grid-template-columns: 4.6rem 1fr 4.4rem; gap: 8px; align-items: center; margin: 0; }

@@ -1,4 +1,5 @@
 import site
+import ./wardrobe { Wardrobe }
 import ./side_view { SideView }
 import ./controls { Actions, SyrupSlider }
 import ./counter { Counter }
@@ -18,5 +19,6 @@ view Page() {
       <Hint/>
     </section>
     <div class="science"><Counter/><SideView/><section class="panel"><SyrupSlider/></section></div>
+    <Wardrobe/>
   </main>
 }

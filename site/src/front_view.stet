@@ -40,7 +40,12 @@ pub view FrontView() {
   var pen: CanvasRenderingContext2D? = none
 
   task paint {
-    restart on @pen, funhouse.current, funhouse.picture_rows, funhouse.glass.clamps, funhouse.syrup
+    restart on @pen,
+      funhouse.current,
+      funhouse.worn,
+      funhouse.picture_rows,
+      funhouse.glass.clamps,
+      funhouse.syrup
 
     if @pen is some(pen) {
       paint_front(pen, funhouse.current, funhouse.cutout, funhouse.picture_rows)

@@ -1,4 +1,5 @@
 // The page's state, and the loop that moves it.
+import storage
 import ./clamps { Clamps, Eyelet, Setting }
 import ./cutout { Cutout }
 import ./detail { Detail }
@@ -18,7 +19,9 @@ var detail = Detail()
 // Everything that the page shows of the mirror is worked out from this.
 pub live current = Scene { surface: @glass.surface(), distance: @distance }
 
-pub live cutout = Cutout(figure(Outfit {}))
+live saved_outfit = storage.slot("outfit", Outfit {})
+pub live worn = @saved_outfit.value
+pub live cutout = Cutout(figure(@worn))
 
 // From the top of the mirror down, which is how they're numbered.
 pub live heads = @current.heads().reversed()
@@ -42,6 +45,7 @@ task wobble {
   }
 }
 
+pub fn wear(chosen: Outfit) { @saved_outfit.set(chosen) }
 pub fn set_syrup(thickness: Syrup) { @syrup = thickness }
 pub fn toggle_freeze() { @is_frozen = not @is_frozen }
 

@@ -1,4 +1,5 @@
 // What the figure can wear.
+import json { Json }
 import ./color { Color, hex }
 
 pub table Hat | label: Str {
@@ -75,3 +76,5 @@ pub data Outfit {
   dye: Dye = :yellow,
   skin: Skin = :tan,
 }
+
+Outfit is Json

@@ -54,7 +54,7 @@ pub view SideView() {
   var pen: CanvasRenderingContext2D? = none
 
   task paint {
-    restart on @pen, funhouse.current, funhouse.glass.clamps
+    restart on @pen, funhouse.current, funhouse.worn, funhouse.glass.clamps
 
     if @pen is some(pen) {
       paint_side(pen, funhouse.current, funhouse.cutout, funhouse.heads)

@@ -1,0 +1,71 @@
+// The panel in which the figure is dressed.
+import browser
+import icons { Icon }
+import ./figure { figure }
+import ./funhouse
+import ./outfit { Outfit }
+import ./pen { draw_shape, set_frame }
+import ./racks { Rack, random_outfit }
+
+pub view Wardrobe() {
+  <section class="panel wardrobe">
+    <header>
+      <h2>"Dress up"</h2>
+      <button class="small" on.click={funhouse.wear(random_outfit(funhouse.worn))}>
+        <Icon name={icons.dices}/>
+        "Surprise"
+      </button>
+    </header>
+    for rack in Rack.all { <Choices rack={rack}/> }
+  </section>
+}
+
+view Choices(rack: Rack) {
+  <div class="rack" role="radiogroup" aria-label={rack.label}>
+    <p aria-hidden="true">
+      <b>{rack.label}</b>
+      {
+        rack.choices(funhouse.worn).first_where(choice => choice.outfit == funhouse.worn)?.label
+          else ""
+      }
+    </p>
+    for choice in rack.choices(funhouse.worn) {
+      <div class="tile">
+        <Thumbnail rack={rack} shown={choice.outfit}/>
+        <input
+          type="radio"
+          name="rack-{rack.name}"
+          aria-label={choice.label}
+          title={choice.label}
+          checked={choice.outfit == funhouse.worn}
+          on.change={funhouse.wear(choice.outfit)}
+        />
+      </div>
+    }
+  </div>
+}
+
+view Thumbnail(rack: Rack, shown: Outfit) {
+  var pen: CanvasRenderingContext2D? = none
+
+  task paint {
+    restart on @pen, shown
+
+    if @pen is some(pen) {
+      pen.reset()
+      set_frame(pen, rack.frame())
+
+      // A hat would hide the hair that's on offer.
+      for shape in figure(if rack == :hair { Outfit { ..shown, hat: :bare } } else { shown }) {
+        draw_shape(pen, shape)
+      }
+    }
+  }
+
+  <canvas
+    width={rack.frame().pixels_wide()}
+    height={rack.frame().pixels_high()}
+    aria-hidden="true"
+    on.mount={@pen = element.get_context("2d")}
+  ></canvas>
+}
