@@ -59,6 +59,7 @@ canvas { display: block; width: 100%; user-select: none; }
 .science { grid-area: science; display: grid; gap: 12px; }
 .panel { display: grid; gap: 8px; padding: 12px 14px; background: var(--panel); border-radius: 14px; }
 .panel h2 { margin: 0; font-size: 1.05rem; color: var(--gold); }
+.panel header { display: flex; align-items: center; justify-content: space-between; }
 .panel p { margin: 0; }
 #side { border-radius: 8px; cursor: ew-resize; }
 .note { font-size: 0.85rem; color: var(--faint); }
@@ -67,6 +68,10 @@ canvas { display: block; width: 100%; user-select: none; }
 .slider input { width: 100%; min-width: 0; margin: 0; accent-color: var(--gold); }
 .slider span:last-child { font-variant-numeric: tabular-nums; text-align: right; color: var(--faint); }
 
-button.primary { color: var(--night); background: var(--gold); border-color: var(--gold); }
-button.primary:hover { background: #ffd978; }
+button.primary { color: #fff; background: #cf2a5b; border-color: #cf2a5b; }
+button.primary:hover { background: #b81f4d; }
 button.freeze[aria-pressed="true"] { color: var(--night); background: #b5e6ff; }
+
+.tricks { display: grid; grid-template-columns: repeat(3, 1fr); gap: 6px; }
+.tricks button { padding-inline: 4px; font-size: 0.9rem; }
+.tricks button[aria-pressed="true"] { color: var(--night); background: var(--gold); }

@@ -1,7 +1,7 @@
 import site
 import ./wardrobe { Wardrobe }
 import ./side_view { SideView }
-import ./controls { Actions, SyrupSlider }
+import ./controls { Actions, SyrupSlider, Tricks }
 import ./counter { Counter }
 import ./front_view { FrontView, Hint, Tools }
 
@@ -18,7 +18,12 @@ view Page() {
       <div class="toolbar"><Tools/><Actions/></div>
       <Hint/>
     </section>
-    <div class="science"><Counter/><SideView/><section class="panel"><SyrupSlider/></section></div>
+    <div class="science">
+      <Counter/>
+      <SideView/>
+      <section class="panel"><SyrupSlider/></section>
+      <section class="panel"><Tricks/></section>
+    </div>
     <Wardrobe/>
   </main>
 }

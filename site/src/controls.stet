@@ -1,5 +1,7 @@
 // The buttons and the slider that act on the whole mirror.
 import icons { Icon }
+import ./tricks { Trick }
+import ./clamps { Clamps }
 import ./funhouse
 import ./mirror { Syrup }
 
@@ -31,4 +33,31 @@ pub view SyrupSlider() {
     />
     <span id="syrup">{consistency(funhouse.syrup)}</span>
   </div>
+}
+
+pub view Tricks() {
+  <header>
+    <h2>"Tricks"</h2>
+    <button
+      class="small"
+      disabled={funhouse.glass.clamps.is_empty()}
+      on.click={funhouse.set_clamps(Clamps {})}
+    >
+      "Take off the clamps"
+    </button>
+  </header>
+  <div class="tricks">
+    for trick in Trick.all {
+      <button aria-pressed={is_set_up(trick)} on.click={set_up(trick)}>{trick.label}</button>
+    }
+  </div>
+}
+
+fn set_up(trick: Trick) {
+  funhouse.set_clamps(trick.clamps())
+  funhouse.stand_at(trick.distance)
+}
+
+fn is_set_up(trick: Trick) -> Bool {
+  funhouse.glass.clamps == trick.clamps() and funhouse.distance == trick.distance
 }

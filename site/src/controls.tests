@@ -59,3 +59,22 @@ test "touching, shaking or clamping a frozen mirror thaws it" {
 
   expect tab.attribute("Freeze", "aria-pressed") == "false" and is_wobbling(tab)
 }
+
+test "a trick sets the clamps and the distance, until either is changed" {
+  tab = walk_in()
+  expect tab.is_disabled("Take off the clamps")
+  tab.click("Upside down")
+  wait(10s)
+  expect listed_heads(tab) == ["inverted"] and tab.value("Distance") == "2.7"
+  expect tab.attribute("Upside down", "aria-pressed") == "true"
+
+  // The figure is now nearer than the center of the mirror's curve, except for the hem's, which is
+  // tighter.
+  tab.type("Distance", "1")
+  expect listed_heads(tab) == ["upright", "inverted"]
+  expect tab.attribute("Upside down", "aria-pressed") == "false"
+
+  tab.click("Take off the clamps")
+  wait(15s)
+  expect is_shoe_in_place(tab) and tab.is_disabled("Take off the clamps")
+}

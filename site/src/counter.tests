@@ -1,5 +1,5 @@
-import test_tabs { css, role, wait }
-import ./visitor { listed_heads, mirror_canvas, on_mirror, press_mirror, walk_in }
+import test_tabs { BrowserTab, becomes_true, css, role, wait }
+import ./visitor { is_color, listed_heads, mirror_canvas, on_mirror, press_mirror, walk_in }
 
 with test_tabs
 
@@ -23,4 +23,47 @@ test "a dent below the face adds a pair of heads, and the hollow's is the invert
   tab.pointer_up()
   wait(12s)
   expect listed_heads(tab) == ["upright"]
+}
+
+// Reads the canvas down its center line, with a word for each stretch of hair, nose or shirt.
+fn landmarks(tab: BrowserTab) -> List<Text> {
+  var found = List<Text>()
+  (across, top) = on_mirror(tab, 0.0, 1.98)
+  for down in 0..400 {
+    color = tab.color_at(mirror_canvas(), across, top + F64(down))
+    for (name, code) in [("hair", 0x372a48), ("nose", 0xe8283c), ("shirt", 0x2463eb)] {
+      if is_color(color, code, within: 3) and found.last() != name { found.push(name) }
+    }
+  }
+
+  found
+}
+
+test "the heads that are listed are the heads that are painted, the same way up" {
+  set_time_limit(120s)
+  tab = walk_in()
+  for choice in ["No hat", "Bob", "Clown nose", "Blue", "Triplets"] { tab.click(choice) }
+  wait(10s)
+  tab.click("Freeze")
+  expect listed_heads(tab) == ["upright", "inverted", "upright"]
+  expect landmarks(tab) == ["hair", "nose", "shirt", "nose", "hair", "nose", "shirt"]
+}
+
+test "a pair that's about to merge is one folded head" {
+  tab = walk_in()
+  press_mirror(tab, 0.0, 1.2)
+  wait(8s)
+  tab.type("Distance", "1.4")
+  expect tab.texts(role(:status)) == ["2 heads"]
+  expect tab.texts(css("#heads li")) == ["1 ▲ upright", "2 ▲ upright, folded"]
+}
+
+test "the counter says so when a sideways tilt throws the head off the center line" {
+  tab = walk_in()
+  tab.type("Distance", "2.7")
+  tab.click("Pull")
+  press_mirror(tab, 0.6, 1.4)
+  expect becomes_true(3s, () => listed_heads(tab).is_empty())
+  expect tab.texts(role(:status)) == ["0 heads"] and tab.count(css(".tag")) == 0
+  expect tab.is_visible("No ray on the dotted line finds your head.")
 }

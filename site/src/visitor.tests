@@ -32,10 +32,10 @@ pub fn seen_at(tab: BrowserTab, x: F64, y: F64) -> TestColor {
   tab.color_at(mirror_canvas(), across, down)
 }
 
-pub fn is_color(color: TestColor, code: Int) -> Bool {
-  (color.r - (code >> 16)).abs() <= 12
-    and (color.g - ((code >> 8) & 255)).abs() <= 12
-    and (color.b - (code & 255)).abs() <= 12
+pub fn is_color(color: TestColor, code: Int, within: Int = 12) -> Bool {
+  (color.r - (code >> 16)).abs() <= within
+    and (color.g - ((code >> 8) & 255)).abs() <= within
+    and (color.b - (code & 255)).abs() <= within
 }
 
 // In a flat mirror the shoe at (0.16, 0.04) is seen halfway between there and the eye.

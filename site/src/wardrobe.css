@@ -1,5 +1,5 @@
 .wardrobe { grid-area: wardrobe; grid-template-columns: repeat(auto-fit, minmax(190px, 1fr)); gap: 9px 18px; }
-.wardrobe header { display: flex; grid-column: 1 / -1; align-items: center; justify-content: space-between; }
+.wardrobe header { grid-column: 1 / -1; }
 
 .rack { display: grid; grid-template-columns: repeat(5, 1fr); gap: 3px 4px; }
 .rack p { grid-column: 1 / -1; font-size: 0.85rem; color: var(--faint); }
