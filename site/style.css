@@ -75,3 +75,12 @@ button.freeze[aria-pressed="true"] { color: var(--night); background: #b5e6ff; }
 .tricks { display: grid; grid-template-columns: repeat(3, 1fr); gap: 6px; }
 .tricks button { padding-inline: 4px; font-size: 0.9rem; }
 .tricks button[aria-pressed="true"] { color: var(--night); background: var(--gold); }
+
+/* The keyboard's hand shows only while the keyboard is in use. */
+.fingertip { position: absolute; display: none; width: 34px; height: 34px; border: 3px solid #fff; border-radius: 50%; box-shadow: 0 0 0 2px var(--night); translate: -50% -50%; pointer-events: none; }
+#mirror:focus-visible { outline: 3px solid var(--gold); outline-offset: -3px; }
+#mirror:focus-visible + .fingertip { display: block; }
+
+main > header > button { margin-left: auto; align-self: center; }
+dialog { color: var(--cream); background: var(--panel); }
+dialog h2 { color: var(--gold); }

@@ -3,15 +3,18 @@ import ./wardrobe { Wardrobe }
 import ./side_view { SideView }
 import ./controls { Actions, SyrupSlider, Tricks }
 import ./counter { Counter }
-import ./front_view { FrontView, Hint, Tools }
+import ./front_view { FrontView }
+import ./hand { Hint, Tools }
+import ./help { Help, obey_shortcut }
 
 const config = site.Config { base: "./", wasm: ["site/src/picture"] }
 
 view Page() {
-  <main class="dark">
+  <main class="dark" on.keydown={obey_shortcut(event)}>
     <header>
       <h1>"The Floppy Funhouse Mirror"</h1>
       <p>"Most are bolted down. This one hangs loose."</p>
+      <Help/>
     </header>
     <section class="stage" aria-label="The booth">
       <FrontView/>

@@ -1,39 +1,40 @@
-// The mirror from the front, where it's pressed and pulled.
+// The mirror from the front, where it's touched with a pointer or with the keyboard.
 import browser
-import icons { Icon }
 import ./clamp_controls { ClampControls }
-import ./clamps { nearest_eyelet }
 import ./counter { HeadTags }
 import ./frame { front }
 import ./front_paint { paint_front, paint_front_clamps, paint_syrup }
 import ./funhouse
-import ./mirror { palm, poke_depth }
-import ./surface
+import ./hand
+import ./mirror { nearest_on_sheet }
 import ./vector { Point }
 
-table Tool | label: Str | hint: Str {
-  press    | "Press"    | "Poke the mirror, or hold it down and slide."
-  pull     | "Pull"     | "Pluck the mirror toward you, or hold it out and slide."
-  clamp    | "Clamp"    | "Tap the mirror to fasten a clamp there, and again to take it off."
+// No pointer has this id.
+const keyboard_hand = -100
+
+// Where the keyboard's hand is.
+var fingertip = Point { x: 0.0, y: 1.2 }
+
+table step_for(key: Str) -> Point? {
+  "ArrowLeft"  => Point { x: -0.1, y: 0.0 }
+  "ArrowRight" => Point { x: 0.1, y: 0.0 }
+  "ArrowUp"    => Point { x: 0.0, y: 0.1 }
+  "ArrowDown"  => Point { x: 0.0, y: -0.1 }
+  else         => none
 }
 
-var tool = Tool.press
+fn is_touch_key(event: KeyEvent) -> Bool { event.key is " " | "Enter" }
 
-fn is_on_mirror(at: Point) -> Bool {
-  at.x.abs() <= surface.half_width + 0.08 and surface.bottom - 0.05 <= at.y <= surface.top
-}
-
-fn touch(id: Int, at: Point) {
-  if not is_on_mirror(at) { return }
-  match @tool {
-    :press => funhouse.hold(id, palm(at, -poke_depth))
-    :pull => funhouse.hold(id, palm(at, poke_depth))
-    :clamp => funhouse.toggle_clamp(nearest_eyelet(at.y))
+fn press_key(event: KeyEvent) {
+  if event.alt or event.ctrl or event.meta { return }
+  if step_for(event.key) is some(step) {
+    event.prevent_default()
+    @fingertip = nearest_on_sheet(@fingertip + step)
+    hand.slide(keyboard_hand, @fingertip)
+  } else if is_touch_key(event) {
+    event.prevent_default()
+    if not event.repeat { hand.touch(keyboard_hand, @fingertip) }
   }
-}
-
-fn slide(id: Int, to: Point) {
-  if funhouse.glass.grip_of(id) is some(grip) { funhouse.hold(id, palm(to, grip.depth)) }
 }
 
 pub view FrontView() {
@@ -59,40 +60,24 @@ pub view FrontView() {
       id="mirror"
       width={front.pixels_wide()}
       height={front.pixels_high()}
-      role="img"
-      aria-label="The mirror"
+      tabindex="0"
+      role="application"
+      aria-label="The mirror. The arrow keys move your hand, and Space touches it."
       on.mount={@pen = element.get_context("2d")}
-      on.pointerdown={if event.button == 0 { touch(event.id, front.point_under(event)) }}
-      on.pointermove={slide(event.id, front.point_under(event))}
+      on.pointerdown={if event.button == 0 { hand.touch(event.id, front.point_under(event)) }}
+      on.pointermove={hand.slide(event.id, front.point_under(event))}
       on.pointerup={funhouse.lift(event.id)}
       on.pointercancel={funhouse.lift(event.id)}
+      on.keydown={press_key(event)}
+      on.keyup={if is_touch_key(event) { funhouse.lift(keyboard_hand) }}
+      on.blur={funhouse.lift(keyboard_hand)}
     ></canvas>
+    <div
+      class="fingertip"
+      style.left="{front.percent_across(@fingertip.x)}%"
+      style.top="{front.percent_down(@fingertip.y)}%"
+    ></div>
     <HeadTags/>
-    if @tool == :clamp { <ClampControls/> }
+    if hand.tool == :clamp { <ClampControls/> }
   </div>
-}
-
-pub view Tools() {
-  <div class="segmented" role="group" aria-label="Your hand">
-    for choice in Tool.all {
-      <button aria-pressed={@tool == choice} on.click={@tool = choice}>
-        match choice {
-          :press => <Icon name={icons.pointer}/>
-          :pull => <Icon name={icons.hand_grab}/>
-          :clamp => <Icon name={icons.paperclip}/>
-        }
-        {choice.label}
-      </button>
-    }
-  </div>
-}
-
-pub view Hint() {
-  <p class="hint">
-    if funhouse.is_frozen {
-      "Frozen mid-wobble. Touch the mirror to thaw it."
-    } else {
-      {@tool.hint}
-    }
-  </p>
 }

@@ -1,5 +1,8 @@
 import test_tabs { wait }
-import ./visitor { is_shoe_in_place, mirror_canvas, on_mirror, press_mirror, walk_in }
+import ./visitor {
+  is_color, is_shoe_in_place, mirror_canvas, on_mirror, point_at_mirror, press_mirror,
+  seen_from_side, walk_in,
+}
 
 with test_tabs
 
@@ -30,4 +33,52 @@ test "an interrupted touch lets go of the mirror" {
   tab.cancel_touch()
   wait(12s)
   expect is_shoe_in_place(tab)
+}
+
+test "the keyboard's hand presses and slides, and lets go when the focus leaves" {
+  tab = walk_in()
+  tab.focus(mirror_canvas())
+  tab.key_down("space")
+  for _ in 0..4 { tab.press("down") }
+  wait(3s)
+  expect is_color(seen_from_side(tab, -0.14, 0.8), 0xdfe6f5)
+  tab.press("tab")
+  wait(15s)
+  expect is_shoe_in_place(tab)
+}
+
+test "holding Space fastens one clamp, and doesn't take it off again" {
+  tab = walk_in()
+  tab.click("Clamp")
+  tab.press_in(mirror_canvas(), "up")
+  tab.key_down("space")
+  tab.key_repeat("space")
+  tab.key_up("space")
+  expect tab.attribute("Clamp at 1.3 m", "aria-pressed") == "true"
+}
+
+test "a pull brings the sheet out, and stays a pull if the tool is changed meanwhile" {
+  tab = walk_in()
+  tab.click("Pull")
+  press_mirror(tab, 0.0, 1.2)
+  tab.press("1")
+  point_at_mirror(tab, 0.0, 0.8)
+  wait(3s)
+  expect is_color(seen_from_side(tab, 0.14, 0.8), 0xdfe6f5)
+}
+
+test "two fingers hold two dents, and are lifted one at a time" {
+  tab = walk_in()
+  for (finger, y) in [(1, 0.6), (2, 1.7)] {
+    (across, down) = on_mirror(tab, 0.0, y)
+    tab.finger_down(mirror_canvas(), across, down, finger: finger)
+  }
+
+  wait(3s)
+  expect is_color(seen_from_side(tab, -0.14, 0.6), 0xdfe6f5)
+  expect not is_color(seen_from_side(tab, 0.0, 1.7), 0xdfe6f5)
+  tab.finger_up(finger: 2)
+  wait(8s)
+  expect is_color(seen_from_side(tab, -0.14, 0.6), 0xdfe6f5)
+  expect is_color(seen_from_side(tab, 0.0, 1.8), 0xdfe6f5)
 }

@@ -1,0 +1,59 @@
+// What a visitor's hand does to the front of the mirror.
+import icons { Icon }
+import ./clamps { nearest_eyelet }
+import ./funhouse
+import ./mirror { palm, poke_depth }
+import ./surface
+import ./vector { Point }
+
+pub table Tool | label: Str | hint: Str {
+  press        | "Press"    | "Poke the mirror, or hold it down and slide."
+  pull         | "Pull"     | "Pluck the mirror toward you, or hold it out and slide."
+  clamp        | "Clamp"    | "Tap the mirror to fasten a clamp there, and again to take it off."
+}
+
+pub var tool = Tool.press
+
+pub fn pick(choice: Tool) { @tool = choice }
+
+fn is_on_mirror(at: Point) -> Bool {
+  at.x.abs() <= surface.half_width + 0.08 and surface.bottom - 0.05 <= at.y <= surface.top
+}
+
+pub fn touch(id: Int, at: Point) {
+  if not is_on_mirror(at) { return }
+  match @tool {
+    :press => funhouse.hold(id, palm(at, -poke_depth))
+    :pull => funhouse.hold(id, palm(at, poke_depth))
+    :clamp => funhouse.toggle_clamp(nearest_eyelet(at.y))
+  }
+}
+
+pub fn slide(id: Int, to: Point) {
+  if funhouse.glass.grip_of(id) is some(grip) { funhouse.hold(id, palm(to, grip.depth)) }
+}
+
+pub view Tools() {
+  <div class="segmented" role="group" aria-label="Your hand">
+    for choice in Tool.all {
+      <button aria-pressed={@tool == choice} on.click={pick(choice)}>
+        match choice {
+          :press => <Icon name={icons.pointer}/>
+          :pull => <Icon name={icons.hand_grab}/>
+          :clamp => <Icon name={icons.paperclip}/>
+        }
+        {choice.label}
+      </button>
+    }
+  </div>
+}
+
+pub view Hint() {
+  <p class="hint">
+    if funhouse.is_frozen {
+      "Frozen mid-wobble. Touch the mirror to thaw it."
+    } else {
+      {@tool.hint}
+    }
+  </p>
+}

@@ -1,0 +1,27 @@
+import test_tabs { role }
+import ./visitor { is_wobbling, walk_in }
+
+with test_tabs
+
+test "the shortcuts pick a tool, shake and freeze" {
+  tab = walk_in()
+  for (key, tool) in [("3", "Clamp"), ("2", "Pull"), ("1", "Press")] {
+    tab.press(key)
+    expect tab.attribute(tool, "aria-pressed") == "true"
+  }
+
+  tab.press("s")
+  expect is_wobbling(tab)
+  tab.key_down("f")
+  tab.key_repeat("f")
+  tab.key_up("f")
+  expect not is_wobbling(tab)
+}
+
+test "the explanation opens and closes" {
+  tab = walk_in()
+  tab.click("How it works")
+  expect tab.has_text(role(:dialog), "Why do heads come in pairs?")
+  if each(true, false) { tab.click("Close") } else { tab.press("escape") }
+  expect tab.count(role(:dialog)) == 0
+}
