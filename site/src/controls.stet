@@ -2,6 +2,7 @@
 import icons { Icon }
 import ./tricks { Trick }
 import ./clamps { Clamps }
+import ./front_view
 import ./funhouse
 import ./mirror { Syrup }
 
@@ -18,6 +19,7 @@ pub view Actions() {
     <Icon name={icons.snowflake}/>
     "Freeze"
   </button>
+  <button on.click={front_view.take_photo()}><Icon name={icons.camera}/>"Photo"</button>
 }
 
 pub view SyrupSlider() {

@@ -78,3 +78,15 @@ test "a trick sets the clamps and the distance, until either is changed" {
   wait(15s)
   expect is_shoe_in_place(tab) and tab.is_disabled("Take off the clamps")
 }
+
+test "a photo is a picture of the whole booth, and doesn't stop the wobble" {
+  tab = walk_in()
+  tab.click("Shake")
+  wait(1s)
+  tab.click("Photo")
+  expect becomes_true(5s, () => tab.downloads().size == 1)
+  photo = tab.downloads()[0]
+  expect photo.name == "funhouse-mirror.png" and photo.body[1..].starts_with("PNG")
+  expect photo.body.be32(16) == 920 and photo.body.be32(20) == 980
+  expect is_wobbling(tab)
+}

@@ -7,6 +7,7 @@ import ./front_paint { paint_front, paint_front_clamps, paint_syrup }
 import ./funhouse
 import ./hand
 import ./mirror { nearest_on_sheet }
+import ./scene { center_ray_count }
 import ./vector { Point }
 
 // No pointer has this id.
@@ -37,9 +38,26 @@ fn press_key(event: KeyEvent) {
   }
 }
 
-pub view FrontView() {
-  var pen: CanvasRenderingContext2D? = none
+var pen: CanvasRenderingContext2D? = none
 
+fn paint_booth(rows: Int) {
+  ready = @pen else return
+  paint_front(ready, funhouse.current, funhouse.cutout, rows)
+  paint_syrup(ready, funhouse.current.surface, funhouse.syrup)
+  paint_front_clamps(ready, funhouse.current.surface, funhouse.glass.clamps)
+}
+
+// A photo is traced in full detail, even if the mirror is moving.
+pub action take_photo() {
+  skip if running
+
+  paint_booth(center_ray_count)
+  canvas = @pen?.canvas else return
+  photo = await canvas.blob("image/png") else return
+  Files.download(File([photo], "funhouse-mirror.png", type: "image/png"))
+}
+
+pub view FrontView() {
   task paint {
     restart on @pen,
       funhouse.current,
@@ -48,11 +66,7 @@ pub view FrontView() {
       funhouse.glass.clamps,
       funhouse.syrup
 
-    if @pen is some(pen) {
-      paint_front(pen, funhouse.current, funhouse.cutout, funhouse.picture_rows)
-      paint_syrup(pen, funhouse.current.surface, funhouse.syrup)
-      paint_front_clamps(pen, funhouse.current.surface, funhouse.glass.clamps)
-    }
+    paint_booth(funhouse.picture_rows)
   }
 
   <div class="booth">
