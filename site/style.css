@@ -27,7 +27,10 @@ body {
 
 main {
   display: grid;
-  grid-template: "header header header" "wardrobe stage science" / minmax(220px, 17rem) auto minmax(330px, 34rem);
+  grid-template:
+    "header header header"
+    "wardrobe stage science"
+    / minmax(215px, max(215px, 32dvh)) auto minmax(330px, max(330px, (100dvh - 510px) * 1.4));
   gap: 12px 18px;
   justify-content: center;
   align-items: start;
@@ -38,7 +41,7 @@ main {
 
 main > header { grid-area: header; display: flex; flex-wrap: wrap; gap: 0 16px; align-items: baseline; }
 main > header p, .hint { margin: 0; color: var(--faint); }
-h1 { margin: 0; font-size: 1.85rem; color: var(--gold); text-shadow: 0 3px 0 #8a2346; }
+h1 { margin: 0; font-size: 1.85rem; color: var(--gold); text-shadow: 0 2px 0 #8a2346; }
 
 button { color: var(--cream); background: var(--raised); border-color: var(--edge); }
 button:hover { background: var(--edge); }
@@ -47,16 +50,25 @@ button:hover { background: var(--edge); }
 .segmented button[aria-pressed="true"] { color: var(--night); background: var(--gold); }
 
 canvas { display: block; width: 100%; user-select: none; }
-#mirror, #side { touch-action: none; }
+#mirror { touch-action: none; }
+
+/* Things in the side view are dragged sideways, so a finger can still scroll past it. */
+#side { touch-action: pan-y; }
 
 /* The mirror is as large as it can be while its tools stay on the screen. */
-.stage { grid-area: stage; display: grid; gap: 8px; width: calc((100dvh - 160px) * 0.94); }
+.stage { position: sticky; top: 8px; grid-area: stage; display: grid; gap: 8px; width: clamp(340px, (100dvh - 150px) * 0.94, 100vw - 630px); }
 .booth { position: relative; overflow: hidden; border-radius: 14px; box-shadow: 0 10px 40px #0008; }
 .booth canvas { cursor: pointer; }
-.toolbar { display: flex; flex-wrap: wrap; gap: 8px; justify-content: center; }
+.toolbar { display: flex; flex-wrap: wrap; gap: 6px; justify-content: center; container-type: inline-size; }
+
+@container (width < 550px) {
+  .toolbar button { padding-inline: 9px; }
+  .toolbar svg { display: none; }
+}
+
 .hint { font-size: 0.9rem; text-align: center; }
 
-.science { grid-area: science; display: grid; gap: 12px; }
+.science { grid-area: science; display: grid; gap: 10px; }
 .panel { display: grid; gap: 8px; padding: 12px 14px; background: var(--panel); border-radius: 14px; }
 .panel h2 { margin: 0; font-size: 1.05rem; color: var(--gold); }
 .panel header { display: flex; align-items: center; justify-content: space-between; }
@@ -84,3 +96,23 @@ button.freeze[aria-pressed="true"] { color: var(--night); background: #b5e6ff; }
 main > header > button { margin-left: auto; align-self: center; }
 dialog { color: var(--cream); background: var(--panel); }
 dialog h2 { color: var(--gold); }
+
+@media (width < 1100px) {
+  main { grid-template: "header header" "stage science" "wardrobe wardrobe" / auto minmax(310px, 30rem); }
+  .stage { position: static; width: clamp(340px, (100dvh - 150px) * 0.94, 100vw - 380px); }
+}
+
+@media (width < 740px) {
+  main { display: flex; flex-direction: column; gap: 8px; align-items: stretch; padding: 8px 10px 16px; }
+  main > header p { display: none; }
+  main > header { flex-wrap: nowrap; }
+  h1 { font-size: 1.25rem; line-height: 1.1; }
+  .stage { display: contents; }
+  .booth { width: min(100%, max(300px, 85dvh)); margin-inline: auto; }
+}
+
+/* On a tall phone, the mirror stays in view while the rest scrolls under it. */
+@media (width < 740px) and (aspect-ratio < 5 / 8) {
+  html { scroll-padding-top: 110vw; }
+  .booth { position: sticky; top: 0; z-index: 1; }
+}

@@ -17,8 +17,8 @@
 /* The height is fixed, so that nothing below it jumps about as heads come and go. */
 .counter { grid-template-columns: 5.4rem 1fr; gap: 14px; height: 8.6rem; }
 .counter > div { overflow-y: auto; }
-.counter ol { display: flex; flex-wrap: wrap; gap: 4px; margin: 6px 0 0; padding: 0; list-style: none; }
-.counter li { margin: 0; }
+.counter ol { display: flex; flex-wrap: wrap; gap: 3px 4px; margin: 3px 0 0; padding: 0; list-style: none; }
+.counter li { margin: 0; line-height: 1.3; }
 .none { color: var(--faint); }
 
 .total {

@@ -31,7 +31,7 @@ fn landmarks(tab: BrowserTab) -> List<Text> {
   (across, top) = on_mirror(tab, 0.0, 1.98)
   for down in 0..400 {
     color = tab.color_at(mirror_canvas(), across, top + F64(down))
-    for (name, code) in [("hair", 0x372a48), ("nose", 0xe8283c), ("shirt", 0x2463eb)] {
+    for (name, code) in [("hair", 0x463a5c), ("nose", 0xe8283c), ("shirt", 0x2463eb)] {
       if is_color(color, code, within: 3) and found.last() != name { found.push(name) }
     }
   }

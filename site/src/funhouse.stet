@@ -4,10 +4,11 @@ import ./clamps { Clamps, Eyelet, Setting }
 import ./cutout { Cutout }
 import ./detail { Detail }
 import ./figure { figure }
-import ./mirror { Mirror, Syrup }
+import ./mirror { Mirror, Syrup, palm, poke_depth }
 import ./outfit { Outfit }
 import ./scene { Distance, Scene, center_ray_count, furthest, nearest }
 import ./sheet { Grip }
+import ./vector { Point }
 
 pub var glass = Mirror()
 pub var distance: Distance = 1.9
@@ -43,6 +44,16 @@ task wobble {
     @detail.note_frame(now - last_frame)
     last_frame = now
   }
+}
+
+// The page opens with a poke, to show what the mirror does. No pointer has this id.
+const greeting_hand = -200
+
+task greet {
+  if Window.matches_media("(prefers-reduced-motion: reduce)") { return }
+  hold(greeting_hand, palm(Point { x: 0.0, y: 1.2 }, -poke_depth))
+  await sleep(1500ms)
+  lift(greeting_hand)
 }
 
 pub fn wear(chosen: Outfit) { @saved_outfit.set(chosen) }

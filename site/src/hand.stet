@@ -8,8 +8,8 @@ import ./vector { Point }
 
 pub table Tool | label: Str | hint: Str {
   press        | "Press"    | "Poke the mirror, or hold it down and slide."
-  pull         | "Pull"     | "Pluck the mirror toward you, or hold it out and slide."
-  clamp        | "Clamp"    | "Tap the mirror to fasten a clamp there, and again to take it off."
+  pull         | "Pull"     | "Pluck the mirror, or hold it out and slide."
+  clamp        | "Clamp"    | "Tap to fasten a clamp, and again to take it off."
 }
 
 pub var tool = Tool.press

@@ -7,7 +7,7 @@ import ./shapes { Shape, both_sides, dot, ink, line, oval, polygon }
 const ginger = hex(0xf0631f)
 const brunette = hex(0x5b2f1d)
 const blond = hex(0xffdf6b)
-const black = hex(0x372a48)
+const black = hex(0x463a5c)
 
 pub fn head(outfit: Outfit) -> List<Shape> {
   hair_behind(outfit.hair)

@@ -34,13 +34,13 @@ pub fn paint_side(pen: Pen, scene: Scene, figure: Cutout, heads: [Head]) {
 }
 
 fn paint_room(pen: Pen) {
-  fill_box(pen, side.left, side.bottom, side.width(), side.height(), "#170a21")
+  fill_box(pen, side.left, side.bottom, side.width(), side.height(), "#1c1233")
   for column in -2..10 {
     left = F64(column) * room.tile
     floor = if column % 2 == 0 { Wall.floor.light } else { Wall.floor.dark }
     fill_box(pen, left, side.bottom, room.tile, -side.bottom, floor.css())
     for row in column.floor_mod(2)..7 by 2 {
-      fill_box(pen, left, F64(row) * room.tile, room.tile, room.tile, "#1f0e2c")
+      fill_box(pen, left, F64(row) * room.tile, room.tile, room.tile, "#251a42")
     }
   }
 
@@ -98,7 +98,7 @@ pub fn paint_side_clamps(pen: Pen, shape: Surface, clamps: Clamps) {
   for y in clamps.heights() {
     jaw = Point { x: shape.depth_at(0.0, y), y }
     draw_line(pen, [Point { x: room.front, y }, jaw], 0.022, "#b9c6de")
-    fill_circle(pen, jaw, 0.06, "#2b1230")
-    fill_circle(pen, jaw, 0.047, clamp_color)
+    fill_circle(pen, jaw, 0.052, "#2b1230")
+    fill_circle(pen, jaw, 0.04, clamp_color)
   }
 }

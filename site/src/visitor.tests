@@ -4,9 +4,11 @@ import test_tabs { BrowserTab, TestColor, css, open_blank_tab }
 
 pub fn mirror_canvas() -> Text { css("#mirror") }
 
-// Four frames a second is the least at which the mirror keeps up with the clock.
-pub fn walk_in() -> BrowserTab {
+// Four frames a second is the least at which the mirror keeps up with the clock. A visitor who asks
+// for less motion finds it hanging flat.
+pub fn walk_in(likes_motion: Bool = false) -> BrowserTab {
   tab = open_blank_tab()
+  tab.set_reduced_motion(not likes_motion)
   tab.set_frame_rate(4)
   tab.visit("/")
   tab

@@ -3,7 +3,7 @@ import ./visitor { is_color, seen_at, seen_from_side, walk_in }
 
 with test_tabs
 
-const black = 0x372a48
+const black = 0x463a5c
 
 test "a new hat shows in the mirror and from the side, and is still on after a reload" {
   tab = walk_in()
