@@ -9,29 +9,31 @@ import ./side_paint { paint_side, paint_side_clamps }
 import ./surface
 import ./vector { Point }
 
-type Held = figure | sheet(y: F64) | clamp(Eyelet)
+// `offset` is how far from its middle the figure was picked up.
+type Held = figure(offset: F64) | sheet(y: F64) | clamp(Eyelet)
 
 // What each pointer is dragging.
 var drags = Map<Int, Held>()
 
 fn held_at(at: Point) -> Held? {
-  if at.x > 0.55 { return :figure }
-  if not (surface.bottom - 0.2 <= at.y <= surface.top) { return none }
+  offset = at.x - funhouse.distance
+  if offset.abs() <= 0.5 { return :figure(offset) }
+  if at.x > 0.5 or not (surface.bottom - 0.2 <= at.y <= surface.top) { return none }
   eyelet = nearest_eyelet(at.y)
   is_on_clamp =
     funhouse.glass.clamps.settings[eyelet] is not none and (at.y - eyelet_y(eyelet)).abs() <= 0.1
   if is_on_clamp { :clamp(eyelet) } else { :sheet(at.y) }
 }
 
+// Nothing moves until the pointer does, since a finger may only be passing on its way to scroll.
 fn grab(id: Int, at: Point) {
-  @drags[id] = held_at(at) else return
-  drag(id, at)
+  if held_at(at) is some(held) { @drags[id] = held }
 }
 
 fn drag(id: Int, to: Point) {
   held = @drags.get(id) else return
   match held {
-    :figure => funhouse.stand_at(to.x)
+    :figure(offset) => funhouse.stand_at(to.x - offset)
     :sheet(y) => funhouse.hold(id, both_hands(y, to.x))
     :clamp(eyelet) => funhouse.adjust_clamp(eyelet, nearest_setting(to.x))
   }

@@ -1,5 +1,7 @@
 import test_tabs { css, wait }
-import ./visitor { is_color, is_shoe_in_place, point_at_side, seen_from_side, walk_in }
+import ./visitor {
+  is_color, is_shoe_in_place, on_side, side_canvas, point_at_side, seen_from_side, walk_in,
+}
 
 with test_tabs
 
@@ -7,9 +9,9 @@ const sheet_color = 0xdfe6f5
 
 test "the figure is dragged about the room, but not into the mirror or the wall" {
   tab = walk_in()
-  point_at_side(tab, 1.9, 1.0)
+  point_at_side(tab, 2.1, 1.0)
   tab.pointer_down()
-  point_at_side(tab, 2.5, 1.0)
+  point_at_side(tab, 2.7, 1.0)
   expect tab.value("Distance") == "2.5"
   expect is_color(seen_from_side(tab, 2.5 + 0.13, 0.04), 0xe8283c)
   point_at_side(tab, -0.2, 1.0)
@@ -42,4 +44,14 @@ test "the sheet is bent by dragging it from the side" {
   expect is_color(seen_from_side(tab, 0.15, 0.6), sheet_color)
   expect not is_color(seen_from_side(tab, 0.0, 0.6), sheet_color)
   expect not is_shoe_in_place(tab) and tab.value("Distance") == "1.9"
+}
+
+test "a finger that scrolls over the side view leaves the figure where it is" {
+  tab = walk_in()
+  tab.resize(390, 1000)
+  (across, down) = on_side(tab, each(1.0, 2.2), 1.5)
+  tab.finger_down(side_canvas(), across, down)
+  tab.finger_move(side_canvas(), across, down - 120.0)
+  tab.finger_up()
+  expect tab.value("Distance") == "1.9"
 }
