@@ -7,7 +7,7 @@ const finest = 640.0
 // In milliseconds. It's a little more than a frame of a 60 Hz screen.
 const late_frame = 24.0
 
-pub type Detail { level: F64 = 440.0 }
+pub type Detail { level: F64 = 400.0 }
 
 pub fn Detail.new() -> Detail { Detail {} }
 
