@@ -82,3 +82,14 @@ test "two fingers hold two dents, and are lifted one at a time" {
   expect is_color(seen_from_side(tab, -0.14, 0.6), 0xdfe6f5)
   expect is_color(seen_from_side(tab, 0.0, 1.8), 0xdfe6f5)
 }
+
+test "leaving the tab lets go of the mirror" {
+  tab = walk_in()
+  press_mirror(tab, 0.0, 1.0)
+  wait(3s)
+  tab.hide()
+  tab.show()
+  point_at_mirror(tab, 0.0, 1.1)
+  wait(15s)
+  expect is_shoe_in_place(tab)
+}
