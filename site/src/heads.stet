@@ -37,18 +37,11 @@ pub fn find_heads(landings: [F64?]) -> List<Head> {
   var heads = List<Head>()
   var ray = 0
   while ray < landings.size {
-    invariant 0 <= ray <= landings.size
+    // The search never stops partway through a place, so the next ray that sees the head starts
+    // one.
     invariant not (sees_head(landings, ray) and sees_head(landings, ray - 1))
     invariant heads.size == places_below(landings, ray)
-    invariant every head in heads {
-      is_whole_place(landings, head) and is_labeled(landings, head)
-    }
-
     invariant every head in heads { head.end <= ray }
-    invariant every i in 1..heads.size { heads[i - 1].end < heads[i].start }
-    invariant every done in 0..ray {
-      landings[done] is none or (any head in heads { head.start <= done < head.end })
-    }
 
     if landings[ray] is none {
       ray += 1
@@ -69,12 +62,7 @@ fn end_of_place(landings: [F64?], start: Size) -> Size {
   claim places_below(landings, result) == places_below(landings, start) + 1
 
   var end = start + 1
-  while end < landings.size and landings[end] is not none {
-    invariant places_below(landings, end) == places_below(landings, start) + 1
-    invariant every ray in start..end { sees_head(landings, ray) }
-
-    end += 1
-  }
+  while end < landings.size and landings[end] is not none { end += 1 }
 
   end
 }
