@@ -1,5 +1,7 @@
 import test_tabs { BrowserTab, becomes_true, css, wait }
-import ./visitor { is_shoe_in_place, is_wobbling, listed_heads, press_mirror, walk_in }
+import ./visitor {
+  is_shoe_in_place, is_wobbling, listed_heads, point_at_mirror, press_mirror, walk_in,
+}
 
 with test_tabs
 
@@ -7,6 +9,9 @@ fn freeze_three_heads(tab: BrowserTab) {
   press_mirror(tab, 0.0, 1.2)
   wait(6s)
   tab.press_in("Freeze", "enter")
+
+  // No hand is steady enough to let go without moving.
+  point_at_mirror(tab, 0.01, 1.21)
   tab.pointer_up()
 }
 

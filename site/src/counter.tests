@@ -47,6 +47,14 @@ test "the heads that are listed are the heads that are painted, the same way up"
   tab.click("Freeze")
   expect listed_heads(tab) == ["upright", "inverted", "upright"]
   expect landmarks(tab) == ["hair", "nose", "shirt", "nose", "hair", "nose", "shirt"]
+
+  // Each tag is level with a face of its own, which has bare skin beside the eye.
+  canvas = tab.bounding_box(mirror_canvas())
+  levels = tab.bounding_boxes(css(".tag")).map(tag => tag.y + tag.height / 2.0 - canvas.y)
+  expect levels.size == 3 and levels[0] + 50.0 < levels[1] and levels[1] + 50.0 < levels[2]
+  for level in levels {
+    expect is_color(tab.color_at(mirror_canvas(), on_mirror(tab, 0.09, 1.0).0, level), 0xeeb080)
+  }
 }
 
 test "a pair that's about to merge is one folded head" {

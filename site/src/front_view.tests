@@ -1,6 +1,6 @@
 import test_tabs { wait }
 import ./visitor {
-  is_color, is_shoe_in_place, mirror_canvas, on_mirror, point_at_mirror, press_mirror,
+  is_color, is_shoe_in_place, mirror_canvas, on_mirror, point_at_mirror, press_mirror, seen_at,
   seen_from_side, walk_in,
 }
 
@@ -92,4 +92,16 @@ test "leaving the tab lets go of the mirror" {
   point_at_mirror(tab, 0.0, 1.1)
   wait(15s)
   expect is_shoe_in_place(tab)
+}
+
+// The pulled side faces back toward the middle of the room, which is where the eye is.
+test "the face slides toward an edge that's pulled, and away from one that's pressed" {
+  (tool, rightward) = each(("Pull", 1.0), ("Press", -1.0))
+  tab = walk_in()
+  for choice in ["At ease", "Martian", tool] { tab.click(choice) }
+  press_mirror(tab, 0.6, 1.4)
+  wait(8s)
+  across = List.filled_by(51, i => F64(i - 25) * 0.02)
+  face = across.filter(x => is_color(seen_at(tab, x, 1.4), 0x9be04f, within: 30))
+  expect not face.is_empty() and rightward * face.sum() / F64(face.size) > 0.05
 }

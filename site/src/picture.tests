@@ -54,3 +54,10 @@ test "the picture shows the head on the center line just where the counter finds
     if heads.any(found => found.start + 2 <= ray < found.end - 2) { expect is_green }
   }
 }
+
+// From 2.5 meters away, a sheet that's 0.25 nearer looks 1.33 meters wide and not 1.2.
+test "a sheet that swings toward the viewer looks wider" {
+  nearer = Scene { surface: Surface.shaped((_, _) => 0.25), distance: 2.0 }
+  pixels = trace_picture(nearer, Cutout([]), 160)
+  expect pixels[4 * (70 + 66) + 3] == 255 and pixels[4 * (70 + 68) + 3] == 0
+}

@@ -55,3 +55,16 @@ test "a finger that scrolls over the side view leaves the figure where it is" {
   tab.finger_up()
   expect tab.value("Distance") == "1.9"
 }
+
+test "the part that shows an inverted head is lit in the other color" {
+  tab = walk_in()
+  tab.click("Upside down")
+  wait(10s)
+  expect is_color(seen_from_side(tab, -0.143, 1.2), 0xff9ad5)
+}
+
+// It meets the mirror at a height of 0.52, and falls 0.88 meters in every 1.9.
+test "a low ray is drawn on its way from a flat mirror to the floor" {
+  tab = walk_in()
+  expect seen_from_side(tab, 0.56, 0.262).r > 120 and seen_from_side(tab, 0.56, 0.3).r < 60
+}
