@@ -39,7 +39,13 @@ main {
   background: none;
 }
 
-main > header { grid-area: header; display: flex; flex-wrap: wrap; gap: 0 16px; align-items: baseline; }
+main > header {
+  grid-area: header;
+  display: flex;
+  flex-wrap: wrap;
+  gap: 0 16px;
+  align-items: baseline;
+}
 main > header p, .hint { margin: 0; color: var(--faint); }
 h1 { margin: 0; font-size: 1.85rem; color: var(--gold); text-shadow: 0 2px 0 #8a2346; }
 
@@ -56,10 +62,23 @@ canvas { display: block; width: 100%; user-select: none; }
 #side { touch-action: pan-y; }
 
 /* The mirror is as large as it can be while its tools stay on the screen. */
-.stage { position: sticky; top: 8px; grid-area: stage; display: grid; gap: 8px; width: clamp(340px, (100dvh - 150px) * 0.94, 100vw - 630px); }
+.stage {
+  position: sticky;
+  top: 8px;
+  grid-area: stage;
+  display: grid;
+  gap: 8px;
+  width: clamp(340px, (100dvh - 150px) * 0.94, 100vw - 630px);
+}
 .booth { position: relative; overflow: hidden; border-radius: 14px; box-shadow: 0 10px 40px #0008; }
 .booth canvas { cursor: pointer; }
-.toolbar { display: flex; flex-wrap: wrap; gap: 6px; justify-content: center; container-type: inline-size; }
+.toolbar {
+  display: flex;
+  flex-wrap: wrap;
+  gap: 6px;
+  justify-content: center;
+  container-type: inline-size;
+}
 
 @container (width < 550px) {
   .toolbar button { padding-inline: 9px; }
@@ -69,16 +88,32 @@ canvas { display: block; width: 100%; user-select: none; }
 .hint { font-size: 0.9rem; text-align: center; }
 
 .science { grid-area: science; display: grid; gap: 10px; }
-.panel { display: grid; gap: 8px; padding: 12px 14px; background: var(--panel); border-radius: 14px; }
+.panel {
+  display: grid;
+  gap: 8px;
+  padding: 12px 14px;
+  background: var(--panel);
+  border-radius: 14px;
+}
 .panel h2 { margin: 0; font-size: 1.05rem; color: var(--gold); }
 .panel header { display: flex; align-items: center; justify-content: space-between; }
 .panel p { margin: 0; }
 #side { border-radius: 8px; cursor: ew-resize; }
 .note { font-size: 0.85rem; color: var(--faint); }
 
-.slider { display: grid; grid-template-columns: 4.6rem 1fr 4.4rem; gap: 8px; align-items: center; margin: 0; }
+.slider {
+  display: grid;
+  grid-template-columns: 4.6rem 1fr 4.4rem;
+  gap: 8px;
+  align-items: center;
+  margin: 0;
+}
 .slider input { width: 100%; min-width: 0; margin: 0; accent-color: var(--gold); }
-.slider span:last-child { font-variant-numeric: tabular-nums; text-align: right; color: var(--faint); }
+.slider span:last-child {
+  font-variant-numeric: tabular-nums;
+  text-align: right;
+  color: var(--faint);
+}
 
 button.primary { color: #fff; background: #cf2a5b; border-color: #cf2a5b; }
 button.primary:hover { background: #b81f4d; }
@@ -89,7 +124,17 @@ button.freeze[aria-pressed="true"] { color: var(--night); background: #b5e6ff; }
 .tricks button[aria-pressed="true"] { color: var(--night); background: var(--gold); }
 
 /* The keyboard's hand shows only while the keyboard is in use. */
-.fingertip { position: absolute; display: none; width: 34px; height: 34px; border: 3px solid #fff; border-radius: 50%; box-shadow: 0 0 0 2px var(--night); translate: -50% -50%; pointer-events: none; }
+.fingertip {
+  position: absolute;
+  display: none;
+  width: 34px;
+  height: 34px;
+  border: 3px solid #fff;
+  border-radius: 50%;
+  box-shadow: 0 0 0 2px var(--night);
+  translate: -50% -50%;
+  pointer-events: none;
+}
 #mirror:focus-visible { outline: 3px solid var(--gold); outline-offset: -3px; }
 #mirror:focus-visible + .fingertip { display: block; }
 
@@ -98,12 +143,20 @@ dialog { color: var(--cream); background: var(--panel); }
 dialog h2 { color: var(--gold); }
 
 @media (width < 1100px) {
-  main { grid-template: "header header" "stage science" "wardrobe wardrobe" / auto minmax(310px, 30rem); }
+  main {
+    grid-template: "header header" "stage science" "wardrobe wardrobe" / auto minmax(310px, 30rem);
+  }
   .stage { position: static; width: clamp(340px, (100dvh - 150px) * 0.94, 100vw - 380px); }
 }
 
 @media (width < 740px) {
-  main { display: flex; flex-direction: column; gap: 8px; align-items: stretch; padding: 8px 10px 16px; }
+  main {
+    display: flex;
+    flex-direction: column;
+    gap: 8px;
+    align-items: stretch;
+    padding: 8px 10px 16px;
+  }
   main > header p { display: none; }
   main > header { flex-wrap: nowrap; }
   h1 { font-size: 1.25rem; line-height: 1.1; }

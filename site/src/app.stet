@@ -1,11 +1,12 @@
+// The page's layout. The state is in funhouse.stet, and the rules start at scene.stet.
 import site
-import ./wardrobe { Wardrobe }
-import ./side_view { SideView }
 import ./controls { Actions, SyrupSlider, Tricks }
 import ./counter { Counter }
 import ./front_view { FrontView }
 import ./hand { Hint, Tools }
 import ./help { Help, obey_shortcut }
+import ./side_view { SideView }
+import ./wardrobe { Wardrobe }
 
 const config = site.Config { base: "./", wasm: ["site/src/picture"] }
 

@@ -1,4 +1,13 @@
-.eyelet { position: absolute; left: 0.6%; display: flex; flex-direction: row-reverse; gap: 2px; align-items: center; width: 22%; translate: 0 -50%; }
+.eyelet {
+  position: absolute;
+  left: 0.6%;
+  display: flex;
+  flex-direction: row-reverse;
+  gap: 2px;
+  align-items: center;
+  width: 22%;
+  translate: 0 -50%;
+}
 
 .eyelet button {
   display: grid;
@@ -16,6 +25,14 @@
 
 .eyelet button[aria-pressed="true"] { background: var(--gold); }
 
-.screw { display: grid; flex: 1; min-width: 0; padding: 1px 5px; text-align: center; background: #1b0d26dd; border-radius: 8px; }
+.screw {
+  display: grid;
+  flex: 1;
+  min-width: 0;
+  padding: 1px 5px;
+  text-align: center;
+  background: #1b0d26dd;
+  border-radius: 8px;
+}
 .screw small { font-size: 0.7rem; line-height: 1.2; white-space: nowrap; color: var(--cream); }
 .screw input { width: 100%; min-width: 0; height: 20px; min-height: 0; margin: 0; }

@@ -1,10 +1,10 @@
 // The buttons and the slider that act on the whole mirror.
 import icons { Icon }
-import ./tricks { Trick }
 import ./clamps { Clamps }
 import ./front_view
 import ./funhouse
 import ./mirror { Syrup }
+import ./tricks { Trick }
 
 table consistency(syrup: Syrup) -> Str {
   0       => "none"

@@ -17,7 +17,14 @@
 /* The height is fixed, so that nothing below it jumps about as heads come and go. */
 .counter { grid-template-columns: 5.4rem 1fr; gap: 14px; height: 8.6rem; }
 .counter > div { overflow-y: auto; }
-.counter ol { display: flex; flex-wrap: wrap; gap: 3px 4px; margin: 3px 0 0; padding: 0; list-style: none; }
+.counter ol {
+  display: flex;
+  flex-wrap: wrap;
+  gap: 3px 4px;
+  margin: 3px 0 0;
+  padding: 0;
+  list-style: none;
+}
 .counter li { margin: 0; line-height: 1.3; }
 .none { color: var(--faint); }
 
@@ -31,14 +38,30 @@
   border-radius: 12px;
 }
 
-.total strong { font: 700 3.4rem/1 var(--font-heading); font-variant-numeric: lining-nums; color: var(--cream); }
+.total strong {
+  font: 700 3.4rem/1 var(--font-heading);
+  font-variant-numeric: lining-nums;
+  color: var(--cream);
+}
 
 .tags { position: absolute; inset: 0; container-type: inline-size; pointer-events: none; }
 .center-line { position: absolute; left: 50%; translate: -50%; border-left: 2px dotted #fff6; }
 
 /* A thread runs from each tag toward its head, and fades before it gets to the face. */
-.tag { position: absolute; right: 0.6%; display: flex; align-items: center; width: 41%; translate: 0 -50%; }
-.tag::before { flex: 1; height: 2px; content: ""; background: linear-gradient(to right, transparent, var(--tone)); }
+.tag {
+  position: absolute;
+  right: 0.6%;
+  display: flex;
+  align-items: center;
+  width: 41%;
+  translate: 0 -50%;
+}
+.tag::before {
+  flex: 1;
+  height: 2px;
+  content: "";
+  background: linear-gradient(to right, transparent, var(--tone));
+}
 .tag.left { right: auto; left: 0.6%; flex-direction: row-reverse; }
 .tag.left::before { scale: -1 1; }
 

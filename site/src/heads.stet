@@ -37,8 +37,7 @@ pub fn find_heads(landings: [F64?]) -> List<Head> {
   var heads = List<Head>()
   var ray = 0
   while ray < landings.size {
-    // The search never stops partway through a place, so the next ray that sees the head starts
-    // one.
+    // The search never stops partway through a place.
     invariant not (sees_head(landings, ray) and sees_head(landings, ray - 1))
     invariant heads.size == places_below(landings, ray)
     invariant every head in heads { head.end <= ray }

@@ -26,7 +26,7 @@ const shake_depth = 0.055
 // At 0 the sheet hangs in air, and at 100 it moves ten times as slowly.
 pub type Syrup = Int where 0 <= it <= 100
 
-// A pointer's id, which tells one finger from another.
+// The id is that of a pointer, and tells one finger from another.
 pub data Hand { id: Int, grip: Grip, seconds_held: F64 = 0.0, is_lifted: Bool = false }
 
 pub type Mirror {

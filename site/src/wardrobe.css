@@ -1,4 +1,8 @@
-.wardrobe { grid-area: wardrobe; grid-template-columns: repeat(auto-fit, minmax(190px, 1fr)); gap: 9px 18px; }
+.wardrobe {
+  grid-area: wardrobe;
+  grid-template-columns: repeat(auto-fit, minmax(190px, 1fr));
+  gap: 9px 18px;
+}
 .wardrobe header { grid-column: 1 / -1; }
 
 .rack { display: grid; grid-template-columns: repeat(5, 1fr); gap: 3px 4px; }
