@@ -1,7 +1,7 @@
 // Counts the heads along the mirror's center line, and tells which way up each one is.
 //
-// It works from `landings`, which has an entry for each ray on that line, from the bottom of the
-// mirror to the top. That is the height at which the ray lands on the head, or none if it misses.
+// It works from `glimpses`, which has an entry for each ray on that line, from the bottom of the
+// mirror to the top. That is which way up the ray sees the head, or none if it doesn't see it.
 
 pub type Facing = upright | inverted
 
@@ -9,44 +9,38 @@ pub type Facing = upright | inverted
 // It's folded if the image turns over partway, as it does when a pair is about to split or merge.
 pub data Head { start: Size, end: Size, facing: Facing, is_folded: Bool }
 
-pub fn find_heads(landings: [F64?]) -> List<Head> {
+pub fn find_heads(glimpses: [Facing?]) -> List<Head> {
   // There are as many heads as there are rays that see the head just above one that doesn't.
-  claim result.size == places_below(landings, landings.size)
+  claim result.size == places_below(glimpses, glimpses.size)
 
   // Each head is a whole place, and is labeled from its own rays.
   claim every head in result {
-    is_whole_place(landings, head) and is_labeled(landings, head)
+    is_whole_place(glimpses, head) and is_labeled(glimpses, head)
   }
 
-  // A head whose rays all run one way is never called the opposite.
-  claim every head in result {
-    if head.facing == :inverted {
-      any ray in head.start + 1..head.end { lands_higher(landings, ray - 1, ray) }
-    } else {
-      head.end == head.start + 1
-        or (any ray in head.start + 1..head.end { not lands_higher(landings, ray - 1, ray) })
-    }
-  }
+  // However thin a head is, its label is never a guess: some ray of its own sees it that way up.
+  // And if any sees it the other way up, it's marked as folded.
+  claim every head in result { is_borne_out(glimpses, head) }
 
   // No head is counted twice, and no glimpse of one is left out.
   claim every i in 1..result.size { result[i - 1].end < result[i].start }
-  claim every ray in 0..landings.size {
-    landings[ray] is none or (any head in result { head.start <= ray < head.end })
+  claim every ray in 0..glimpses.size {
+    glimpses[ray] is none or (any head in result { head.start <= ray < head.end })
   }
 
   var heads = List<Head>()
   var ray = 0
-  while ray < landings.size {
+  while ray < glimpses.size {
     // The search never stops partway through a place.
-    invariant not (sees_head(landings, ray) and sees_head(landings, ray - 1))
-    invariant heads.size == places_below(landings, ray)
+    invariant not (sees_head(glimpses, ray) and sees_head(glimpses, ray - 1))
+    invariant heads.size == places_below(glimpses, ray)
     invariant every head in heads { head.end <= ray }
 
-    if landings[ray] is none {
+    if glimpses[ray] is none {
       ray += 1
     } else {
-      end = end_of_place(landings, ray)
-      heads.push(label(landings, ray, end))
+      end = end_of_place(glimpses, ray)
+      heads.push(label(glimpses, ray, end))
       ray = end
     }
   }
@@ -54,72 +48,74 @@ pub fn find_heads(landings: [F64?]) -> List<Head> {
   heads
 }
 
-fn end_of_place(landings: [F64?], start: Size) -> Size {
-  proved require starts_place(landings, start)
-  claim start < result <= landings.size and not sees_head(landings, result)
-  claim every ray in start..result { sees_head(landings, ray) }
-  claim places_below(landings, result) == places_below(landings, start) + 1
+fn end_of_place(glimpses: [Facing?], start: Size) -> Size {
+  proved require starts_place(glimpses, start)
+  claim start < result <= glimpses.size and not sees_head(glimpses, result)
+  claim every ray in start..result { sees_head(glimpses, ray) }
+  claim places_below(glimpses, result) == places_below(glimpses, start) + 1
 
   var end = start + 1
-  while end < landings.size and landings[end] is not none { end += 1 }
+  while end < glimpses.size and glimpses[end] is not none { end += 1 }
 
   end
 }
 
-// A head is upright where looking higher up the mirror finds a higher part of it. A folded one is
-// labeled by the way that most of its rays run, and a tie counts as upright.
-fn label(landings: [F64?], start: Size, end: Size) -> Head {
-  proved require start < end <= landings.size
-  claim result.start == start and result.end == end and is_labeled(landings, result)
+// A folded head is labeled as most of its rays see it, and a tie counts as upright.
+fn label(glimpses: [Facing?], start: Size, end: Size) -> Head {
+  proved require start < end and (every ray in start..end { sees_head(glimpses, ray) })
+  claim result.start == start and result.end == end
+  claim is_labeled(glimpses, result) and is_borne_out(glimpses, result)
 
-  var rises = 0, falls = 0
-  for ray in start + 1..end {
-    invariant rises == rises_in(landings, start, ray) and falls == falls_in(landings, start, ray)
+  var upright = 0, inverted = 0
+  for ray in start..end {
+    invariant upright == rays_that_see(glimpses, start, ray, :upright)
+    invariant inverted == rays_that_see(glimpses, start, ray, :inverted)
+    invariant (upright > 0) == (any below in start..ray { sees(glimpses, below, :upright) })
+    invariant (inverted > 0) == (any below in start..ray { sees(glimpses, below, :inverted) })
 
-    (some(below), some(above)) = (landings[ray - 1], landings[ray]) else continue
-    if above > below { rises += 1 }
-    if above < below { falls += 1 }
+    if glimpses[ray] is some(:upright) { upright += 1 }
+    if glimpses[ray] is some(:inverted) { inverted += 1 }
   }
 
-  facing: Facing = if falls > rises { :inverted } else { :upright }
-  Head { start, end, facing, is_folded: rises > 0 and falls > 0 }
+  facing: Facing = if inverted > upright { :inverted } else { :upright }
+  Head { start, end, facing, is_folded: upright > 0 and inverted > 0 }
 }
 
-spec fn places_below(landings: [F64?], end: Int) -> Int {
-  range_list(0, end).count(ray => starts_place(landings, ray))
+spec fn places_below(glimpses: [Facing?], end: Int) -> Int {
+  range_list(0, end).count(ray => starts_place(glimpses, ray))
 }
 
-spec fn starts_place(landings: [F64?], ray: Int) -> Bool {
-  sees_head(landings, ray) and not sees_head(landings, ray - 1)
+spec fn starts_place(glimpses: [Facing?], ray: Int) -> Bool {
+  sees_head(glimpses, ray) and not sees_head(glimpses, ray - 1)
 }
 
-spec fn sees_head(landings: [F64?], ray: Int) -> Bool {
-  0 <= ray < landings.size and landings[ray] is not none
+spec fn sees_head(glimpses: [Facing?], ray: Int) -> Bool {
+  0 <= ray < glimpses.size and glimpses[ray] is not none
 }
 
-spec fn is_whole_place(landings: [F64?], head: Head) -> Bool {
-  head.start < head.end <= landings.size
-    and (every ray in head.start..head.end { sees_head(landings, ray) })
-    and not sees_head(landings, head.start - 1)
-    and not sees_head(landings, head.end)
+spec fn is_whole_place(glimpses: [Facing?], head: Head) -> Bool {
+  head.start < head.end <= glimpses.size
+    and (every ray in head.start..head.end { sees_head(glimpses, ray) })
+    and not sees_head(glimpses, head.start - 1)
+    and not sees_head(glimpses, head.end)
 }
 
-spec fn is_labeled(landings: [F64?], head: Head) -> Bool {
-  rises = rises_in(landings, head.start, head.end)
-  falls = falls_in(landings, head.start, head.end)
-  (head.facing == :inverted) == (falls > rises) and head.is_folded == (rises > 0 and falls > 0)
+spec fn is_labeled(glimpses: [Facing?], head: Head) -> Bool {
+  upright = rays_that_see(glimpses, head.start, head.end, :upright)
+  inverted = rays_that_see(glimpses, head.start, head.end, :inverted)
+  (head.facing == :inverted) == (inverted > upright)
+    and head.is_folded == (upright > 0 and inverted > 0)
 }
 
-spec fn rises_in(landings: [F64?], start: Int, end: Int) -> Int {
-  range_list(start + 1, end).count(ray => lands_higher(landings, ray, ray - 1))
+spec fn rays_that_see(glimpses: [Facing?], start: Int, end: Int, facing: Facing) -> Int {
+  range_list(start, end).count(ray => sees(glimpses, ray, facing))
 }
 
-spec fn falls_in(landings: [F64?], start: Int, end: Int) -> Int {
-  range_list(start + 1, end).count(ray => lands_higher(landings, ray - 1, ray))
+spec fn is_borne_out(glimpses: [Facing?], head: Head) -> Bool {
+  (any ray in head.start..head.end { sees(glimpses, ray, head.facing) })
+    and (head.is_folded or (every ray in head.start..head.end { sees(glimpses, ray, head.facing) }))
 }
 
-spec fn lands_higher(landings: [F64?], ray: Int, other: Int) -> Bool {
-  sees_head(landings, ray)
-    and sees_head(landings, other)
-    and (landings[ray] else 0.0) > (landings[other] else 0.0)
+spec fn sees(glimpses: [Facing?], ray: Int, facing: Facing) -> Bool {
+  sees_head(glimpses, ray) and glimpses[ray] == facing
 }

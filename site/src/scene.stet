@@ -1,6 +1,6 @@
 // Follows a ray from the figure's eye, off the mirror and into the room. The picture, the side view
 // and the head counter all get their rays here.
-import ./heads { Head, find_heads }
+import ./heads { Facing, Head, find_heads }
 import ./optics { Ray, reflect }
 import ./room { Landing }
 import ./surface { Strip, Surface }
@@ -21,6 +21,10 @@ pub type Distance = F64 where nearest <= it <= furthest
 // They're 2 millimeters apart on the mirror, which is less than a pixel of the picture.
 pub const center_ray_count = 800
 
+// A sharp bend can squeeze a whole head between a ray's neighbors, so they can't tell which way up
+// it is. A ray that finds the head has a twin for that, which meets the mirror this much higher.
+const twin_gap = 1e-6
+
 pub data Scene { surface: Surface, distance: Distance }
 
 // What becomes of one ray. `crossing` is where it passes the figure's plane, if it gets that far.
@@ -38,6 +42,11 @@ pub fn Scene.look(self, strip: Strip, x: F64) -> Sight {
 
 fn Scene.crossing(self, ray: Ray, landing: Landing) -> Point? {
   if landing.at.z <= @distance { return none }
+  @at_figure(ray)
+}
+
+// Where a ray would pass the figure's plane, if no wall were in its way.
+fn Scene.at_figure(self, ray: Ray) -> Point {
   at = ray.at((@distance - ray.origin.z) / ray.direction.z)
   Point { x: at.x, y: at.y }
 }
@@ -51,14 +60,20 @@ pub fn center_ray_y(ray: Int) -> F64 {
 
 // From the bottom of the mirror to the top.
 pub fn Scene.heads(self) -> List<Head> {
-  find_heads(List.filled_by(center_ray_count, ray => @look_at_center(center_ray_y(ray)).on_head()))
+  find_heads(List.filled_by(center_ray_count, ray => @glimpse(center_ray_y(ray))))
 }
 
-// The height at which the ray lands on the head, if it does.
-fn Sight.on_head(self) -> F64? {
-  at = try @crossing
-  from_eye = Point { x: at.x / head_half_width, y: (at.y - eye_height) / head_half_height }
-  if from_eye.length() <= 1.0 { at.y } else { none }
+// Which way up the head is seen at a height on the center line, if it's seen there. It's inverted
+// if looking a little higher in the mirror finds a lower part of it.
+fn Scene.glimpse(self, y: F64) -> Facing? {
+  at = try @look_at_center(y).crossing
+  if not is_on_head(at) { return none }
+  twin = @look_at_center(y + twin_gap).reflected
+  if @at_figure(twin).y < at.y { :inverted } else { :upright }
+}
+
+fn is_on_head(at: Point) -> Bool {
+  Point { x: at.x / head_half_width, y: (at.y - eye_height) / head_half_height }.length() <= 1.0
 }
 
 // How high up the mirror the middle of a head is seen.

@@ -1,5 +1,6 @@
 import math { tau }
-import ./heads { Facing }
+import ./clamps { Clamps, Setting, eyelet_count }
+import ./mirror { Mirror }
 
 fn facings(scene: Scene) -> List<Facing> { scene.heads().map(head => head.facing) }
 
@@ -60,4 +61,17 @@ test "a head that's thrown to one side of the center line isn't counted" {
 test "a ray that leaves the mirror backward never reaches the figure" {
   steep = Scene { surface: Surface.shaped((_, y) => 2.0 * (y - eye_height)), distance: 2.0 }
   expect steep.look_at_center(eye_height).crossing is none
+}
+
+fn clamped(settings: [Setting?; eyelet_count], distance: Distance) -> Scene {
+  var mirror = Mirror()
+  mirror.set_clamps(Clamps { settings })
+  mirror.advance(30.0)
+  Scene { surface: mirror.surface(), distance }
+}
+
+test "heads that are one ray thin are upright on the ridges, and inverted in the hollows" {
+  zigzag = clamped([15, -15, 15, -15, 15, -15, 15], 2.7)
+  expect zigzag.heads().count(head => head.end == head.start + 1) == 5
+  expect facings(zigzag) == [:inverted, :upright, :inverted, :upright, :inverted, :upright]
 }
