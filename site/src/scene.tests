@@ -1,6 +1,5 @@
 import math { tau }
-import ./clamps { Clamps, Setting, eyelet_count }
-import ./mirror { Mirror }
+import ./reference { Place, clamped, manhandled, places_seen, point_seen }
 
 fn facings(scene: Scene) -> List<Facing> { scene.heads().map(head => head.facing) }
 
@@ -63,15 +62,60 @@ test "a ray that leaves the mirror backward never reaches the figure" {
   expect steep.look_at_center(eye_height).crossing is none
 }
 
-fn clamped(settings: [Setting?; eyelet_count], distance: Distance) -> Scene {
-  var mirror = Mirror()
-  mirror.set_clamps(Clamps { settings })
-  mirror.advance(30.0)
-  Scene { surface: mirror.surface(), distance }
-}
-
 test "heads that are one ray thin are upright on the ridges, and inverted in the hollows" {
   zigzag = clamped([15, -15, 15, -15, 15, -15, 15], 2.7)
   expect zigzag.heads().count(head => head.end == head.start + 1) == 5
   expect facings(zigzag) == [:inverted, :upright, :inverted, :upright, :inverted, :upright]
+}
+
+fn has_ray_in(place: Place, start: Int, end: Int) -> Bool {
+  any ray in start..end {
+    place.bottom - 1e-9 <= 0.401 + 0.002 * F64(ray) <= place.top + 1e-9
+  }
+}
+
+fn expect_heads_of_finer_rays(scene: Scene) {
+  (heads, places) = (scene.heads(), places_seen(scene.surface, scene.distance))
+  for ray in 0..800 {
+    is_counted = heads.any(head => head.start <= ray < head.end)
+    expect is_counted == places.any(place => has_ray_in(place, ray, ray + 1))
+  }
+
+  for head in heads {
+    own = places.filter(place => has_ray_in(place, head.start, head.end))
+    (rises, falls) = (own.sum(place => place.rises), own.sum(place => place.falls))
+    if falls == 0 { expect head.facing == :upright and not head.is_folded }
+    if rises == 0 { expect head.facing == :inverted and not head.is_folded }
+
+    // Sixteen of the finer rays are two of the counter's.
+    if min(rises, falls) > 16 { expect head.is_folded }
+    if (rises - falls).abs() > 16 { expect (head.facing == :inverted) == (falls > rises) }
+  }
+}
+
+test "on the sharpest zigzags, the heads are those that finer rays find, the same way up" {
+  out = each(15, -15)
+  scene = clamped([out, -out, out, -out, out, -out, out], each(1.0, 1.9, 2.7))
+  expect_heads_of_finer_rays(scene)
+  expect scene.heads().size == places_seen(scene.surface, scene.distance).size
+}
+
+test "on a manhandled sheet, the heads are those that finer rays find, the same way up" {
+  expect_heads_of_finer_rays(manhandled(each(1..=150)))
+}
+
+test "all over a manhandled sheet, a ray finds the point that the reference does" {
+  scene = manhandled(each(1..=10))
+  for row in 0..=80 {
+    for column in -6..=6 {
+      (x, y) = (0.1 * F64(column), 0.4 + 0.02 * F64(row))
+      found = scene.look(scene.surface.strip(y), x).crossing
+      expected = point_seen(scene.surface, scene.distance, x, y)
+      if expected is some(at) and at.x.abs() < 1.4 and 0.0 < at.y < 2.45 {
+        expect found is some(near) and (near - at).length() < 1e-5
+      } else {
+        expect found is none
+      }
+    }
+  }
 }

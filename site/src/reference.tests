@@ -1,0 +1,81 @@
+// A slow, plain account of what a mirror shows, for tests to compare the page with. It's told only
+// the sheet's depth, and has its own numbers and its own way to bounce a ray.
+import random
+import ./clamps { Clamps, Setting, eyelet_count }
+import ./mirror { Mirror, both_hands, palm }
+import ./scene { Distance, Scene }
+import ./surface { Surface }
+import ./vector { Point, Vector }
+
+fn unit(vector: Vector) -> Vector { vector / vector.dot(vector).sqrt() }
+
+// Where the eye's ray to a point of the mirror passes the figure's plane, if there were no walls.
+pub fn point_seen(shape: Surface, distance: F64, x: F64, y: F64) -> Point? {
+  step = 1e-6
+  normal = unit(Vector {
+    x: shape.depth_at(x - step, y) - shape.depth_at(x + step, y),
+    y: shape.depth_at(x, y - step) - shape.depth_at(x, y + step),
+    z: 2.0 * step,
+  })
+
+  // The ray carries on as if it came from the eye's image, behind the mirror.
+  (spot, eye) = (Vector { x, y, z: shape.depth_at(x, y) }, Vector { y: 1.4, z: distance })
+  image = eye - normal * (2.0 * normal.dot(eye - spot))
+  if image.z >= spot.z { return none }
+  at = image + (spot - image) * ((distance - image.z) / (spot.z - image.z))
+  Point { x: at.x, y: at.y }
+}
+
+// A stretch of the center line where the head is seen. Going up it ray by ray, `rises` counts the
+// rays that find a higher part of the head than the last did, and `falls` counts the rest.
+pub data Place { bottom: F64, top: F64, rises: Int = 0, falls: Int = 0 }
+
+// From the bottom up, by rays that are eight times as close together as the counter's.
+pub fn places_seen(shape: Surface, distance: F64) -> List<Place> {
+  var places = List<Place>(), below: F64? = none
+  for ray in 0..=6400 {
+    y = 0.4 + F64(ray) * 0.00025
+    height = height_on_head(point_seen(shape, distance, 0.0, y))
+    match (below, height) {
+      (none, some(_)) => places.push(Place { bottom: y, top: y })
+      (some(before), some(now)) => {
+        edit place = places[places.size - 1]
+        place.top = y
+        if now > before { place.rises += 1 } else { place.falls += 1 }
+      }
+      else => {}
+    }
+
+    below = height
+  }
+
+  places
+}
+
+fn height_on_head(seen: Point?) -> F64? {
+  at = try seen
+  if (at.x / 0.235).hypot((at.y - 1.4) / 0.22) <= 1.0 { at.y } else { none }
+}
+
+pub fn clamped(settings: [Setting?; eyelet_count], distance: Distance) -> Scene {
+  var mirror = Mirror()
+  mirror.set_clamps(Clamps { settings })
+  mirror.advance(30.0)
+  Scene { surface: mirror.surface(), distance }
+}
+
+// A sheet that's caught in mid-wobble, as clamps, hands and a shake fight over it.
+pub fn manhandled(seed: Int) -> Scene {
+  var dice = random.new(seed), mirror = Mirror(), clamps = Clamps {}
+  for edit setting in clamps.settings { setting = [none, none, -15, 15, -10, 4][dice.below(6)] }
+  mirror.set_clamps(clamps)
+  mirror.shake()
+  for id in 0..dice.below(4) {
+    at = Point { x: dice.float() - 0.5, y: 0.4 + 1.6 * dice.float() }
+    depth = [-0.14, 0.14][dice.below(2)]
+    mirror.hold(id, if id == 1 { both_hands(at.y, 2.0 * depth) } else { palm(at, depth) })
+  }
+
+  mirror.advance(dice.float())
+  Scene { surface: mirror.surface(), distance: [1.0, 1.5, 2.1, 2.7][dice.below(4)] }
+}
