@@ -68,7 +68,7 @@ fn paint_reflection(pen: Pen, scene: Scene, figure: Cutout, rows: Int) {
 }
 
 fn paint_rim(pen: Pen, rim: [Point]) {
-  draw_line(pen, rim, 0.03, "#2b1230")
+  draw_line(pen, rim, 2.0 * surface.rim_overlap, "#2b1230")
   draw_line(pen, rim, 0.02, "#b9c6de")
   draw_line(pen, rim, 0.007, "#ffffff")
 }

@@ -48,7 +48,10 @@ test "the picture shows the head on the center line just where the counter finds
   pixels = trace_picture(scene, head, rows)
   heads = scene.heads()
   expect heads.size > 1
-  for ray in 0..rows {
+
+  // The rim is painted over the first and last eight rays.
+  expect heads.all(found => 8 <= found.start and found.end <= rows - 8)
+  for ray in 8..rows - 8 {
     is_green = green_at(pixels, rows, columns_for(rows) / 2, rows - 1 - ray)
     if is_green { expect heads.any(found => found.start <= ray < found.end) }
     if heads.any(found => found.start + 2 <= ray < found.end - 2) { expect is_green }

@@ -30,11 +30,12 @@ pub fn point_seen(shape: Surface, distance: F64, x: F64, y: F64) -> Point? {
 // rays that find a higher part of the head than the last did, and `falls` counts the rest.
 pub data Place { bottom: F64, top: F64, rises: Int = 0, falls: Int = 0 }
 
-// From the bottom up, by rays that are eight times as close together as the counter's.
+// From the bottom up, by rays that are eight times as close together as the counter's. The rim
+// hides 16 millimeters at each end.
 pub fn places_seen(shape: Surface, distance: F64) -> List<Place> {
   var places = List<Place>(), below: F64? = none
-  for ray in 0..=6400 {
-    y = 0.4 + F64(ray) * 0.00025
+  for ray in 0..=6272 {
+    y = 0.416 + F64(ray) * 0.00025
     height = height_on_head(point_seen(shape, distance, 0.0, y))
     match (below, height) {
       (none, some(_)) => places.push(Place { bottom: y, top: y })

@@ -66,10 +66,15 @@ pub fn Scene.heads(self) -> List<Head> {
 // Which way up the head is seen at a height on the center line, if it's seen there. It's inverted
 // if looking a little higher in the mirror finds a lower part of it.
 fn Scene.glimpse(self, y: F64) -> Facing? {
+  if is_under_rim(y) { return none }
   at = try @look_at_center(y).crossing
   if not is_on_head(at) { return none }
   twin = @look_at_center(y + twin_gap).reflected
   if @at_figure(twin).y < at.y { :inverted } else { :upright }
+}
+
+fn is_under_rim(y: F64) -> Bool {
+  y < surface.bottom + surface.rim_overlap or y > surface.top - surface.rim_overlap
 }
 
 fn is_on_head(at: Point) -> Bool {

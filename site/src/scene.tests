@@ -119,3 +119,16 @@ test "all over a manhandled sheet, a ray finds the point that the reference does
     }
   }
 }
+
+// A flat mirror that's tilted so that the ray which meets it at `y` lands on the head at `height`.
+fn aimed(y: F64, height: F64) -> Scene {
+  tilt = ((eye_height - y).atan2(2.0) + (height - y).atan2(2.0)) / 2.0
+  Scene { surface: Surface.shaped((_, up) => (y - up) * tilt.tan()), distance: 2.0 }
+}
+
+test "a head is counted from the first ray that's clear of the rim" {
+  (chin, crown) = (1.18, 1.62)
+  expect aimed(1.984, chin).heads().is_empty() and aimed(0.416, crown).heads().is_empty()
+  expect aimed(1.982, chin).heads().map(head => (head.start, head.end)) == [(791, 792)]
+  expect aimed(0.418, crown).heads().map(head => (head.start, head.end)) == [(8, 9)]
+}

@@ -7,6 +7,10 @@ pub const bottom = 0.4
 pub const top = 2.0
 pub const height = top - bottom
 
+// The rim is wrapped around the sheet's edge, and hides this much of it. That's a whole number of
+// pixels, so none of the picture is half hidden.
+pub const rim_overlap = 0.016
+
 pub const columns = 7
 pub const rows = 33
 pub const node_count = columns * rows

@@ -1,0 +1,77 @@
+import test_tabs { BrowserTab, TestColor, becomes_true }
+import ./figure { figure }
+import ./mirror { Mirror }
+import ./outfit { Outfit }
+import ./tricks { Trick }
+import ./visitor { is_color, is_wobbling, listed_heads, mirror_canvas, on_mirror, walk_in }
+
+with test_tabs
+
+// The finished canvas's pixels for some rays of the center line, which count from the bottom.
+fn painted(tab: BrowserTab, start: Int, end: Int) -> List<TestColor> {
+  (across, hem) = on_mirror(tab, 0.001, 0.4)
+  gap = hem - on_mirror(tab, 0.001, 0.402).1
+  List.filled_by(
+    end - start,
+    i => tab.color_at(mirror_canvas(), across, hem - (F64(start + i) + 0.5) * gap),
+  )
+}
+
+fn let_rest(tab: BrowserTab) { expect becomes_true(30s, () => not is_wobbling(tab)) }
+
+// The center line runs between two of the canvas's columns, so each is half the picture's middle
+// column and half the next.
+fn traced(pixels: [u8], ray: Int) -> Int {
+  at = 4 * ((799 - ray) * 701 + 350)
+  parts = [0, 1, 2].map(part => (Int(pixels[at + part]) + pixels[at + 4 + part]) / 2)
+  (parts[0] << 16) | (parts[1] << 8) | parts[2]
+}
+
+test "at rest, the canvas shows each ray that the counter uses, and the rim hides all the rest" {
+  set_time_limit(120s)
+  tab = walk_in()
+  tab.click("Totem pole")
+  let_rest(tab)
+  tab.type("Syrup", "100")
+
+  var mirror = Mirror()
+  mirror.set_clamps(Trick.totem.clamps())
+  while not mirror.is_still { mirror.advance(0.25) }
+  scene = Scene { surface: mirror.surface(), distance: Trick.totem.distance }
+  pixels = picture.trace_picture(scene, Cutout(figure(Outfit {})), 800)
+  for ray, color in painted(tab, 0, 800) {
+    expect is_color(color, traced(pixels, ray), within: 3) == (8 <= ray < 792)
+  }
+}
+
+fn dress_as_martian_and_clamp(tab: BrowserTab, clamps: [(Str, Str)]) {
+  for choice in ["No hat", "Tuft", "Martian", "Clamp"] { tab.click(choice) }
+  for (height, depth) in clamps {
+    tab.click("Clamp at {height} m")
+    tab.type("Clamp at {height} m, depth", depth)
+  }
+
+  let_rest(tab)
+}
+
+fn shows_skin(tab: BrowserTab, start: Int, end: Int) -> Bool {
+  painted(tab, start, end).any(color => is_color(color, 0x9be04f))
+}
+
+test "a head isn't counted until it comes out from under the top rim" {
+  tab = walk_in()
+  dress_as_martian_and_clamp(tab, ["0.7", "0.9", "1.3", "1.7"].map(height => (height, "-10")))
+  tab.type("Distance", "1.8")
+  expect listed_heads(tab) == ["inverted", "upright"] and not shows_skin(tab, 760, 800)
+  tab.type("Distance", "1.7")
+  expect listed_heads(tab) == ["upright", "inverted", "upright"] and shows_skin(tab, 760, 800)
+}
+
+test "a head isn't counted until it comes out from under the bottom rim" {
+  tab = walk_in()
+  dress_as_martian_and_clamp(tab, [("0.5", "12"), ("0.7", "0")])
+  tab.type("Distance", "2.7")
+  expect listed_heads(tab) == ["upright", "inverted"] and not shows_skin(tab, 0, 20)
+  tab.type("Distance", "2.4")
+  expect listed_heads(tab) == ["upright", "inverted", "upright"] and shows_skin(tab, 0, 20)
+}
