@@ -23,13 +23,13 @@ pub fn reflect(incoming: Vector, slope: Slope) -> Vector {
   incoming - normal * (2.0 * incoming.dot(normal) / normal.dot(normal))
 }
 
-// The room is less than 5 meters each way, and a slope of 20 is 87 degrees.
+// The room is less than 5 meters each way, and a slope of 50 is nearly 89 degrees.
 spec fn is_ordinary(direction: Vector, slope: Slope) -> Bool {
   direction.x.abs() <= 5.0
     and direction.y.abs() <= 5.0
     and direction.z.abs() <= 5.0
-    and slope.across.abs() <= 20.0
-    and slope.up.abs() <= 20.0
+    and slope.across.abs() <= 50.0
+    and slope.up.abs() <= 50.0
 }
 
 spec fn across_mirror(direction: Vector, slope: Slope) -> F64 {

@@ -3,9 +3,16 @@ import ./reference { Place, clamped, manhandled, places_seen, point_seen }
 
 fn facings(scene: Scene) -> List<Facing> { scene.heads().map(head => head.facing) }
 
-// A trough or a ridge at eye level, which is hollow if its radius is positive.
-fn curved(radius: F64, distance: F64) -> Scene {
-  Scene { surface: Surface.shaped((_, y) => (y - eye_height).powi(2) / (2.0 * radius)), distance }
+// A trough or a ridge at eye level, which is hollow if its radius is positive. A deep trough has to
+// be set back, to stay within the sheet's swing.
+fn curved(radius: F64, distance: F64, set_back: F64 = 0.0) -> Scene {
+  shape = Surface.shaped((_, y) => (y - eye_height).powi(2) / (2.0 * radius) - set_back)
+  Scene { surface: shape, distance: distance - set_back }
+}
+
+// A slope that's at rest depth at `y`, and levels off at each end of the sheet's swing.
+fn ramp(y: F64, slope: F64) -> Surface {
+  Surface.shaped((_, up) => (slope * (up - y)).clamp(-surface.max_swing, surface.max_swing))
 }
 
 fn span(head: Head) -> F64 { center_ray_y(head.end) - center_ray_y(head.start) }
@@ -36,7 +43,7 @@ test "a hollow mirror turns the head over once the figure is beyond its center o
 // By the mirror equation, the head covers 0.22 / |1 - distance / radius| meters of the mirror.
 test "a curved mirror shows the head at the size that the mirror equation gives" {
   expect curved(-2.0, 2.0).heads().sum(span).is_near(0.11, 0.004)
-  expect curved(0.9, 2.7).heads().sum(span).is_near(0.11, 0.004)
+  expect curved(0.9, 2.7, set_back: 0.3).heads().sum(span).is_near(0.11, 0.004)
 }
 
 // The wave's slope reaches 0.63, and looking back at the eye takes 0.4 at most. So there's a head
@@ -58,7 +65,7 @@ test "a head that's thrown to one side of the center line isn't counted" {
 }
 
 test "a ray that leaves the mirror backward never reaches the figure" {
-  steep = Scene { surface: Surface.shaped((_, y) => 2.0 * (y - eye_height)), distance: 2.0 }
+  steep = Scene { surface: ramp(eye_height, 2.0), distance: 2.0 }
   expect steep.look_at_center(eye_height).crossing is none
 }
 
@@ -120,15 +127,16 @@ test "all over a manhandled sheet, a ray finds the point that the reference does
   }
 }
 
-// A flat mirror that's tilted so that the ray which meets it at `y` lands on the head at `height`.
-fn aimed(y: F64, height: F64) -> Scene {
+// The rays of each head near `y`, where a flat mirror is tilted so that the ray which meets it
+// there lands on the head at `height`.
+fn heads_aimed(y: F64, height: F64) -> List<(Size, Size)> {
   tilt = ((eye_height - y).atan2(2.0) + (height - y).atan2(2.0)) / 2.0
-  Scene { surface: Surface.shaped((_, up) => (y - up) * tilt.tan()), distance: 2.0 }
+  heads = Scene { surface: ramp(y, -tilt.tan()), distance: 2.0 }.heads()
+  heads.filter(head => middle_of(head).is_near(y, 0.5)).map(head => (head.start, head.end))
 }
 
 test "a head is counted from the first ray that's clear of the rim" {
   (chin, crown) = (1.18, 1.62)
-  expect aimed(1.984, chin).heads().is_empty() and aimed(0.416, crown).heads().is_empty()
-  expect aimed(1.982, chin).heads().map(head => (head.start, head.end)) == [(791, 792)]
-  expect aimed(0.418, crown).heads().map(head => (head.start, head.end)) == [(8, 9)]
+  expect heads_aimed(1.984, chin).is_empty() and heads_aimed(0.416, crown).is_empty()
+  expect heads_aimed(1.982, chin) == [(791, 792)] and heads_aimed(0.418, crown) == [(8, 9)]
 }

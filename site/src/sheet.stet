@@ -1,10 +1,9 @@
 // How the sheet moves. It hangs from a rod by its top row of nodes, and bends easily from top to
 // bottom, but is stiff from side to side.
-import ./surface { Surface, column_gap, columns, node_count, node_x, node_y, row_gap, rows }
+import ./surface {
+  Depth, Surface, column_gap, columns, max_swing, node_count, node_x, node_y, row_gap, rows,
+}
 import ./vector { Point }
-
-// No part of the sheet swings further than this, which keeps it clear of the wall and the figure.
-pub const max_swing = 0.35
 
 // Each of these is an acceleration, for a unit of whatever it resists.
 const gravity = 12.0
@@ -48,11 +47,19 @@ fn Sheet.move(edit self, forces: [F64], seconds: F64) {
     speed = @speeds[i] + forces[i] * seconds
     depth = @surface.depths[i] + speed * seconds
     @speeds[i] = if depth.abs() > max_swing { 0.0 } else { speed }
-    @surface.depths[i] = depth.clamp(-max_swing, max_swing)
+    @surface.depths[i] = stopped(depth)
 
     // A sheet that's at the end of a swing has no speed either, but it does have a force on it.
     if speed.abs() > 0.0005 or forces[i].abs() > 0.002 { @is_settled = false }
   }
+}
+
+// However hard the sheet is driven, it stops at the end of its swing.
+fn stopped(depth: F64) -> Depth {
+  require not depth.is_nan()
+  claim never panics
+
+  depth.clamp(-max_swing, max_swing)
 }
 
 fn Sheet.own_forces(self) -> List<F64> {

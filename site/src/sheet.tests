@@ -47,3 +47,11 @@ test "the sheet moves the same way at any frame rate" {
   for _ in 0..20 { jerky.advance(1.0 / 20.0, []) }
   for i, depth in smooth.surface.depths { expect depth.is_near(jerky.surface.depths[i], 0.001) }
 }
+
+test "a sheet that's dragged past the end of its swing stops there, and comes back" {
+  var sheet = Sheet()
+  sheet.advance(3.0, [palm(0.0, 0.6, each(-2.0, 2.0))])
+  expect sheet.widest_swing() == 0.35
+  sheet.advance(30.0, [])
+  expect sheet.is_settled and sheet.widest_swing() < 0.0005
+}

@@ -6,10 +6,10 @@ fn crumpled(seed: u8) -> Surface {
 }
 
 test "a tilted plane has the same slope everywhere, out to its edges" {
-  plane = Surface.shaped((x, y) => 0.1 * x - 0.25 * y)
+  plane = Surface.shaped((x, y) => 0.1 * x - 0.25 * (y - 1.2))
   (x, y) = (each(-0.6, -0.33, 0.0, 0.6), each(0.4, 0.41, 1.234, 2.0))
   patch = plane.strip(y).patch(x)
-  expect patch.depth.is_near(0.1 * x - 0.25 * y, 1e-9)
+  expect patch.depth.is_near(0.1 * x - 0.25 * (y - 1.2), 1e-9)
   expect patch.slope.across.is_near(0.1, 1e-9) and patch.slope.up.is_near(-0.25, 1e-9)
 }
 
