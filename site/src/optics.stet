@@ -11,16 +11,18 @@ pub fn Ray.at(self, travel: F64) -> Vector { @origin + @direction * travel }
 
 // The direction in which a ray leaves a mirror of this slope.
 pub fn reflect(incoming: Vector, slope: Slope) -> Vector {
-  // The angle out equals the angle in. That is, the ray goes on as it was along both of the
-  // mirror's tangents, and what was heading into the mirror now heads out of it.
-  claim if is_ordinary(incoming, slope) {
-    (across_mirror(result, slope) - across_mirror(incoming, slope)).abs() <= 1e-9
-      and (up_mirror(result, slope) - up_mirror(incoming, slope)).abs() <= 1e-9
-      and (out_of_mirror(result, slope) + out_of_mirror(incoming, slope)).abs() <= 1e-9
-  }
+  claim if is_ordinary(incoming, slope) { is_reflection(result, incoming, slope) }
 
   normal = Vector { x: -slope.across, y: -slope.up, z: 1.0 }
   incoming - normal * (2.0 * incoming.dot(normal) / normal.dot(normal))
+}
+
+// The angle out equals the angle in. That is, the ray goes on as it was along both of the mirror's
+// tangents, and what was heading into the mirror now heads out of it.
+pub spec fn is_reflection(outgoing: Vector, incoming: Vector, slope: Slope) -> Bool {
+  (across_mirror(outgoing, slope) - across_mirror(incoming, slope)).abs() <= 1e-9
+    and (up_mirror(outgoing, slope) - up_mirror(incoming, slope)).abs() <= 1e-9
+    and (out_of_mirror(outgoing, slope) + out_of_mirror(incoming, slope)).abs() <= 1e-9
 }
 
 // The room is less than 5 meters each way, and a slope of 50 is nearly 89 degrees.

@@ -19,6 +19,9 @@ pub fn columns_for(rows: Int) -> Int {
 
 // Red, green, blue and opacity for each pixel, from the top left. What's beside the sheet is clear.
 export fn trace_picture(scene: Scene, figure: Cutout, rows: Int) -> List<u8> {
+  // With fewer, a pixel at the side would reach too far past the sheet's edge.
+  require rows >= 160
+
   columns = columns_for(rows)
   pixel = surface.height / F64(rows)
   var pixels = List.filled(4 * columns * rows, u8(0))

@@ -1,9 +1,9 @@
 // Follows a ray from the figure's eye, off the mirror and into the room. The picture, the side view
 // and the head counter all get their rays here.
 import ./heads { Facing, Head, find_heads }
-import ./optics { Ray, reflect }
+import ./optics { Ray, is_reflection, reflect }
 import ./room { Landing }
-import ./surface { Strip, Surface }
+import ./surface { Strip, Surface, is_within_height, is_within_width }
 import ./vector { Point, Vector }
 
 // The figure is a flat cutout that faces the mirror. Its head is an oval with the eye in the
@@ -20,6 +20,7 @@ pub type Distance = F64 where nearest <= it <= furthest
 
 // They're 2 millimeters apart on the mirror, which is less than a pixel of the picture.
 pub const center_ray_count = 800
+pub type CenterRay = Int where 0 <= it < center_ray_count
 
 // A sharp bend can squeeze a whole head between a ray's neighbors, so they can't tell which way up
 // it is. A ray that finds the head has a twin for that, which meets the mirror this much higher.
@@ -32,12 +33,26 @@ pub data Sight { reflected: Ray, crossing: Point?, landing: Landing }
 
 pub fn Scene.eye(self) -> Vector { Vector { y: eye_height, z: @distance } }
 
+// A whole row of the picture shares a strip, which has to be cut from this scene's own surface.
 pub fn Scene.look(self, strip: Strip, x: F64) -> Sight {
+  proved require identical(strip, @surface.strip(strip.y))
+  proved require is_within_width(x) and is_within_height(strip.y)
+  claim @is_sight_of(result, x, strip.y)
+
   patch = strip.patch(x)
   origin = Vector { x, y: strip.y, z: patch.depth }
   reflected = Ray { origin, direction: reflect(origin - @eye(), patch.slope) }
   landing = room.land(reflected)
   Sight { reflected, crossing: @crossing(reflected, landing), landing }
+}
+
+// The ray goes from the eye to the surface at (x, y), and bounces off the slope of that very point.
+spec fn Scene.is_sight_of(self, sight: Sight, x: F64, y: F64) -> Bool {
+  patch = @surface.strip(y).patch(x)
+  (eye, spot) = (Vector { y: eye_height, z: @distance }, Vector { x, y, z: patch.depth })
+  sight.reflected.origin == spot
+    and is_reflection(sight.reflected.direction, spot - eye, patch.slope)
+    and identical(sight.landing, room.land(sight.reflected))
 }
 
 fn Scene.crossing(self, ray: Ray, landing: Landing) -> Point? {
@@ -51,10 +66,17 @@ fn Scene.at_figure(self, ray: Ray) -> Point {
   Point { x: at.x, y: at.y }
 }
 
-pub fn Scene.look_at_center(self, y: F64) -> Sight { @look(@surface.strip(y), 0.0) }
+pub fn Scene.look_at_center(self, y: F64) -> Sight {
+  proved require is_within_height(y)
+  claim @is_sight_of(result, 0.0, y)
+
+  @look(@surface.strip(y), 0.0)
+}
 
 // How high up the mirror a ray of the center line is.
-pub fn center_ray_y(ray: Int) -> F64 {
+pub fn center_ray_y(ray: CenterRay) -> F64 {
+  claim (result - (0.401 + 0.002 * F64(ray))).abs() <= 1e-12
+
   surface.bottom + (F64(ray) + 0.5) / F64(center_ray_count) * surface.height
 }
 
@@ -66,6 +88,8 @@ pub fn Scene.heads(self) -> List<Head> {
 // Which way up the head is seen at a height on the center line, if it's seen there. It's inverted
 // if looking a little higher in the mirror finds a lower part of it.
 fn Scene.glimpse(self, y: F64) -> Facing? {
+  proved require is_within_height(y)
+
   if is_under_rim(y) { return none }
   at = try @look_at_center(y).crossing
   if not is_on_head(at) { return none }
