@@ -100,7 +100,7 @@ spec fn is_whole_place(glimpses: [Facing?], head: Head) -> Bool {
     and not sees_head(glimpses, head.end)
 }
 
-spec fn is_labeled(glimpses: [Facing?], head: Head) -> Bool {
+pub spec fn is_labeled(glimpses: [Facing?], head: Head) -> Bool {
   upright = rays_that_see(glimpses, head.start, head.end, :upright)
   inverted = rays_that_see(glimpses, head.start, head.end, :inverted)
   (head.facing == :inverted) == (inverted > upright)

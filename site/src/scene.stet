@@ -1,6 +1,6 @@
 // Follows a ray from the figure's eye, off the mirror and into the room. The picture, the side view
 // and the head counter all get their rays here.
-import ./heads { Facing, Head, find_heads }
+import ./heads { Facing, Head, find_heads, is_labeled }
 import ./optics { Ray, is_reflection, reflect }
 import ./room { Landing }
 import ./surface { Strip, Surface, is_within_height, is_within_width }
@@ -82,14 +82,38 @@ pub fn center_ray_y(ray: CenterRay) -> F64 {
 
 // From the bottom of the mirror to the top.
 pub fn Scene.heads(self) -> List<Head> {
-  find_heads(List.filled_by(center_ray_count, ray => @glimpse(center_ray_y(ray))))
+  // There's one for each separate place where the center line's own rays see the head.
+  claim result.size == range_list(0, 800).count(ray => @sees_head(ray) and not @sees_head(ray - 1))
+  claim every i in 1..result.size { result[i - 1].end < result[i].start }
+  claim every ray in 0..800 {
+    @sees_head(ray) == (any head in result { head.start <= ray < head.end })
+  }
+
+  // Each is labeled by the way that most of its rays run.
+  claim every head in result { is_labeled(@center_line(), head) }
+
+  // A head that isn't marked as folded runs the way that it's labeled, at every one of its
+  // rays.
+  claim every head in result {
+    head.is_folded
+      or (every ray in head.start..head.end { @runs_down(ray) == (head.facing == :inverted) })
+  }
+
+  find_heads(@center_line())
 }
 
-// Which way up the head is seen at a height on the center line, if it's seen there. It's inverted
-// if looking a little higher in the mirror finds a lower part of it.
-fn Scene.glimpse(self, y: F64) -> Facing? {
-  proved require is_within_height(y)
+fn Scene.center_line(self) -> List<Facing?> {
+  // It has the center line's own rays, all of them and in order.
+  claim result.size == 800 and (every ray in 0..800 { result[ray] == @glimpse_of(ray) })
 
+  List.filled_by(center_ray_count, ray => @glimpse(ray))
+}
+
+// Which way up a ray of the center line sees the head, if it does.
+fn Scene.glimpse(self, ray: CenterRay) -> Facing? {
+  claim result == @glimpse_of(ray)
+
+  y = center_ray_y(ray)
   if is_under_rim(y) { return none }
   at = try @look_at_center(y).crossing
   if not is_on_head(at) { return none }
@@ -102,7 +126,35 @@ fn is_under_rim(y: F64) -> Bool {
 }
 
 fn is_on_head(at: Point) -> Bool {
+  // The face is an oval that's 47 centimeters wide, and runs from 1.18 to 1.62 meters up.
+  spec size = at.x * at.x / (0.235 * 0.235) + (at.y - 1.4) * (at.y - 1.4) / (0.22 * 0.22)
+  claim if at.x.abs() <= 5.0 and at.y.abs() <= 5.0 {
+    if result { size <= 1.000001 } else { size >= 0.999999 }
+  }
+
   Point { x: at.x / head_half_width, y: (at.y - eye_height) / head_half_height }.length() <= 1.0
+}
+
+spec fn Scene.glimpse_of(self, ray: Int) -> Facing? {
+  if not @sees_head(ray) { none } else if @runs_down(ray) { :inverted } else { :upright }
+}
+
+// The rim hides eight rays at each end.
+spec fn Scene.sees_head(self, ray: Int) -> Bool {
+  opaque
+  8 <= ray < 792 and @look_at_center(center_ray_y(ray)).crossing is some(at) and is_on_head(at)
+}
+
+// Looking a micrometer higher in the mirror finds a lower part of the figure.
+spec fn Scene.runs_down(self, ray: Int) -> Bool {
+  opaque
+  0 <= ray < 800 and @height_seen(center_ray_y(ray) + 1e-6) < @height_seen(center_ray_y(ray))
+}
+
+spec fn Scene.height_seen(self, y: F64) -> F64 {
+  require is_within_height(y)
+
+  @at_figure(@look_at_center(y).reflected).y
 }
 
 // How high up the mirror the middle of a head is seen.
