@@ -75,3 +75,18 @@ test "the counter says so when a sideways tilt throws the head off the center li
   expect tab.texts(role(:status)) == ["0 heads"] and tab.count(css(".tag")) == 0
   expect tab.is_visible("No ray on the dotted line finds your head.")
 }
+
+test "on a zigzag, the thin heads in the hollows are listed and tagged as inverted" {
+  tab = walk_in()
+  tab.click("Clamp")
+  for i, height in ["0.5", "0.7", "0.9", "1.1", "1.3", "1.5", "1.7"] {
+    tab.click("Clamp at {height} m")
+    tab.type("Clamp at {height} m, depth", if i % 2 == 0 { "15" } else { "-15" })
+  }
+
+  tab.type("Distance", "2.7")
+  wait(15s)
+  labels = List.filled_by(6, i => "{i + 1} {if i % 2 == 0 { "▲ upright" } else { "▼ inverted" }}")
+  expect tab.texts(role(:status)) == ["6 heads"]
+  expect tab.texts(css("#heads li")) == labels and tab.texts(css(".tag")) == labels
+}

@@ -1,4 +1,4 @@
-import test_tabs { BrowserTab, TestColor, becomes_true }
+import test_tabs { BrowserTab, TestColor, becomes_true, wait }
 import ./figure { figure }
 import ./mirror { Mirror }
 import ./outfit { Outfit }
@@ -19,12 +19,16 @@ fn painted(tab: BrowserTab, start: Int, end: Int) -> List<TestColor> {
 
 fn let_rest(tab: BrowserTab) { expect becomes_true(30s, () => not is_wobbling(tab)) }
 
-// The center line runs between two of the canvas's columns, so each is half the picture's middle
-// column and half the next.
-fn traced(pixels: [u8], ray: Int) -> Int {
-  at = 4 * ((799 - ray) * 701 + 350)
-  parts = [0, 1, 2].map(part => (Int(pixels[at + part]) + pixels[at + 4 + part]) / 2)
-  (parts[0] << 16) | (parts[1] << 8) | parts[2]
+// The colors that those rays are traced in. The center line runs between two of the canvas's
+// columns, so each is half the picture's middle column and half the next.
+fn traced(mirror: Mirror, distance: F64) -> List<Int> {
+  scene = Scene { surface: mirror.surface(), distance }
+  pixels = picture.trace_picture(scene, Cutout(figure(Outfit {})), 800)
+  List.filled_by(800, ray => {
+    at = 4 * ((799 - ray) * 701 + 350)
+    parts = [0, 1, 2].map(part => (Int(pixels[at + part]) + pixels[at + 4 + part]) / 2)
+    (parts[0] << 16) | (parts[1] << 8) | parts[2]
+  })
 }
 
 test "at rest, the canvas shows each ray that the counter uses, and the rim hides all the rest" {
@@ -37,11 +41,24 @@ test "at rest, the canvas shows each ray that the counter uses, and the rim hide
   var mirror = Mirror()
   mirror.set_clamps(Trick.totem.clamps())
   while not mirror.is_still { mirror.advance(0.25) }
-  scene = Scene { surface: mirror.surface(), distance: Trick.totem.distance }
-  pixels = picture.trace_picture(scene, Cutout(figure(Outfit {})), 800)
+  expected = traced(mirror, Trick.totem.distance)
   for ray, color in painted(tab, 0, 800) {
-    expect is_color(color, traced(pixels, ray), within: 3) == (8 <= ray < 792)
+    expect is_color(color, expected[ray], within: 3) == (8 <= ray < 792)
   }
+}
+
+test "a frozen mirror and a photo show that very moment, in full detail" {
+  set_time_limit(120s)
+  tab = walk_in()
+  tab.click("Shake")
+  wait(1s)
+  tab.click(each("Freeze", "Photo"))
+
+  var mirror = Mirror()
+  mirror.shake()
+  for _ in 0..4 { mirror.advance(0.25) }
+  expected = traced(mirror, 1.9)
+  for i, color in painted(tab, 400, 600) { expect is_color(color, expected[400 + i], within: 3) }
 }
 
 fn dress_as_martian_and_clamp(tab: BrowserTab, clamps: [(Str, Str)]) {

@@ -1,5 +1,6 @@
 import random
 import ./color { hex }
+import ./reference { manhandled, point_seen }
 import ./scene { center_ray_count, eye_height, head_half_height, head_half_width }
 import ./shapes { dot, oval }
 import ./surface { Surface }
@@ -63,4 +64,28 @@ test "a sheet that swings toward the viewer looks wider" {
   nearer = Scene { surface: Surface.shaped((_, _) => 0.25), distance: 2.0 }
   pixels = trace_picture(nearer, Cutout([]), 160)
   expect pixels[4 * (70 + 66) + 3] == 255 and pixels[4 * (70 + 68) + 3] == 0
+}
+
+// A disc's edge is softened over 3 centimeters at most, so a ray near it could go either way.
+test "each pixel of a manhandled sheet shows what the reference's ray finds" {
+  scene = manhandled(each(1..=8))
+  middle = Point { x: 0.2, y: 1.1 }
+  pixels = trace_picture(scene, Cutout([dot(middle.x, middle.y, 0.45, green).bare()]), 160)
+  var on_disc = 0
+  for row in 0..160 {
+    y = 1.995 - 0.01 * F64(row)
+    for column in 0..141 {
+      x = 0.01 * F64(column - 70) * (1.0 - scene.surface.depth_at(0.0, y) / 2.5)
+      if x.abs() > 0.6 { continue }
+      seen = point_seen(scene.surface, scene.distance, x, y)
+      off_middle = seen.map(at => (at - middle).length()) else 9.0
+      if not off_middle.is_near(0.45, 0.016) {
+        expect green_at(pixels, 160, column, row) == (off_middle < 0.45)
+      }
+
+      if off_middle < 0.4 { on_disc += 1 }
+    }
+  }
+
+  expect on_disc > 50
 }
