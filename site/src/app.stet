@@ -3,12 +3,16 @@ import site
 import ./controls { Actions, SyrupSlider, Tricks }
 import ./counter { Counter }
 import ./front_view { FrontView }
+import ./funhouse
 import ./hand { Hint, Tools }
 import ./help { Help, obey_shortcut }
 import ./side_view { SideView }
 import ./wardrobe { Wardrobe }
 
 const config = site.Config { base: "./", wasm: ["site/src/picture"] }
+
+// The outfit is all that's saved.
+claim never uses Storage.set except [funhouse.wear]
 
 view Page() {
   <main class="dark" on.keydown={obey_shortcut(event)}>

@@ -48,6 +48,16 @@ test "a frozen mirror keeps its shape, and still reflects the figure as it moves
   expect listed_heads(tab) == ["upright"]
 }
 
+test "dressing or moving the figure leaves a frozen mirror frozen" {
+  tab = walk_in()
+  freeze_three_heads(tab)
+  tab.click("Top hat")
+  tab.click("Surprise")
+  tab.type("Distance", "2")
+  wait(10s)
+  expect tab.attribute("Freeze", "aria-pressed") == "true" and listed_heads(tab).size == 3
+}
+
 test "touching, shaking or clamping a frozen mirror thaws it" {
   tab = walk_in()
   tab.click("Clamp")

@@ -94,6 +94,16 @@ test "in the thickest syrup, the same ripples take ten times as long" {
   expect in_syrup.depth(y).is_near(in_air.depth(y), 0.002)
 }
 
+test "while it's handled, the thickest syrup slows the sheet only about three times" {
+  var pressed = Mirror(), shaken = Mirror()
+  pressed.hold(1, palm(belly, -poke_depth))
+  pressed.advance(1.0, syrup: 100)
+  expect pressed.hands[0].seconds_held.is_near(0.316, 0.001)
+  shaken.shake()
+  shaken.advance(1.0, syrup: 100)
+  expect (shake_seconds - shaken.shake_left).is_near(0.316, 0.001)
+}
+
 test "a press in the thickest syrup makes its dent within half a second" {
   var mirror = Mirror()
   mirror.hold(1, palm(belly, -poke_depth))
