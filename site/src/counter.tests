@@ -86,7 +86,9 @@ test "on a zigzag, the thin heads in the hollows are listed and tagged as invert
 
   tab.type("Distance", "2.7")
   wait(15s)
-  labels = List.filled_by(6, i => "{i + 1} {if i % 2 == 0 { "▲ upright" } else { "▼ inverted" }}")
+  labels: List<Text> = [
+    "1 ▲ upright", "2 ▼ inverted", "3 ▲ upright", "4 ▼ inverted", "5 ▲ upright", "6 ▼ inverted",
+  ]
   expect tab.texts(role(:status)) == ["6 heads"]
   expect tab.texts(css("#heads li")) == labels and tab.texts(css(".tag")) == labels
 }

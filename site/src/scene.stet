@@ -18,7 +18,7 @@ pub const furthest = 2.7
 // How far the figure stands from the mirror, which is always beyond the sheet's widest swing.
 pub type Distance = F64 where nearest <= it <= furthest
 
-// They're 2 millimeters apart on the mirror, which is less than a pixel of the picture.
+// They're 2 millimeters apart on the mirror, which is one pixel of the picture at its finest.
 pub const center_ray_count = 800
 pub type CenterRay = Int where 0 <= it < center_ray_count
 
@@ -53,6 +53,7 @@ spec fn Scene.is_sight_of(self, sight: Sight, x: F64, y: F64) -> Bool {
   sight.reflected.origin == spot
     and is_reflection(sight.reflected.direction, spot - eye, patch.slope)
     and identical(sight.landing, room.land(sight.reflected))
+    and identical(sight.crossing, @crossing(sight.reflected, sight.landing))
 }
 
 fn Scene.crossing(self, ray: Ray, landing: Landing) -> Point? {
@@ -92,8 +93,7 @@ pub fn Scene.heads(self) -> List<Head> {
   // Each is labeled by the way that most of its rays run.
   claim every head in result { is_labeled(@center_line(), head) }
 
-  // A head that isn't marked as folded runs the way that it's labeled, at every one of its
-  // rays.
+  // A head that isn't marked as folded runs the way that it's labeled, at each of its rays.
   claim every head in result {
     head.is_folded
       or (every ray in head.start..head.end { @runs_down(ray) == (head.facing == :inverted) })
@@ -114,6 +114,9 @@ fn Scene.glimpse(self, ray: CenterRay) -> Facing? {
   claim result == @glimpse_of(ray)
 
   y = center_ray_y(ray)
+
+  // The proof takes far longer without this step.
+  prove is_under_rim(y) == (ray < 8 or ray >= 792)
   if is_under_rim(y) { return none }
   at = try @look_at_center(y).crossing
   if not is_on_head(at) { return none }

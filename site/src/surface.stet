@@ -29,6 +29,7 @@ pub data Patch { depth: F64, slope: Slope }
 // One level line across the surface, which is quick to read at many points. It has an extra node
 // beyond each edge.
 pub type Strip { pub readonly y: F64, depths: [F64; columns + 2], slopes: [F64; columns + 2] }
+  // These bounds are loose, and only have to be enough for those of `patch`.
   claim if is_within_height(@y) {
     is_row_within(@depths, 0.53) and is_row_within(@slopes, 21.0)
   }
