@@ -24,6 +24,7 @@ It's written in Stet, whose pages are experimental, and it has only been tried i
 - **The head** is the oval of the face, from chin to crown, with whatever is worn over it. Ears, and
   hair or a hat outside that oval, don't count.
 - **A head that's thrown to one side** of the center line is seen but not counted.
+- **A head that's wholly under the rim** isn't seen, so it isn't counted. One that peeps out is.
 - **Each ray bounces once.** However sharply the sheet is bent, it never reflects or hides itself,
   and it doesn't show hands or clamps.
 
@@ -32,24 +33,42 @@ It's written in Stet, whose pages are experimental, and it has only been tried i
 **Everything seen in the mirror comes from a ray reflected at its current slope.** Each pixel has a
 ray from the figure's eye to a point of the sheet, and shows what that ray hits after its bounce.
 
-- Proved: a ray leaves at the angle at which it came in, to within rounding, for any slope up to 87
-  degrees each way.
-- Only tested: that the slope is that of the sheet's present shape, that the ray then finds the
-  right part of the figure or the room, and that the canvas shows it. The tests compare these with
-  flat, tilted and curved mirrors that were worked out by hand.
+- Proved: a ray bounces at the point of the scene's sheet that it looks at, off the slope that the
+  sheet gives for that point, and leaves at the angle at which it came in, to within rounding.
+- Proved: that covers every ray that the picture, the side view and the counter ask for, on any
+  sheet whose nodes are within 35 cm of rest, from any distance between 1 and 2.7 m. However hard
+  the sheet is driven, its nodes stop at 35 cm, and it never reaches the figure.
+- Checked at run time: that a depth or a distance is a number and not NaN, and that a picture has at
+  least 160 rows.
+- Only tested: that the slope is how fast the depth changes, that the page draws the sheet's present
+  shape, that a bounced ray finds the right part of the figure or the room, and that its color gets
+  to the right pixel. The tests use mirrors that were worked out by hand, and compare sharply bent
+  ones with a separate, plain ray tracer, which is in reference.tests.
 
 **The head counter equals the separate places along the center line where the head is seen, and
-each is labeled upright or inverted from its rays.** The line is sampled by 800 rays, 2 mm apart.
-They're the picture's own center column when the mirror is at rest or frozen. While it moves, the
-picture has fewer rows, so it may miss a sliver of a head that the counter finds.
+each is labeled upright or inverted from its rays.** The line is sampled by 800 rays, 2 mm apart,
+and the rim hides eight at each end. They're the picture's own center column when the mirror is at
+rest or frozen, so a sliver of a head that falls between two rays is neither painted there nor
+counted. While the mirror moves, the picture has fewer rows, and may differ from the counter by such
+slivers.
 
-- Proved, given where each ray lands: there's one head for each unbroken run of rays that land on
-  the head, and none is left out or counted twice. A head is labeled inverted just when more of its
-  rays run down the face than up it, as you look higher in the mirror.
-- Only tested: which rays land on the head, and that the counter, the tags, the side view and the
-  painted picture agree.
+A ray that finds the head has a twin, which meets the mirror a micrometer higher. The ray sees the
+head inverted if its twin lands lower, so even a head that's one ray thin has a way up.
 
-The sheet's motion, the clamps, the syrup, the wardrobe and the controls are only tested.
+- Proved: there's one head for each unbroken run of the center line's own rays that are clear of the
+  rim and land on the face's oval. None is left out or counted twice.
+- Proved: a head is labeled inverted just when more of its rays see it inverted than upright. Unless
+  it's marked as folded, every one of its rays sees it the way that it's labeled.
+- Only tested: where a bounced ray or its twin lands, which both of those proofs take as given. On
+  zigzags of clamps and on sheets in mid-wobble, the heads and labels are compared with what rays
+  eight times as fine find.
+- Only tested: that the counter, the tags, the side view and the picture agree. The finished canvas
+  is read back ray by ray, to see that the rim hides just the rays that aren't counted, and that
+  nothing else is painted over the line.
+
+The compiler checks that choosing an outfit is the only thing that writes to Stet's storage, and
+that the page has no HTTP call or link. The rest of the sheet's motion, the clamps, the syrup, the
+wardrobe and the controls are only tested.
 
 ## Other things that you may notice
 
@@ -70,6 +89,8 @@ It's all in site/src, where lengths are in meters.
 | What the rays find | `room`, `shapes`, `cutout`, `figure`, `headwear`, `outfit` |
 | Drawing | `picture` (runs as Wasm), `detail`, `fan`, `front_paint`, `side_paint`, `pen`, `frame` |
 | The page | `funhouse` (its state), `app`, and the views that it draws |
+
+proofs/found keeps the proofs that take a long search. `stet prove` writes it.
 
 The page uses Stet's look, icons, dialog and shortcuts. It leaves three parts that might have fit.
 extra/gestures merges fingers into one pan or pinch, and here each finger makes its own dent. Tabs
