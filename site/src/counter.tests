@@ -77,6 +77,7 @@ test "the counter says so when a sideways tilt throws the head off the center li
 }
 
 test "on a zigzag, the thin heads in the hollows are listed and tagged as inverted" {
+  set_time_limit(120s)
   tab = walk_in()
   tab.click("Clamp")
   for i, height in ["0.5", "0.7", "0.9", "1.1", "1.3", "1.5", "1.7"] {

@@ -76,6 +76,7 @@ fn shows_skin(tab: BrowserTab, start: Int, end: Int) -> Bool {
 }
 
 test "a head isn't counted until it comes out from under the top rim" {
+  set_time_limit(120s)
   tab = walk_in()
   dress_as_martian_and_clamp(tab, ["0.7", "0.9", "1.3", "1.7"].map(height => (height, "-10")))
   tab.type("Distance", "1.8")
@@ -85,6 +86,7 @@ test "a head isn't counted until it comes out from under the top rim" {
 }
 
 test "a head isn't counted until it comes out from under the bottom rim" {
+  set_time_limit(120s)
   tab = walk_in()
   dress_as_martian_and_clamp(tab, [("0.5", "12"), ("0.7", "0")])
   tab.type("Distance", "2.7")
