@@ -56,6 +56,18 @@ test "a finger that scrolls over the side view leaves the figure where it is" {
   expect tab.value("Distance") == "1.9"
 }
 
+test "a finger that scrolls past a clamp leaves it as it was set" {
+  tab = walk_in()
+  tab.resize(390, 1000)
+  tab.click("Clamp")
+  tab.click("Clamp at 1.1 m")
+  (across, down) = on_side(tab, 0.3, 1.1)
+  tab.finger_down(side_canvas(), across, down)
+  tab.finger_move(side_canvas(), across, down - 120.0)
+  tab.finger_up()
+  expect tab.texts(css(".screw")) == ["10 cm in"]
+}
+
 test "the part that shows an inverted head is lit in the other color" {
   tab = walk_in()
   tab.click("Upside down")
