@@ -12,8 +12,14 @@ import ./vector { Point }
 // `offset` is how far from its middle the figure was picked up.
 type Held = figure(offset: F64) | sheet(y: F64) | clamp(Eyelet)
 
+// `start` is where in the window the pointer came down, in pixels.
+data Drag { held: Held, start: Point, has_begun: Bool = false }
+
 // What each pointer is dragging.
-var drags = Map<Int, Held>()
+var drags = Map<Int, Drag>()
+
+// A finger may stray this many pixels sideways before it scrolls.
+const stray = 8.0
 
 fn held_at(at: Point) -> Held? {
   offset = at.x - funhouse.distance
@@ -25,14 +31,26 @@ fn held_at(at: Point) -> Held? {
   if is_on_clamp { :clamp(eyelet) } else { :sheet(at.y) }
 }
 
-// Nothing moves until the pointer does, since a finger may only be passing on its way to scroll.
-fn grab(id: Int, at: Point) {
-  if held_at(at) is some(held) { @drags[id] = held }
+fn grab(pointer: PointerEvent) {
+  held = held_at(side.point_under(pointer)) else return
+  @drags[pointer.id] = Drag { held, start: in_window(pointer) }
 }
 
-fn drag(id: Int, to: Point) {
-  held = @drags.get(id) else return
-  match held {
+fn in_window(pointer: PointerEvent) -> Point { Point { x: pointer.client_x, y: pointer.client_y } }
+
+// The browser reports the first moves of a scroll too, so a finger or a pen drags nothing until
+// it's clearly going sideways.
+fn may_be_scrolling(pointer: PointerEvent, start: Point) -> Bool {
+  moved = in_window(pointer) - start
+  (pointer.touch or pointer.pen) and moved.x.abs() <= max(stray, moved.y.abs())
+}
+
+fn drag(pointer: PointerEvent) {
+  (id, to) = (pointer.id, side.point_under(pointer))
+  so_far = @drags.get(id) else return
+  if not so_far.has_begun and may_be_scrolling(pointer, so_far.start) { return }
+  @drags[id] = Drag { ..so_far, has_begun: true }
+  match so_far.held {
     :figure(offset) => funhouse.stand_at(to.x - offset)
     :sheet(y) => funhouse.hold(id, both_hands(y, to.x))
     :clamp(eyelet) => funhouse.adjust_clamp(eyelet, nearest_setting(to.x))
@@ -73,8 +91,8 @@ pub view SideView() {
       role="img"
       aria-label="Rays from the figure's eye bouncing off the mirror"
       on.mount={@pen = element.get_context("2d")}
-      on.pointerdown={if event.button == 0 { grab(event.id, side.point_under(event)) }}
-      on.pointermove={drag(event.id, side.point_under(event))}
+      on.pointerdown={if event.button == 0 { grab(event) }}
+      on.pointermove={drag(event)}
       on.pointerup={drop(event.id)}
       on.pointercancel={drop(event.id)}
     ></canvas>
