@@ -49,3 +49,16 @@ test "a clamp is dragged in the side view, as far as its screw goes" {
   tab.pointer_up()
   expect tab.texts(css(".screw")) == ["15 cm out"] and tab.value("Distance") == "1.9"
 }
+
+test "a clamp that's frozen in mid-drag can be let go without thawing the mirror" {
+  tab = walk_in()
+  tab.click("Clamp")
+  tab.click("Clamp at 1.1 m")
+  point_at_side(tab, -0.1, 1.1)
+  tab.pointer_down()
+  point_at_side(tab, 0.1, 1.1)
+  tab.press("f")
+  point_at_side(tab, 0.1, 1.11)
+  tab.pointer_up()
+  expect tab.attribute("Freeze", "aria-pressed") == "true"
+}
