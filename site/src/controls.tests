@@ -1,6 +1,7 @@
 import test_tabs { BrowserTab, becomes_true, css, wait }
 import ./visitor {
-  is_shoe_in_place, is_wobbling, listed_heads, point_at_mirror, press_mirror, walk_in,
+  is_shoe_in_place, is_wobbling, listed_heads, point_at_mirror, point_at_side, press_mirror,
+  walk_in,
 }
 
 with test_tabs
@@ -73,6 +74,57 @@ test "touching, shaking or clamping a frozen mirror thaws it" {
   }
 
   expect tab.attribute("Freeze", "aria-pressed") == "false" and is_wobbling(tab)
+}
+
+type Handle = front_of_sheet | side_of_sheet | clamp | screw
+
+fn point_along(tab: BrowserTab, handle: Handle, meters: F64) {
+  match handle {
+    :front_of_sheet => point_at_mirror(tab, meters, 1.5)
+    :side_of_sheet => point_at_side(tab, meters, 1.5)
+    :clamp => point_at_side(tab, meters, 1.1)
+    :screw => tab.point_at("Clamp at 1.1 m, depth", 25.0 + 300.0 * meters, 10.0)
+  }
+}
+
+fn start_dragging(tab: BrowserTab, handle: Handle) {
+  point_along(tab, handle, 0.0)
+  tab.pointer_down()
+  point_along(tab, handle, 0.1)
+}
+
+test "whatever is being dragged, a freeze lasts until the mirror is taken hold of afresh" {
+  set_time_limit(120s)
+  handle = Handle.all[each(0..Handle.all.size)]
+  tab = walk_in()
+  tab.click("Clamp")
+  tab.click("Clamp at 1.1 m")
+  if handle == :front_of_sheet { tab.click("Press") }
+
+  // The first drag ends where it began, and the second doesn't.
+  for end in [0.0, 0.13] {
+    start_dragging(tab, handle)
+    expect is_wobbling(tab)
+    tab.press("f")
+    point_along(tab, handle, end)
+    tab.pointer_up()
+    expect tab.attribute("Freeze", "aria-pressed") == "true"
+  }
+
+  start_dragging(tab, handle)
+  expect tab.attribute("Freeze", "aria-pressed") == "false"
+}
+
+test "each key that turns a clamp's screw thaws the mirror" {
+  tab = walk_in()
+  tab.click("Clamp")
+  tab.click("Clamp at 1.1 m")
+  for _ in 0..2 {
+    tab.click("Freeze")
+    expect not is_wobbling(tab)
+    tab.press_in("Clamp at 1.1 m, depth", "right")
+    expect is_wobbling(tab)
+  }
 }
 
 test "a trick sets the clamps and the distance, until either is changed" {
