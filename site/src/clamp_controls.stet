@@ -12,6 +12,12 @@ pub view ClampControls() {
 
 view ClampControl(eyelet: Eyelet, setting: Setting?) {
   live name = "Clamp at {eyelet_y(eyelet).to_fixed(1)} m"
+  var is_turning = false
+
+  fn turn(to: Setting) {
+    funhouse.adjust_clamp(eyelet, to, @is_turning)
+    @is_turning = true
+  }
 
   <div class="eyelet" style.top="{front.percent_down(eyelet_y(eyelet))}%">
     <button
@@ -32,7 +38,10 @@ view ClampControl(eyelet: Eyelet, setting: Setting?) {
           min={-max_setting}
           max={max_setting}
           value={centimeters}
-          on.input={funhouse.adjust_clamp(eyelet, value)}
+          on.input={turn(value)}
+          on.change={@is_turning = false}
+          // A drag that ends where it began isn't a change.
+          on.pointerup={@is_turning = false}
         />
       </div>
     }

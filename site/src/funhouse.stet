@@ -91,6 +91,8 @@ pub fn set_clamps(clamps: Clamps) {
 
 pub fn toggle_clamp(eyelet: Eyelet) { set_clamps(@glass.clamps.toggled(eyelet)) }
 
-pub fn adjust_clamp(eyelet: Eyelet, setting: Setting) {
-  set_clamps(@glass.clamps.adjusted(eyelet, setting))
+// As with a hand on the sheet, one that was already on the clamp doesn't thaw the mirror.
+pub fn adjust_clamp(eyelet: Eyelet, setting: Setting, was_held: Bool) {
+  if not was_held { @is_frozen = false }
+  @glass.set_clamps(@glass.clamps.adjusted(eyelet, setting))
 }

@@ -53,7 +53,7 @@ fn drag(pointer: PointerEvent) {
   match so_far.held {
     :figure(offset) => funhouse.stand_at(to.x - offset)
     :sheet(y) => funhouse.hold(id, both_hands(y, to.x))
-    :clamp(eyelet) => funhouse.adjust_clamp(eyelet, nearest_setting(to.x))
+    :clamp(eyelet) => funhouse.adjust_clamp(eyelet, nearest_setting(to.x), so_far.has_begun)
   }
 }
 
