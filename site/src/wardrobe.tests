@@ -34,6 +34,16 @@ test "a surprise changes the clothes and leaves the skin" {
   expect tab.is_checked("Deep brown") and tab.count(css("input:checked")) == 8
 }
 
+test "a tab that slept through another's choices doesn't undo them" {
+  tab = walk_in()
+  tab.hide()
+  tab.store(:local, "outfit", `{"hat":"crown"}`, is_heard: false)
+  tab.show()
+  tab.click("Blue")
+  tab.reload()
+  expect tab.is_checked("Crown") and tab.is_checked("Blue")
+}
+
 test "a saved outfit that can't be read gives way to the first one" {
   tab = walk_in()
   tab.store(:local, "outfit", `{"hat":"fez"}`)
