@@ -6,6 +6,7 @@ import ./detail { Detail }
 import ./figure { figure }
 import ./mirror { Mirror, Syrup, palm, poke_depth }
 import ./outfit { Outfit }
+import ./racks { Pick }
 import ./scene { Distance, Scene, center_ray_count, furthest, nearest }
 import ./sheet { Grip }
 import ./vector { Point }
@@ -56,7 +57,11 @@ task greet {
   lift(greeting_hand)
 }
 
-pub fn wear(chosen: Outfit) { @saved_outfit.set(chosen) }
+// The picks go on over the newest saved outfit, which may be another tab's.
+pub fn wear(picks: [Pick]) {
+  @saved_outfit.change(it => { for pick in picks { pick.put_on(edit it) } })
+}
+
 pub fn set_syrup(thickness: Syrup) { @syrup = thickness }
 pub fn toggle_freeze() { @is_frozen = not @is_frozen }
 

@@ -41,16 +41,20 @@ pub fn Rack.frame(self) -> Frame {
   }
 }
 
+// One of a rack's choices, by its position. It can be put on over any outfit.
+pub data Pick { rack: Rack, position: Size }
+
+pub fn Pick.put_on(self, edit worn: Outfit) { worn = @rack.choices(worn)[@position].outfit }
+
 // Picks from every rack but the skin's, which is the visitor's own.
-pub fn random_outfit(worn: Outfit) -> Outfit {
-  var picked = copy worn
+pub fn random_picks() -> List<Pick> {
+  var picks = List<Pick>()
   for rack in Rack.all {
     if rack == :skin { continue }
-    choices = rack.choices(picked)
-    picked = choices[Random.below(choices.size)].outfit
+    picks.push(Pick { rack, position: Random.below(rack.choices(Outfit {}).size) })
   }
 
-  picked
+  picks
 }
 
 test "each rack has exactly one choice that's being worn" (worn: Outfit) {

@@ -5,13 +5,13 @@ import ./figure { figure }
 import ./funhouse
 import ./outfit { Outfit }
 import ./pen { draw_shape, set_frame }
-import ./racks { Rack, random_outfit }
+import ./racks { Pick, Rack, random_picks }
 
 pub view Wardrobe() {
   <section class="panel wardrobe">
     <header>
       <h2>"Dress up"</h2>
-      <button class="small" on.click={funhouse.wear(random_outfit(funhouse.worn))}>
+      <button class="small" on.click={funhouse.wear(random_picks())}>
         <Icon name={icons.dices}/>
         "Surprise"
       </button>
@@ -29,7 +29,7 @@ view Choices(rack: Rack) {
           else ""
       }
     </p>
-    for choice in rack.choices(funhouse.worn) {
+    for position, choice in rack.choices(funhouse.worn) {
       <div class="tile">
         <Thumbnail rack={rack} shown={choice.outfit}/>
         <input
@@ -38,7 +38,7 @@ view Choices(rack: Rack) {
           aria-label={choice.label}
           title={choice.label}
           checked={choice.outfit == funhouse.worn}
-          on.change={funhouse.wear(choice.outfit)}
+          on.change={funhouse.wear([Pick { rack, position }])}
         />
       </div>
     }
