@@ -1,4 +1,4 @@
-import test_tabs { BrowserTab, TestColor, becomes_true, wait }
+import test_tabs { BrowserTab, TestColor, becomes_true, css, wait }
 import ./figure { figure }
 import ./mirror { Mirror }
 import ./outfit { Outfit }
@@ -67,8 +67,6 @@ fn dress_as_martian_and_clamp(tab: BrowserTab, clamps: [(Str, Str)]) {
     tab.click("Clamp at {height} m")
     tab.type("Clamp at {height} m, depth", depth)
   }
-
-  let_rest(tab)
 }
 
 fn shows_skin(tab: BrowserTab, start: Int, end: Int) -> Bool {
@@ -79,6 +77,7 @@ test "a head isn't counted until it comes out from under the top rim" {
   set_time_limit(120s)
   tab = walk_in()
   dress_as_martian_and_clamp(tab, ["0.7", "0.9", "1.3", "1.7"].map(height => (height, "-10")))
+  let_rest(tab)
   tab.type("Distance", "1.8")
   expect listed_heads(tab) == ["inverted", "upright"] and not shows_skin(tab, 760, 800)
   tab.type("Distance", "1.7")
@@ -89,8 +88,29 @@ test "a head isn't counted until it comes out from under the bottom rim" {
   set_time_limit(120s)
   tab = walk_in()
   dress_as_martian_and_clamp(tab, [("0.5", "12"), ("0.7", "0")])
+  let_rest(tab)
   tab.type("Distance", "2.7")
   expect listed_heads(tab) == ["upright", "inverted"] and not shows_skin(tab, 0, 20)
   tab.type("Distance", "2.4")
   expect listed_heads(tab) == ["upright", "inverted", "upright"] and shows_skin(tab, 0, 20)
+}
+
+test "while the mirror moves, there's a face at each tag, however thin" {
+  set_time_limit(120s)
+  tab = walk_in()
+  dress_as_martian_and_clamp(tab, [("0.7", "-15"), ("0.9", "15"), ("1.1", "-15"), ("1.3", "15")])
+  tab.type("Distance", "2.7")
+  wait(4s)
+  expect is_wobbling(tab)
+
+  (hem, top) = (on_mirror(tab, 0.0, 0.4).1, on_mirror(tab, 0.0, 2.0).1)
+  canvas = tab.bounding_box(mirror_canvas())
+  var has_face = List<Bool>()
+  for tag in tab.bounding_boxes(css(".tag")) {
+    height = (hem - (tag.y + tag.height / 2.0 - canvas.y)) / (hem - top)
+    ray = (800.0 * height).to_int_clamped()
+    has_face.push(shows_skin(tab, ray - 6, ray + 7))
+  }
+
+  expect has_face == [true, true, true]
 }
