@@ -7,9 +7,10 @@ import ./visitor { is_color, is_wobbling, listed_heads, mirror_canvas, on_mirror
 
 with test_tabs
 
-// The finished canvas's pixels for some rays of the center line, which count from the bottom.
-fn painted(tab: BrowserTab, start: Int, end: Int) -> List<TestColor> {
-  (across, hem) = on_mirror(tab, 0.001, 0.4)
+// The finished canvas's pixels for some rays of the center line, which count from the bottom, or
+// for those that are `aside` columns to their right.
+fn painted(tab: BrowserTab, start: Int, end: Int, aside: Int = 0) -> List<TestColor> {
+  (across, hem) = on_mirror(tab, 0.001 + 0.002 * F64(aside), 0.4)
   gap = hem - on_mirror(tab, 0.001, 0.402).1
   List.filled_by(
     end - start,
@@ -21,11 +22,11 @@ fn let_rest(tab: BrowserTab) { expect becomes_true(30s, () => not is_wobbling(ta
 
 // The colors that those rays are traced in. The center line runs between two of the canvas's
 // columns, so each is half the picture's middle column and half the next.
-fn traced(mirror: Mirror, distance: F64) -> List<Int> {
+fn traced(mirror: Mirror, distance: F64, aside: Int = 0) -> List<Int> {
   scene = Scene { surface: mirror.surface(), distance }
   pixels = picture.trace_picture(scene, Cutout(figure(Outfit {})), 800)
   List.filled_by(800, ray => {
-    at = 4 * ((799 - ray) * 701 + 350)
+    at = 4 * ((799 - ray) * 701 + 350 + aside)
     parts = [0, 1, 2].map(part => (Int(pixels[at + part]) + pixels[at + 4 + part]) / 2)
     (parts[0] << 16) | (parts[1] << 8) | parts[2]
   })
@@ -45,6 +46,11 @@ test "at rest, the canvas shows each ray that the counter uses, and the rim hide
   for ray, color in painted(tab, 0, 800) {
     expect is_color(color, expected[ray], within: 3) == (8 <= ray < 792)
   }
+
+  beside = traced(mirror, Trick.totem.distance, aside: 40)
+  for i, color in painted(tab, 400, 600, aside: 40) {
+    expect is_color(color, beside[400 + i], within: 3)
+  }
 }
 
 test "a frozen mirror and a photo show that very moment, in full detail" {
@@ -57,8 +63,33 @@ test "a frozen mirror and a photo show that very moment, in full detail" {
   var mirror = Mirror()
   mirror.shake()
   for _ in 0..4 { mirror.advance(0.25) }
-  expected = traced(mirror, 1.9)
-  for i, color in painted(tab, 400, 600) { expect is_color(color, expected[400 + i], within: 3) }
+  for aside in [0, 40] {
+    expected = traced(mirror, 1.9, aside: aside)
+    for i, color in painted(tab, 400, 600, aside: aside) {
+      expect is_color(color, expected[400 + i], within: 3)
+    }
+  }
+}
+
+// The picture gets coarser over these seconds, since its frames come late.
+test "in mid-wobble too, the canvas shows each ray that the counter uses" {
+  set_time_limit(180s)
+  (trick, syrup) = each((Trick.totem, 0), (Trick.upside_down, 100))
+  tab = walk_in()
+  tab.type("Syrup", "{syrup}")
+  tab.click(trick.label)
+  tab.click("Shake")
+
+  var mirror = Mirror()
+  mirror.set_clamps(trick.clamps())
+  mirror.shake()
+  for frames in [4, 12] {
+    wait(250ms * frames)
+    for _ in 0..frames { mirror.advance(0.25, syrup: syrup) }
+    expect is_wobbling(tab)
+    expected = traced(mirror, trick.distance)
+    for i, color in painted(tab, 8, 792) { expect is_color(color, expected[8 + i], within: 3) }
+  }
 }
 
 fn dress_as_martian_and_clamp(tab: BrowserTab, clamps: [(Str, Str)]) {
