@@ -6,7 +6,7 @@ import ./frame { front }
 import ./mirror { Syrup }
 import ./pen { Pen, draw_line, fill_box, fill_circle, fill_polygon, set_frame }
 import ./picture
-import ./scene { Scene }
+import ./scene { Scene, center_ray_count }
 import ./surface { Surface }
 import ./vector { Point, Vector }
 
@@ -51,16 +51,22 @@ fn paint_curtain(pen: Pen) {
   pen.fill_rect(front.left, front.bottom, front.width(), front.height())
 }
 
+// A coarse picture could miss a thin head, so the center line is always traced in full detail.
 fn paint_reflection(pen: Pen, scene: Scene, figure: Cutout, rows: Int) {
-  columns = picture.columns_for(rows)
-  pixels = picture.trace_picture(scene, figure, rows)
+  paint_pixels(pen, picture.trace_picture(scene, figure, rows), picture.columns_for(rows), rows)
+  if rows < center_ray_count {
+    paint_pixels(pen, picture.trace_center(scene, figure), picture.center_columns, center_ray_count)
+  }
+}
 
+// The outermost columns are left off. The first has no neighbor to tell it how sharp to be.
+fn paint_pixels(pen: Pen, pixels: [u8], columns: Int, rows: Int) {
   // Pixels can't be scaled as they're put down, so they go by way of a spare canvas.
-  spare = OffscreenCanvas(columns, rows)
+  spare = OffscreenCanvas(columns - 2, rows)
   spare_pen = spare.get_context("2d") else return
-  spare_pen.put_image_data(ImageData(pixels, columns, rows), 0, 0)
+  spare_pen.put_image_data(ImageData(pixels, columns, rows), -1, 0)
 
-  width = surface.height * F64(columns) / F64(rows)
+  width = surface.height * F64(columns - 2) / F64(rows)
   pen.save()
   pen.scale(1, -1)
   pen.draw_image(spare, -width / 2.0, -surface.top, width, surface.height)

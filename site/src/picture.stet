@@ -1,7 +1,7 @@
 // The picture in the mirror, with a ray for every pixel. The page runs this module as Wasm.
 import ./color as colors { Color }
 import ./cutout { Cutout }
-import ./scene { Scene, Sight }
+import ./scene { Scene, Sight, center_ray_count }
 import ./surface { Strip }
 import ./vector { Point, Vector }
 
@@ -17,12 +17,23 @@ pub fn columns_for(rows: Int) -> Int {
   (F64(rows) * half_width / surface.height).to_int_clamped() * 2 + 1
 }
 
+// This is odd for the same reason.
+pub const center_columns = 9
+
 // Red, green, blue and opacity for each pixel, from the top left. What's beside the sheet is clear.
 export fn trace_picture(scene: Scene, figure: Cutout, rows: Int) -> List<u8> {
+  trace_columns(scene, figure, rows, columns_for(rows))
+}
+
+// The middle few columns of the picture at its finest, whose center is the head counter's own rays.
+export fn trace_center(scene: Scene, figure: Cutout) -> List<u8> {
+  trace_columns(scene, figure, center_ray_count, center_columns)
+}
+
+fn trace_columns(scene: Scene, figure: Cutout, rows: Int, columns: Int) -> List<u8> {
   // With fewer, a pixel at the side would reach too far past the sheet's edge.
   require rows >= 160
 
-  columns = columns_for(rows)
   pixel = surface.height / F64(rows)
   var pixels = List.filled(4 * columns * rows, u8(0))
   var row_above = List.filled(columns, Footprint {})
