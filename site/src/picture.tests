@@ -1,6 +1,6 @@
 import random
 import ./color { hex }
-import ./reference { manhandled, point_seen }
+import ./reference { Ending, ending_seen, manhandled, point_seen }
 import ./scene { center_ray_count, eye_height, head_half_height, head_half_width }
 import ./shapes { dot, oval }
 import ./surface { Surface }
@@ -88,4 +88,53 @@ test "each pixel of a manhandled sheet shows what the reference's ray finds" {
   }
 
   expect on_disc > 50
+}
+
+// The color of the square that a ray ends on, unless it's within 5 centimeters of the next.
+fn square_at(ending: Ending) -> Int? {
+  squares = [ending.on_wall.x / 0.35, ending.on_wall.y / 0.35]
+  if squares.any(along => along.is_near(along.round(), 0.05 / 0.35)) { return none }
+  is_light = squares.sum(along => along.floor().to_int_clamped()) % 2 == 0
+  if is_light { ending.light } else { ending.dark }
+}
+
+// The lamp and the figure's shadow dim a color, to a quarter at most, and don't tint it.
+fn is_shade_of(pixel: [u8], code: Int) -> Bool {
+  parts = [code >> 16, (code >> 8) & 255, code & 255].map(part => F64(part))
+  brightness = pixel.sum(part => F64(part)) / parts.sum()
+  0.24 <= brightness <= 1.01
+    and (every i in 0..3 { F64(pixel[i]).is_near(brightness * parts[i], 1.5) })
+}
+
+// With 320 rows a pixel is 5 millimeters, and column 140 is on the center line.
+fn y_at(row: Int) -> F64 { 1.9975 - 0.005 * F64(row) }
+
+test "each pixel of a manhandled sheet shows the square of the room that the reference finds" {
+  set_time_limit(120s)
+  var colors_seen = Set<Int>()
+  for seed in 1..=8 {
+    scene = manhandled(seed)
+    (shape, distance) = (scene.surface, scene.distance)
+    pixels = trace_picture(scene, Cutout([]), 320)
+    widths = List.filled_by(320, row => 0.005 - 0.002 * shape.depth_at(0.0, y_at(row)))
+    for row in 1..320 by 2 {
+      for column in -100..=100 by 10 {
+        ending = ending_seen(shape, distance, F64(column) * widths[row], y_at(row))
+        color = square_at(ending) else continue
+
+        // Where the mirror squeezes many squares into a pixel, they fade together.
+        above = ending_seen(shape, distance, F64(column) * widths[row - 1], y_at(row - 1))
+        left = ending_seen(shape, distance, F64(column - 1) * widths[row], y_at(row))
+        gaps = [above.at - ending.at, left.at - ending.at]
+        if gaps.sum(gap => gap.dot(gap).sqrt()) > 0.09 { continue }
+
+        at = 4 * (row * 281 + 140 + column)
+        expect is_shade_of(pixels[at..at + 3], color)
+        colors_seen.add(color)
+      }
+    }
+  }
+
+  // That's both colors of the floor, the ceiling, the sides and each end.
+  expect colors_seen.size == 10
 }

@@ -9,8 +9,9 @@ import ./vector { Point, Vector }
 
 fn unit(vector: Vector) -> Vector { vector / vector.dot(vector).sqrt() }
 
-// Where the eye's ray to a point of the mirror passes the figure's plane, if there were no walls.
-pub fn point_seen(shape: Surface, distance: F64, x: F64, y: F64) -> Point? {
+// The eye's ray to a point of the mirror carries on as if it came from the eye's image, behind the
+// mirror. This gives that image and that point.
+fn image_and_spot(shape: Surface, distance: F64, x: F64, y: F64) -> (Vector, Vector) {
   step = 1e-6
   normal = unit(Vector {
     x: shape.depth_at(x - step, y) - shape.depth_at(x + step, y),
@@ -18,12 +19,45 @@ pub fn point_seen(shape: Surface, distance: F64, x: F64, y: F64) -> Point? {
     z: 2.0 * step,
   })
 
-  // The ray carries on as if it came from the eye's image, behind the mirror.
   (spot, eye) = (Vector { x, y, z: shape.depth_at(x, y) }, Vector { y: 1.4, z: distance })
-  image = eye - normal * (2.0 * normal.dot(eye - spot))
+  (eye - normal * (2.0 * normal.dot(eye - spot)), spot)
+}
+
+// Where the eye's ray to a point of the mirror passes the figure's plane, if there were no walls.
+pub fn point_seen(shape: Surface, distance: F64, x: F64, y: F64) -> Point? {
+  (image, spot) = image_and_spot(shape, distance, x, y)
   if image.z >= spot.z { return none }
   at = image + (spot - image) * ((distance - image.z) / (spot.z - image.z))
   Point { x: at.x, y: at.y }
+}
+
+// Where a ray ends. `on_wall` is the same point, measured along the wall that has these two colors.
+pub data Ending { at: Vector, on_wall: Point, light: Int, dark: Int }
+
+// Where the eye's ray to a point of the mirror leaves the room, if there were no figure.
+pub fn ending_seen(shape: Surface, distance: F64, x: F64, y: F64) -> Ending {
+  (image, spot) = image_and_spot(shape, distance, x, y)
+  var inside = spot, outside = spot + unit(spot - image) * 10.0
+  for _ in 0..32 {
+    at = (inside + outside) / 2.0
+    is_inside = at.x.abs() < 1.4 and 0.0 < at.y < 2.45 and -0.42 < at.z < 3.15
+    if is_inside { inside = at } else { outside = at }
+  }
+
+  (across, up, out) = (outside.x, outside.y, outside.z)
+  (along, light, dark) = if up <= 0.0 {
+    ((across, out), 0xfdf0d5, 0x44305f)
+  } else if up >= 2.45 {
+    ((across, out), 0x6a55b8, 0x4a3a92)
+  } else if across.abs() >= 1.4 {
+    ((up, out), 0xf2866b, 0xc94f57)
+  } else if out > 0.0 {
+    ((across, up), 0x5cc4bd, 0x3ba2a8)
+  } else {
+    ((across, up), 0x7a2148, 0x571638)
+  }
+
+  Ending { at: outside, on_wall: Point { x: along.0, y: along.1 }, light, dark }
 }
 
 // A stretch of the center line where the head is seen. Going up it ray by ray, `rises` counts the
