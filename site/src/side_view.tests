@@ -1,4 +1,5 @@
 import test_tabs { BrowserTab, css, wait }
+import ./reference { clamped, ending_seen, places_seen, point_seen }
 import ./visitor {
   is_color, is_shoe_in_place, on_side, side_canvas, point_at_side, seen_from_side, walk_in,
 }
@@ -127,4 +128,30 @@ test "the part that shows an inverted head is lit in the other color" {
 test "a low ray is drawn on its way from a flat mirror to the floor" {
   tab = walk_in()
   expect seen_from_side(tab, 0.56, 0.262).r > 120 and seen_from_side(tab, 0.56, 0.3).r < 60
+}
+
+test "the rays and the beam of a bent mirror are drawn to where the reference's rays go" {
+  set_time_limit(120s)
+  tab = walk_in()
+  tab.click("Clamp")
+  tab.click("Clamp at 0.9 m")
+  wait(15s)
+  shape = clamped([none, none, -10, none, none, none, none], 1.9).surface
+
+  // A ray that misses the figure, which is 2 meters tall in its hat, ends in a dot on a wall.
+  var dots = 0
+  for ray in 0..20 {
+    y = 0.441 + 0.08 * F64(ray)
+    if point_seen(shape, 1.9, 0.0, y) is some(at) and 0.0 < at.y < 2.05 { continue }
+    ending = ending_seen(shape, 1.9, 0.0, y)
+    expect is_color(seen_from_side(tab, ending.at.z, ending.at.y), ending.light, within: 30)
+    dots += 1
+  }
+
+  expect dots == 6
+
+  // The top head's beam comes back from the mirror to the crown.
+  y = (places_seen(shape, 1.9).last() else panic("there should be a head")).top
+  halfway = seen_from_side(tab, (shape.depth_at(0.0, y) + 1.9) / 2.0, (y + 1.62) / 2.0)
+  expect is_color(halfway, 0x7df0a8, within: 40)
 }
