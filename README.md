@@ -17,6 +17,25 @@ It's written in Stet, whose pages are experimental, and it has only been tried i
     stet prove
     stet release        # writes the site to site/dist
 
+## Questions for the owner
+
+Clamps are listed from the bottom up, in centimeters, and a minus means in.
+
+- **Should a head that's under 2 mm tall be counted?** If it falls between two rays, it's neither
+  painted on the line nor counted. Clamps at 15, -4, -15, -14, 15, 15 and none, from 1.9 m, hide one
+  that peeps less than 1 mm past the bottom rim. Finding those would have the counter list heads
+  that nobody can see.
+- **Should the sheet reflect and hide itself?** On a sharp zigzag, some rays pass through a fold, in
+  the side view too, and the picture shows the room beyond it. Bouncing them again would be slower,
+  and the parts that the eye can't reach would have nothing to show.
+- **Should a joined pair count as two, and is the head just the face's oval?** Both are set out
+  below. Today two faces that touch are one head, and a strip of fringe alone can be a head.
+- **Should clamps be kept?** A reload or a trick replaces those that were set by hand, and Surprise
+  replaces the outfit. There's no undo.
+- **Should a keyboard or a touch screen do all that a mouse can?** Only a pointer can drag the whole
+  width of the sheet out to 22 cm, where a clamp goes to 15. A second finger can't tap Freeze while
+  the first holds the mirror, since the browser sends no click for it.
+
 ## Where the brief was open
 
 - **A pair that's still joined** is one place, so it counts as one head, and the total can be even.
@@ -42,15 +61,15 @@ ray from the figure's eye to a point of the sheet, and shows what that ray hits 
   least 160 rows.
 - Only tested: that the slope is how fast the depth changes, that the page draws the sheet's present
   shape, that a bounced ray finds the right part of the figure or the room, and that its color gets
-  to the right pixel. The tests use mirrors that were worked out by hand, and compare sharply bent
-  ones with a separate, plain ray tracer, which is in reference.tests.
+  to the right pixel. The tests use mirrors that were worked out by hand. On bent ones, they compare
+  the figure, the room's squares and the side view's rays with a separate, plain ray tracer, which
+  is in reference.tests.
 
 **The head counter equals the separate places along the center line where the head is seen, and
 each is labeled upright or inverted from its rays.** The line is sampled by 800 rays, 2 mm apart,
-and the rim hides eight at each end. They're the picture's own center column when the mirror is at
-rest or frozen, so a sliver of a head that falls between two rays is neither painted there nor
-counted. While the mirror moves, the picture has fewer rows, and may differ from the counter by such
-slivers.
+and the rim hides eight at each end. They're the picture's own center column, so a sliver of a head
+that falls between two rays is neither painted there nor counted. While the mirror moves, the
+picture is coarser, apart from a narrow strip down that line.
 
 A ray that finds the head has a twin, which meets the mirror a micrometer higher. The ray sees the
 head inverted if its twin lands lower, so even a head that's one ray thin has a way up.
@@ -63,10 +82,10 @@ head inverted if its twin lands lower, so even a head that's one ray thin has a 
   zigzags of clamps and on sheets in mid-wobble, the heads and labels are compared with what rays
   eight times as fine find.
 - Only tested: that the counter, the tags, the side view and the picture agree. The finished canvas
-  is read back ray by ray, to see that the rim hides just the rays that aren't counted, and that
-  nothing else is painted over the line.
+  is read back ray by ray, at rest and in mid-wobble, to see that the rim hides just the rays that
+  aren't counted, and that nothing else is painted over the line.
 
-The compiler checks that choosing an outfit is the only thing that writes to Stet's storage, and
+The compiler checks that only the function that puts on clothes writes to the browser's storage, and
 that the page has no HTTP call or link. The rest of the sheet's motion, the clamps, the syrup, the
 wardrobe and the controls are only tested.
 
@@ -74,9 +93,14 @@ wardrobe and the controls are only tested.
 
 - The thickest syrup slows the sheet ten times, but only about three times while it's being
   handled, so that it still answers.
-- Touching, shaking or clamping a frozen mirror thaws it. Dressing or moving the figure doesn't.
+- Touching, shaking or clamping a frozen mirror thaws it. Dressing or moving the figure doesn't,
+  and nor does a hand that was already on the sheet or a clamp.
+- A finger drags things in the side view only if it sets off sideways. Otherwise it scrolls.
+- When two heads are close, one's tag goes on the left, where a clamp's slider can cover it. On a
+  phone, close tags can overlap. The counter's list always has every head.
 - The page opens with a poke, unless the device asks for less motion.
-- The outfit is kept in the browser. Nothing else is saved, and nothing is sent anywhere.
+- The outfit is kept in the browser, and its tabs share it. Nothing else is saved, and nothing is
+  sent anywhere.
 
 ## The code
 

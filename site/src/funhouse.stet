@@ -30,7 +30,7 @@ pub live heads = @current.heads().reversed()
 
 pub live is_moving = not @glass.is_still and not @is_frozen
 
-// At rest, the picture's center line has the very rays that the head counter has.
+// At rest, the whole picture is as fine as the head counter's rays.
 pub live picture_rows = if @is_moving { @detail.rows() } else { center_ray_count }
 
 task wobble {
