@@ -59,7 +59,9 @@ task greet {
 
 // The picks go on over the newest saved outfit, which may be another tab's.
 pub fn wear(picks: [Pick]) {
-  @saved_outfit.change(it => { for pick in picks { pick.put_on(edit it) } })
+  @saved_outfit.change(it => {
+    for pick in picks { pick.put_on(edit it) }
+  })
 }
 
 pub fn set_syrup(thickness: Syrup) { @syrup = thickness }
