@@ -17,25 +17,6 @@ It's written in Stet, whose pages are experimental, and it has only been tried i
     stet prove
     stet release        # writes the site to site/dist
 
-## Questions for the owner
-
-Clamps are listed from the bottom up, in centimeters, and a minus means in.
-
-- **Should a head that's under 2 mm tall be counted?** If it falls between two rays, it's neither
-  painted on the line nor counted. Clamps at 15, -4, -15, -14, 15, 15 and none, from 1.9 m, hide one
-  that peeps less than 1 mm past the bottom rim. Finding those would have the counter list heads
-  that nobody can see.
-- **Should the sheet reflect and hide itself?** On a sharp zigzag, some rays pass through a fold, in
-  the side view too, and the picture shows the room beyond it. Bouncing them again would be slower,
-  and the parts that the eye can't reach would have nothing to show.
-- **Should a joined pair count as two, and is the head just the face's oval?** Both are set out
-  below. Today two faces that touch are one head, and a strip of fringe alone can be a head.
-- **Should clamps be kept?** A reload or a trick replaces those that were set by hand, and Surprise
-  replaces the outfit. There's no undo.
-- **Should a keyboard or a touch screen do all that a mouse can?** Only a pointer can drag the whole
-  width of the sheet out to 22 cm, where a clamp goes to 15. A second finger can't tap Freeze while
-  the first holds the mirror, since the browser sends no click for it.
-
 ## Where the brief was open
 
 - **A pair that's still joined** is one place, so it counts as one head, and the total can be even.
@@ -45,7 +26,14 @@ Clamps are listed from the bottom up, in centimeters, and a minus means in.
 - **A head that's thrown to one side** of the center line is seen but not counted.
 - **A head that's wholly under the rim** isn't seen, so it isn't counted. One that peeps out is.
 - **Each ray bounces once.** However sharply the sheet is bent, it never reflects or hides itself,
-  and it doesn't show hands or clamps.
+  and it doesn't show hands or clamps. On a sharp zigzag, some rays pass through a fold, in the side
+  view too, and the picture shows the room beyond it.
+- **A sliver that falls between two rays,** which are 2 mm apart, is neither painted on the center
+  line nor counted.
+- **A reload or a trick replaces clamps that were set by hand,** and Surprise replaces the outfit.
+  There's no undo.
+- **Only a pointer can drag the whole width of the sheet out to 22 cm.** From the keyboard, a clamp
+  takes it to 15.
 
 ## The rules that it keeps
 
@@ -67,9 +55,8 @@ ray from the figure's eye to a point of the sheet, and shows what that ray hits 
 
 **The head counter equals the separate places along the center line where the head is seen, and
 each is labeled upright or inverted from its rays.** The line is sampled by 800 rays, 2 mm apart,
-and the rim hides eight at each end. They're the picture's own center column, so a sliver of a head
-that falls between two rays is neither painted there nor counted. While the mirror moves, the
-picture is coarser, apart from a narrow strip down that line.
+and the rim hides eight at each end. They're the picture's own center column. While the mirror
+moves, the picture is coarser, apart from a narrow strip down that line.
 
 A ray that finds the head has a twin, which meets the mirror a micrometer higher. The ray sees the
 head inverted if its twin lands lower, so even a head that's one ray thin has a way up.
