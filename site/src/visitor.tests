@@ -4,14 +4,26 @@ import test_tabs { BrowserTab, TestColor, css, open_blank_tab }
 
 pub fn mirror_canvas() -> Text { css("#mirror") }
 
-// Four frames a second is the least at which the mirror keeps up with the clock. A visitor who asks
-// for less motion finds it hanging flat.
 pub fn walk_in(likes_motion: Bool = false) -> BrowserTab {
   tab = open_blank_tab()
+  enter(tab, likes_motion)
+  tab
+}
+
+pub fn walk_in_with_phone(width: Int, height: Int) -> BrowserTab {
+  tab = open_blank_tab()
+  tab.add_touch_screen()
+  tab.resize(width, height)
+  enter(tab, false)
+  tab
+}
+
+// Four frames a second is the least at which the mirror keeps up with the clock. A visitor who asks
+// for less motion finds it hanging flat.
+fn enter(tab: BrowserTab, likes_motion: Bool) {
   tab.set_reduced_motion(not likes_motion)
   tab.set_frame_rate(4)
   tab.visit("/")
-  tab
 }
 
 pub fn on_mirror(tab: BrowserTab, x: F64, y: F64) -> (F64, F64) {
