@@ -1,6 +1,7 @@
-import test_tabs { BrowserTab, becomes_true, wait }
+import test_tabs { BrowserTab, css, role, wait }
 import ./visitor {
-  is_color, listed_heads, mirror_canvas, on_mirror, seen_from_side, walk_in_with_phone,
+  is_color, listed_heads, mirror_canvas, on_mirror, on_side, seen_from_side, side_canvas,
+  walk_in_by_touch,
 }
 
 with test_tabs
@@ -26,7 +27,7 @@ fn tap(tab: BrowserTab, button: Str) {
 fn is_on(tab: BrowserTab, button: Str) -> Bool { tab.attribute(button, "aria-pressed") == "true" }
 
 fn holding_three_heads() -> BrowserTab {
-  tab = walk_in_with_phone(390, 800)
+  tab = walk_in_by_touch(390, 800)
   hold_sheet(tab)
   wait(4s)
   tab
@@ -75,11 +76,205 @@ test "a second finger slides off Freeze and taps Pull, and the first goes on pre
 
 test "a lone finger freezes, thaws and saves one photo" {
   set_time_limit(120s)
-  tab = walk_in_with_phone(390, 800)
+  tab = walk_in_by_touch(390, 800)
   tap(tab, "Freeze")
   expect is_on(tab, "Freeze")
   tap(tab, "Freeze")
   expect not is_on(tab, "Freeze")
   tap(tab, "Photo")
   expect_photos(tab, 1)
+}
+
+type Handle = front_of_sheet | side_of_sheet | clamp | screw
+
+const screw = "Clamp at 1.1 m, depth"
+
+// Every control is in view on this screen.
+fn walk_in_with_one_clamp() -> BrowserTab {
+  tab = walk_in_by_touch(1280, 900)
+  tab.click("Clamp")
+  tab.click("Clamp at 1.1 m")
+  tab
+}
+
+fn spot_along(tab: BrowserTab, handle: Handle, meters: F64) -> (Text, (F64, F64)) {
+  match handle {
+    :front_of_sheet => (mirror_canvas(), on_mirror(tab, 0.0, 0.8 + meters))
+    :side_of_sheet => (side_canvas(), on_side(tab, meters, 0.6))
+    :clamp => (side_canvas(), on_side(tab, meters, 1.1))
+    :screw => (screw, (50.0 + 300.0 * meters, 10.0))
+  }
+}
+
+fn slide_along(tab: BrowserTab, handle: Handle, meters: F64) {
+  (target, (across, down)) = spot_along(tab, handle, meters)
+  tab.finger_move(target, across, down)
+}
+
+fn rest_on(handle: Handle) -> BrowserTab {
+  tab = walk_in_with_one_clamp()
+  if handle != :screw { tab.click("Press") }
+  (target, (across, down)) = spot_along(tab, handle, -0.1)
+  tab.finger_down(target, across, down)
+  tab
+}
+
+fn holding(handle: Handle) -> BrowserTab {
+  tab = rest_on(handle)
+  slide_along(tab, handle, 0.2)
+  tab
+}
+
+test "whatever one finger holds, another's taps each act once, and the first holds on" {
+  set_time_limit(180s)
+  handle = Handle.all[each(0..Handle.all.size)]
+  tab = holding(handle)
+  for tool in ["Pull", "Press", "Clamp"] {
+    tap(tab, tool)
+    expect is_on(tab, tool)
+  }
+
+  for switch in ["Freeze", "Clamp at 1.7 m"] {
+    for should_be_on in [true, false] {
+      tap(tab, switch)
+      expect is_on(tab, switch) == should_be_on
+    }
+  }
+
+  tap(tab, "Freeze")
+  tap(tab, "Photo")
+  expect_photos(tab, 1)
+  tap(tab, "Shake")
+  expect not is_on(tab, "Freeze")
+
+  slide_along(tab, handle, -0.2)
+  if handle is :clamp | :screw {
+    expect tab.texts(css(".screw")) == ["15 cm in"]
+  } else {
+    wait(4s)
+    depth = if handle == :front_of_sheet { -0.14 } else { -0.2 }
+    expect is_color(seen_from_side(tab, depth, 0.6), 0xdfe6f5)
+  }
+}
+
+test "whatever one finger holds, another sets up each trick and takes off the clamps" {
+  set_time_limit(120s)
+  tab = holding(Handle.all[each(0..Handle.all.size)])
+  for trick in tab.texts(css(".tricks button")) {
+    tap(tab, trick)
+    expect is_on(tab, trick)
+  }
+
+  tap(tab, "Take off the clamps")
+  expect tab.is_disabled("Take off the clamps")
+}
+
+test "a second finger dresses the figure, and opens and closes the explanation" {
+  tab = holding(:front_of_sheet)
+  tap(tab, "Top hat")
+  expect tab.is_checked("Top hat")
+  outfit = tab.texts(css(".rack p"))
+  tap(tab, "Surprise")
+  expect tab.texts(css(".rack p")) != outfit
+  tap(tab, "How it works")
+  expect tab.count(role(:dialog)) == 1
+  tap(tab, "Close")
+  expect tab.count(role(:dialog)) == 0
+}
+
+test "a tap acts once, however another finger's coming and going falls around it" {
+  set_time_limit(120s)
+  tab = walk_in_by_touch(390, 800)
+
+  // Parentheses stand for a finger on the curtain, where it changes nothing, and angles for the
+  // tap.
+  (across, down) = on_mirror(tab, 0.85, 1.0)
+  for order in ["(<>)", "(<)>", "<(>)", "<()>", "()<>", "<>()"] {
+    was_frozen = is_on(tab, "Freeze")
+    for step in order.chars {
+      match step {
+        '(' => tab.finger_down(mirror_canvas(), across, down)
+        ')' => tab.finger_up()
+        '<' => land_on(tab, "Freeze")
+        else => tab.finger_up(finger: 2)
+      }
+    }
+
+    expect is_on(tab, "Freeze") != was_frozen
+  }
+}
+
+type Slip = slides_to_neighbor | slides_off_and_back | scrolls | is_interrupted
+
+test "a finger that slides off, scrolls or is interrupted presses nothing, and spoils nothing" {
+  set_time_limit(120s)
+  tab = walk_in_by_touch(390, 800)
+  has_company = each(true, false)
+  for slip in Slip.all {
+    if has_company { hold_sheet(tab) }
+    land_on(tab, "Freeze")
+    match slip {
+      :slides_to_neighbor => tab.finger_move("Pull", 20.0, 15.0, finger: 2)
+      :slides_off_and_back => {
+        tab.finger_move("Freeze", -40.0, 15.0, finger: 2)
+        tab.finger_move("Freeze", 30.0, 15.0, finger: 2)
+      }
+      :scrolls => tab.finger_move("Freeze", 30.0, -20.0, finger: 2)
+      :is_interrupted => tab.cancel_touch()
+    }
+
+    if slip != :is_interrupted {
+      tab.finger_up(finger: 2)
+      if has_company { tab.finger_up() }
+    }
+
+    expect tab.texts(css("[aria-pressed=true]")) == ["Press"]
+  }
+
+  tap(tab, "Freeze")
+  expect is_on(tab, "Freeze")
+}
+
+test "a second finger that wavers on a button still presses it" {
+  tab = holding(:front_of_sheet)
+  tab.finger_down(css(".freeze svg"), 8.0, 8.0, finger: 2)
+  tab.finger_move(css(".freeze svg"), 22.0, 10.0, finger: 2)
+  tab.finger_up(finger: 2)
+  expect is_on(tab, "Freeze")
+}
+
+test "taps, clicks and keys each act once, in any order" {
+  set_time_limit(120s)
+  tab = walk_in_by_touch(390, 800)
+  if each(true, false) { hold_sheet(tab) }
+  for i, way in ["tap", "tap", "click", "click", "key", "key", "tap", "key", "click", "tap"] {
+    match way {
+      "tap" => tap(tab, "Freeze")
+      "click" => tab.click("Freeze")
+      else => tab.press_in("Freeze", "enter")
+    }
+
+    expect is_on(tab, "Freeze") == (i % 2 == 0)
+  }
+}
+
+test "a mouse that's dragged off a button presses nothing" {
+  tab = walk_in_by_touch(390, 800)
+  tab.hover("Freeze")
+  tab.pointer_down()
+  tab.point_at("Freeze", 20.0, 90.0)
+  tab.pointer_up()
+  expect not is_on(tab, "Freeze")
+}
+
+test "a second finger can't press a button that's disabled" {
+  tab = holding(:front_of_sheet)
+  tab.click("Take off the clamps")
+  tab.click("Freeze")
+
+  // A step can't aim at a disabled button, so this one aims at its end of the heading.
+  heading = css("header:has(:disabled)")
+  tab.finger_down(heading, tab.bounding_box(heading).width - 40.0, 12.0, finger: 2)
+  tab.finger_up(finger: 2)
+  expect is_on(tab, "Freeze")
 }

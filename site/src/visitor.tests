@@ -10,7 +10,7 @@ pub fn walk_in(likes_motion: Bool = false) -> BrowserTab {
   tab
 }
 
-pub fn walk_in_with_phone(width: Int, height: Int) -> BrowserTab {
+pub fn walk_in_by_touch(width: Int, height: Int) -> BrowserTab {
   tab = open_blank_tab()
   tab.add_touch_screen()
   tab.resize(width, height)
