@@ -72,6 +72,13 @@ head inverted if its twin lands lower, so even a head that's one ray thin has a 
   is read back ray by ray, at rest and in mid-wobble, to see that the rim hides just the rays that
   aren't counted, and that nothing else is painted over the line.
 
+**One tap on a button does its job exactly once, whether or not other fingers are on the mirror.**
+That goes for the wardrobe's choices too, and the other fingers go on holding. A finger that slides
+off a button, scrolls or is interrupted presses nothing.
+
+- Only tested: with a finger on the sheet or a clamp in either view, and with fingers that come and
+  go in each order.
+
 The compiler checks that only the function that puts on clothes writes to the browser's storage, and
 that the page has no HTTP call or link. The rest of the sheet's motion, the clamps, the syrup, the
 wardrobe and the controls are only tested.
@@ -82,6 +89,7 @@ wardrobe and the controls are only tested.
   handled, so that it still answers.
 - Touching, shaking or clamping a frozen mirror thaws it. Dressing or moving the figure doesn't,
   and nor does a hand that was already on the sheet or a clamp.
+- A hand holds on as it was if the tool is changed, so a clamp's slider stays until it's let go.
 - A finger drags things in the side view only if it sets off sideways. Otherwise it scrolls.
 - When two heads are close, one's tag goes on the left, where a clamp's slider can cover it. On a
   phone, close tags can overlap. The counter's list always has every head.
@@ -99,7 +107,7 @@ It's all in site/src, where lengths are in meters.
 | The sheet | `surface` (its shape), `sheet` (its motion), `mirror` (hands and syrup), `clamps`, `tricks` |
 | What the rays find | `room`, `shapes`, `cutout`, `figure`, `headwear`, `outfit` |
 | Drawing | `picture` (runs as Wasm), `detail`, `fan`, `front_paint`, `side_paint`, `pen`, `frame` |
-| The page | `funhouse` (its state), `app`, and the views that it draws |
+| The page | `funhouse` (its state), `app`, the views that it draws, and `taps`, whose `Button` they all use |
 
 proofs/found keeps the proofs that take a long search. `stet prove` writes it.
 

@@ -7,6 +7,7 @@ import ./funhouse
 import ./hand { Hint, Tools }
 import ./help { Help, obey_shortcut }
 import ./side_view { SideView }
+import ./taps
 import ./wardrobe { Wardrobe }
 
 const config = site.Config { base: "./", wasm: ["site/src/picture"] }
@@ -15,7 +16,7 @@ const config = site.Config { base: "./", wasm: ["site/src/picture"] }
 claim never uses Storage.set except [funhouse.wear]
 
 view Page() {
-  <main class="dark" on.keydown={obey_shortcut(event)}>
+  <main class="dark" on.keydown={obey_shortcut(event)} on.pointerdown={taps.note_company(event)}>
     <header>
       <h1>"The Floppy Funhouse Mirror"</h1>
       <p>"Most are bolted down. This one hangs loose."</p>

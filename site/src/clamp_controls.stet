@@ -3,6 +3,8 @@ import icons { Icon }
 import ./clamps { Eyelet, Setting, eyelet_count, eyelet_y, max_setting }
 import ./frame { front }
 import ./funhouse
+import ./hand
+import ./taps { Button }
 
 pub view ClampControls() {
   for eyelet in reverse 0..eyelet_count {
@@ -12,6 +14,7 @@ pub view ClampControls() {
 
 view ClampControl(eyelet: Eyelet, setting: Setting?) {
   live name = "Clamp at {eyelet_y(eyelet).to_fixed(1)} m"
+  var is_held = false
   var is_turning = false
 
   fn turn(to: Setting) {
@@ -19,15 +22,29 @@ view ClampControl(eyelet: Eyelet, setting: Setting?) {
     @is_turning = true
   }
 
+  fn let_go() {
+    @is_held = false
+    @is_turning = false
+  }
+
+  // A slider that's taken from under a finger never hears it lift.
+  task let_go_on_removal {
+    run while setting is none
+
+    let_go()
+  }
+
+  // As with a hand on the sheet, one on a slider holds on if the tool is changed.
+  if hand.tool != :clamp and not @is_held { return }
   <div class="eyelet" style.top="{front.percent_down(eyelet_y(eyelet))}%">
-    <button
+    <Button
       class="plain"
       aria-label={@name}
       aria-pressed={setting is not none}
-      on.click={funhouse.toggle_clamp(eyelet)}
+      on.press={funhouse.toggle_clamp(eyelet)}
     >
       <Icon name={if setting is none { icons.plus } else { icons.x }}/>
-    </button>
+    </Button>
     if setting is some(centimeters) {
       <div class="screw">
         <small aria-hidden="true">{describe(centimeters)}</small>
@@ -40,8 +57,9 @@ view ClampControl(eyelet: Eyelet, setting: Setting?) {
           value={centimeters}
           on.input={turn(value)}
           on.change={@is_turning = false}
-          // A drag that ends where it began isn't a change.
-          on.pointerup={@is_turning = false}
+          on.pointerdown={@is_held = true}
+          on.pointerup={let_go()}
+          on.pointerleave={let_go()}
         />
       </div>
     }

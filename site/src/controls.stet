@@ -4,6 +4,7 @@ import ./clamps { Clamps }
 import ./front_view
 import ./funhouse
 import ./mirror { Syrup }
+import ./taps { Button }
 import ./tricks { Trick }
 
 table consistency(syrup: Syrup) -> Str {
@@ -14,12 +15,12 @@ table consistency(syrup: Syrup) -> Str {
 }
 
 pub view Actions() {
-  <button class="primary" on.click={funhouse.shake()}><Icon name={icons.waves}/>"Shake"</button>
-  <button class="freeze" aria-pressed={funhouse.is_frozen} on.click={funhouse.toggle_freeze()}>
+  <Button class="primary" on.press={funhouse.shake()}><Icon name={icons.waves}/>"Shake"</Button>
+  <Button class="freeze" aria-pressed={funhouse.is_frozen} on.press={funhouse.toggle_freeze()}>
     <Icon name={icons.snowflake}/>
     "Freeze"
-  </button>
-  <button on.click={front_view.take_photo()}><Icon name={icons.camera}/>"Photo"</button>
+  </Button>
+  <Button on.press={front_view.take_photo()}><Icon name={icons.camera}/>"Photo"</Button>
 }
 
 pub view SyrupSlider() {
@@ -40,17 +41,17 @@ pub view SyrupSlider() {
 pub view Tricks() {
   <header>
     <h2>"Tricks"</h2>
-    <button
+    <Button
       class="small"
       disabled={funhouse.glass.clamps.is_empty()}
-      on.click={funhouse.set_clamps(Clamps {})}
+      on.press={funhouse.set_clamps(Clamps {})}
     >
       "Take off the clamps"
-    </button>
+    </Button>
   </header>
   <div class="tricks">
     for trick in Trick.all {
-      <button aria-pressed={is_set_up(trick)} on.click={set_up(trick)}>{trick.label}</button>
+      <Button aria-pressed={is_set_up(trick)} on.press={set_up(trick)}>{trick.label}</Button>
     }
   </div>
 }

@@ -92,6 +92,6 @@ pub view FrontView() {
       style.top="{front.percent_down(@fingertip.y)}%"
     ></div>
     <HeadTags/>
-    if hand.tool == :clamp { <ClampControls/> }
+    <ClampControls/>
   </div>
 }

@@ -4,6 +4,7 @@ import ./clamps { nearest_eyelet }
 import ./funhouse
 import ./mirror { palm, poke_depth }
 import ./surface
+import ./taps { Button }
 import ./vector { Point }
 
 pub table Tool | label: Str | hint: Str {
@@ -36,14 +37,14 @@ pub fn slide(id: Int, to: Point) {
 pub view Tools() {
   <div class="segmented" role="group" aria-label="Your hand">
     for choice in Tool.all {
-      <button aria-pressed={@tool == choice} on.click={pick(choice)}>
+      <Button aria-pressed={@tool == choice} on.press={pick(choice)}>
         match choice {
           :press => <Icon name={icons.pointer}/>
           :pull => <Icon name={icons.hand_grab}/>
           :clamp => <Icon name={icons.paperclip}/>
         }
         {choice.label}
-      </button>
+      </Button>
     }
   </div>
 }

@@ -4,6 +4,7 @@ import widgets/dialog
 import widgets/shortcuts
 import ./funhouse
 import ./hand { Tool }
+import ./taps { Button }
 
 type Shortcut = pick(Tool) | shake | freeze
 
@@ -30,14 +31,14 @@ pub fn obey_shortcut(event: KeyEvent) {
 pub view Help() {
   var is_open = false
 
-  <button class="small" on.click={@is_open = true}>
+  <Button class="small" on.press={@is_open = true}>
     <Icon name={icons.lightbulb}/>"How it works"
-  </button>
+  </Button>
   if @is_open {
     <dialog.Dialog class="stack" aria-label="How it works" on.close={@is_open = false}>
       <header class="row">
         <h2>"How it works"</h2>
-        <button class="small end" on.click={@is_open = false}>"Close"</button>
+        <Button class="small end" on.press={@is_open = false}>"Close"</Button>
       </header>
       <p>
         "You look through the figure's eyes. For every dot of the picture, a ray goes out to the "

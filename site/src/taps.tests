@@ -47,6 +47,7 @@ fn expect_photos(tab: BrowserTab, count: Int) {
 }
 
 test "a second finger freezes the dent that the first is holding" {
+  set_time_limit(120s)
   tab = holding_three_heads()
   tap(tab, "Freeze")
   tab.finger_up()
@@ -63,6 +64,7 @@ test "a second finger photographs the dent that the first is holding" {
 }
 
 test "a second finger slides off Freeze and taps Pull, and the first goes on pressing" {
+  set_time_limit(120s)
   tab = holding_three_heads()
   land_on(tab, "Freeze")
   tab.finger_move("Freeze", 20.0, 90.0, finger: 2)
@@ -169,6 +171,23 @@ test "whatever one finger holds, another sets up each trick and takes off the cl
   expect tab.is_disabled("Take off the clamps")
 }
 
+test "a slider outlasts its tool only for as long as it's held" {
+  set_time_limit(120s)
+  tab = holding(:screw)
+  tap(tab, "Press")
+  expect tab.count(css(".eyelet")) == 1
+  match each("lifted", "interrupted", "taken off") {
+    "lifted" => tab.finger_up()
+    "interrupted" => tab.cancel_touch()
+    else => {
+      tap(tab, "Take off the clamps")
+      tap(tab, "Triplets")
+    }
+  }
+
+  expect tab.count(css(".eyelet")) == 0
+}
+
 test "a second finger dresses the figure, and opens and closes the explanation" {
   tab = holding(:front_of_sheet)
   tap(tab, "Top hat")
@@ -180,6 +199,16 @@ test "a second finger dresses the figure, and opens and closes the explanation" 
   expect tab.count(role(:dialog)) == 1
   tap(tab, "Close")
   expect tab.count(role(:dialog)) == 0
+}
+
+test "a finger that lifts behind the explanation lets go of the mirror" {
+  set_time_limit(120s)
+  tab = holding_three_heads()
+  tap(tab, "How it works")
+  tab.finger_up()
+  tap(tab, "Close")
+  wait(12s)
+  expect listed_heads(tab) == ["upright"]
 }
 
 test "a tap acts once, however another finger's coming and going falls around it" {

@@ -6,15 +6,16 @@ import ./funhouse
 import ./outfit { Outfit }
 import ./pen { draw_shape, set_frame }
 import ./racks { Pick, Rack, random_picks }
+import ./taps { Button }
 
 pub view Wardrobe() {
   <section class="panel wardrobe">
     <header>
       <h2>"Dress up"</h2>
-      <button class="small" on.click={funhouse.wear(random_picks())}>
+      <Button class="small" on.press={funhouse.wear(random_picks())}>
         <Icon name={icons.dices}/>
         "Surprise"
-      </button>
+      </Button>
     </header>
     for rack in Rack.all { <Choices rack={rack}/> }
   </section>
@@ -39,6 +40,11 @@ view Choices(rack: Rack) {
           title={choice.label}
           checked={choice.outfit == funhouse.worn}
           on.change={funhouse.wear([Pick { rack, position }])}
+          on.pointerdown={taps.land(event)}
+          on.pointerleave={taps.leave(event)}
+          on.pointerup={
+            if taps.is_unclicked_tap(event) { funhouse.wear([Pick { rack, position }]) }
+          }
         />
       </div>
     }
