@@ -117,6 +117,10 @@ fn rest_on(handle: Handle) -> BrowserTab {
   tab = walk_in_with_one_clamp()
   if handle != :screw { tab.click("Press") }
   (target, (across, down)) = spot_along(tab, handle, -0.1)
+
+  // A first touch brings a slider's thumb there, so that the second doesn't move it.
+  tab.finger_down(target, across, down)
+  tab.finger_up()
   tab.finger_down(target, across, down)
   tab
 }
@@ -306,4 +310,33 @@ test "a second finger can't press a button that's disabled" {
   tab.finger_down(heading, tab.bounding_box(heading).width - 40.0, 12.0, finger: 2)
   tab.finger_up(finger: 2)
   expect is_on(tab, "Freeze")
+}
+
+test "a freeze outlasts the next move of a finger that was already holding" {
+  set_time_limit(120s)
+  handle = Handle.all[each(0..Handle.all.size)]
+
+  // In the side view, a finger only takes hold by moving.
+  tab = if handle is :side_of_sheet | :clamp { holding(handle) } else { rest_on(handle) }
+  tap(tab, "Freeze")
+  slide_along(tab, handle, 0.1)
+  tab.finger_up()
+  expect is_on(tab, "Freeze")
+}
+
+test "a finger that takes hold of a slider after a freeze thaws the mirror" {
+  tab = walk_in_with_one_clamp()
+  tap(tab, "Freeze")
+  tab.finger_down(screw, 20.0, 10.0)
+  slide_along(tab, :screw, 0.1)
+  expect not is_on(tab, "Freeze")
+}
+
+test "each press of Photo saves one, however soon it follows the last" {
+  set_time_limit(120s)
+  tab = walk_in_by_touch(390, 800)
+  tab.double_click("Photo")
+  for _ in 0..2 { tab.tap("Photo") }
+
+  expect_photos(tab, 4)
 }
