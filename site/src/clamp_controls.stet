@@ -22,6 +22,12 @@ view ClampControl(eyelet: Eyelet, setting: Setting?) {
     @is_turning = true
   }
 
+  // Only a freeze from before the hand came down is thawed by its first turn.
+  fn take_hold() {
+    @is_held = true
+    @is_turning = not funhouse.is_frozen
+  }
+
   fn let_go() {
     @is_held = false
     @is_turning = false
@@ -57,7 +63,7 @@ view ClampControl(eyelet: Eyelet, setting: Setting?) {
           value={centimeters}
           on.input={turn(value)}
           on.change={@is_turning = false}
-          on.pointerdown={@is_held = true}
+          on.pointerdown={take_hold()}
           on.pointerup={let_go()}
           on.pointerleave={let_go()}
         />
