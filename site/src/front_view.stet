@@ -49,7 +49,7 @@ fn paint_booth(rows: Int) {
 
 // A photo is traced in full detail, even if the mirror is moving.
 pub action take_photo() {
-  skip if running
+  overlap if running
 
   paint_booth(center_ray_count)
   canvas = @pen?.canvas else return
