@@ -1,5 +1,8 @@
 import test_tabs { BrowserTab, becomes_true, css, role, wait }
-import ./visitor { is_color, listed_heads, mirror_canvas, on_mirror, press_mirror, walk_in }
+import ./clamps { Setting }
+import ./visitor {
+  is_color, is_inside, listed_heads, mirror_canvas, on_mirror, press_mirror, walk_in,
+}
 
 with test_tabs
 
@@ -78,18 +81,55 @@ test "the counter says so when a sideways tilt throws the head off the center li
 
 test "on a zigzag, the thin heads in the hollows are listed and tagged as inverted" {
   set_time_limit(120s)
-  tab = walk_in()
-  tab.click("Clamp")
-  for i, height in ["0.5", "0.7", "0.9", "1.1", "1.3", "1.5", "1.7"] {
-    tab.click("Clamp at {height} m")
-    tab.type("Clamp at {height} m, depth", if i % 2 == 0 { "15" } else { "-15" })
-  }
-
-  tab.type("Distance", "2.7")
-  wait(15s)
+  tab = settle_in_clamps([15, -15, 15, -15, 15, -15, 15], 2.7)
   labels: List<Text> = [
     "1 ▲ upright", "2 ▼ inverted", "3 ▲ upright", "4 ▼ inverted", "5 ▲ upright", "6 ▼ inverted",
   ]
   expect tab.texts(role(:status)) == ["6 heads"]
   expect tab.texts(css("#heads li")) == labels and tab.texts(css(".tag")) == labels
+}
+
+// The settings go from the bottom up. This leaves Clamp as the tool.
+fn settle_in_clamps(settings: [Setting?], distance: F64) -> BrowserTab {
+  tab = walk_in()
+  tab.click("Clamp")
+  for i, height in ["0.5", "0.7", "0.9", "1.1", "1.3", "1.5", "1.7"] {
+    setting = settings[i] else continue
+    tab.click("Clamp at {height} m")
+    tab.type("Clamp at {height} m, depth", "{setting}")
+  }
+
+  tab.type("Distance", "{distance}")
+  wait(15s)
+  tab
+}
+
+fn expect_readable_tags(tab: BrowserTab) {
+  (tags, listed) = (tab.texts(css(".tag")), tab.texts(css("#heads li")))
+  expect tags.size == listed.size
+  booth = tab.bounding_box(css(".booth"))
+  controls = tab.bounding_boxes(css(".eyelet button, .screw"))
+  chips = tab.bounding_boxes(css(".tag .chip"))
+  for i, chip in chips {
+    expect listed[i].starts_with(tags[i])
+    expect is_inside(chip, booth) and chip.height >= 20.0
+    expect not controls.any(control => control.overlaps(chip))
+    expect chips[..i].all(above => above.y + above.height <= chip.y)
+  }
+}
+
+test "the tag of a head that's close under another is clear of the clamps' sliders" {
+  set_time_limit(120s)
+  tab = settle_in_clamps([4, 15, 1, -3, -14, 15, 9], 2.7)
+  expect tab.texts(css(".tag"))
+    == ["1 ▲ upright", "2 ▼ inverted", "3 ▲ upright", "4 ▼ inverted", "5 ▲ upright"]
+  expect_readable_tags(tab)
+}
+
+test "on a phone, the tags of close heads don't overlap" {
+  set_time_limit(120s)
+  tab = settle_in_clamps([15, 7, 15, none, none, 3, -15], 1.9)
+  tab.resize(390, 800)
+  expect tab.texts(css(".tag")) == ["1 ▼", "2 ▲", "3 ▼", "4 ▲"]
+  expect_readable_tags(tab)
 }

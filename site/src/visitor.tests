@@ -1,6 +1,6 @@
 // What the page tests do with the mirror, in meters. These helpers have their own numbers for
 // where things are, so that a mistake in the page's can't hide.
-import test_tabs { BrowserTab, TestColor, css, open_blank_tab }
+import test_tabs { BoundingBox, BrowserTab, TestColor, css, open_blank_tab }
 
 pub fn mirror_canvas() -> Text { css("#mirror") }
 
@@ -80,3 +80,10 @@ pub fn seen_from_side(tab: BrowserTab, distance: F64, y: F64) -> TestColor {
 }
 
 pub fn is_wobbling(tab: BrowserTab) -> Bool { tab.attribute(css(".total"), "aria-busy") == "true" }
+
+pub fn is_inside(inner: BoundingBox, outer: BoundingBox) -> Bool {
+  outer.x <= inner.x
+    and inner.x + inner.width <= outer.x + outer.width
+    and outer.y <= inner.y
+    and inner.y + inner.height <= outer.y + outer.height
+}
