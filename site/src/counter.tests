@@ -1,5 +1,7 @@
+import random
 import test_tabs { BrowserTab, becomes_true, css, role, wait }
-import ./clamps { Setting }
+import ./clamps { Clamps, Setting }
+import ./reference { clamped }
 import ./visitor {
   is_color, is_inside, listed_heads, mirror_canvas, on_mirror, press_mirror, walk_in,
 }
@@ -132,4 +134,49 @@ test "on a phone, the tags of close heads don't overlap" {
   tab.resize(390, 800)
   expect tab.texts(css(".tag")) == ["1 ▼", "2 ▲", "3 ▼", "4 ▲"]
   expect_readable_tags(tab)
+}
+
+test "on a small phone, every tag can be read while heads split and merge" {
+  set_time_limit(180s)
+  tab = walk_in()
+  for control in ["Clamp", "Totem pole"] { tab.click(control) }
+  tab.resize(320, 640)
+  var most_heads = 0
+  for moment in 0..20 {
+    if moment % 5 == 0 { tab.press("s") }
+    wait(250ms)
+    count = listed_heads(tab).size
+    if count > 0 { expect_readable_tags(tab) }
+    most_heads = max(most_heads, count)
+  }
+
+  expect most_heads >= 7
+}
+
+// How high up the mirror each head is from 2.7 m, from the top down.
+fn heights_of_heads(set: Clamps) -> List<F64> {
+  clamped(set.settings, 2.7)
+    .heads()
+    .reversed()
+    .map(head => 0.4 + 0.001 * F64(head.start + head.end))
+}
+
+// Draws clamps until two heads are within 7 cm of each other.
+fn crowding_clamps(seed: Int) -> Clamps {
+  var dice = random.new(seed), set = Clamps {}
+  loop {
+    for edit setting in set.settings { setting = dice.below(31) - 15 }
+    heights = heights_of_heads(set)
+    if any i in 1..heights.size { heights[i - 1] - heights[i] < 0.07 } { return set }
+  }
+}
+
+test "in any window, every tag of a crowd can be read" {
+  set_time_limit(180s)
+  set = crowding_clamps(each(1..=4))
+  tab = settle_in_clamps(set.settings, 2.7)
+  for (width, height) in [(320, 640), (390, 800), (667, 375), (1280, 670), (1920, 1080)] {
+    tab.resize(width, height)
+    expect_readable_tags(tab)
+  }
 }
