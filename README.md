@@ -72,6 +72,16 @@ head inverted if its twin lands lower, so even a head that's one ray thin has a 
   is read back ray by ray, at rest and in mid-wobble, to see that the rim hides just the rays that
   aren't counted, and that nothing else is painted over the line.
 
+**Every head that's counted has one tag that can be read, with the same number and way up as in the
+counter's list.** The tags are all on the right, away from the clamps' controls. Crowded ones spread
+up and down, and each one's thread bends to the height of its own head.
+
+- Proved: given the heights of the booth and of a tag, each head gets one place, which is inside the
+  booth and wholly below the one before. Tags shrink only if they can't all fit, and no more than
+  they have to. A booth that's 280 pixels high holds 12 at full size.
+- Only tested: measuring those heights, drawing each tag in its place and clear of the controls, its
+  words, its thread, and that it's level with its head when none is crowded.
+
 **One tap on a button does its job exactly once, whether or not other fingers are on the mirror.**
 That goes for the wardrobe's choices too, and the other fingers go on holding. A finger that slides
 off a button, scrolls or is interrupted presses nothing.
@@ -91,8 +101,6 @@ wardrobe and the controls are only tested.
   and nor does a hand that was already on the sheet or a clamp.
 - A hand holds on as it was if the tool is changed, so a clamp's slider stays until it's let go.
 - A finger drags things in the side view only if it sets off sideways. Otherwise it scrolls.
-- When two heads are close, one's tag goes on the left, where a clamp's slider can cover it. On a
-  phone, close tags can overlap. The counter's list always has every head.
 - The page opens with a poke, unless the device asks for less motion.
 - The outfit is kept in the browser, and its tabs share it. Nothing else is saved, and nothing is
   sent anywhere.
@@ -106,7 +114,7 @@ It's all in site/src, where lengths are in meters.
 | The two rules | `optics`, `heads`, and `scene`, which follows a ray |
 | The sheet | `surface` (its shape), `sheet` (its motion), `mirror` (hands and syrup), `clamps`, `tricks` |
 | What the rays find | `room`, `shapes`, `cutout`, `figure`, `headwear`, `outfit` |
-| Drawing | `picture` (runs as Wasm), `detail`, `fan`, `front_paint`, `side_paint`, `pen`, `frame` |
+| Drawing | `picture` (runs as Wasm), `detail`, `fan`, `front_paint`, `side_paint`, `pen`, `frame`, `tags` |
 | The page | `funhouse` (its state), `app`, the views that it draws, and `taps`, whose `Button` they all use |
 
 proofs/found keeps the proofs that take a long search. `stet prove` writes it.

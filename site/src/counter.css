@@ -47,7 +47,10 @@
 .tags { position: absolute; inset: 0; container-type: inline-size; pointer-events: none; }
 .center-line { position: absolute; left: 50%; translate: -50%; border-left: 2px dotted #fff6; }
 
-/* A thread runs from each tag toward its head, and fades before it gets to the face. */
+/* This is as tall as the booth, and as wide as a chip and the gap around it are tall. */
+.ruler { width: calc(1.2rem + 4px); height: 100%; }
+
+/* Tags keep to the right, since the clamps' controls are on the left. */
 .tag {
   position: absolute;
   right: 0.6%;
@@ -56,14 +59,16 @@
   width: 41%;
   translate: 0 -50%;
 }
-.tag::before {
-  flex: 1;
+.tag .chip { transform-origin: left; }
+
+/* A thread bends from each tag to the level of its head, and fades before it gets to the face. */
+.thread {
+  position: relative;
+  flex: 3;
   height: 2px;
-  content: "";
   background: linear-gradient(to right, transparent, var(--tone));
 }
-.tag.left { right: auto; left: 0.6%; flex-direction: row-reverse; }
-.tag.left::before { scale: -1 1; }
+.bend { flex: 1; width: 0; height: 2px; overflow: visible; stroke: var(--tone); stroke-width: 2px; }
 
 @container (width < 480px) {
   .word { display: none; }

@@ -1,17 +1,16 @@
 // The head counter, and the tags that point out each head in the mirror.
+import browser
 import ./frame { front }
 import ./funhouse
 import ./heads { Facing, Head }
 import ./scene { middle_of }
 import ./surface
+import ./tags
 
 table arrow(facing: Facing) -> Str {
   :upright  => "▲"
   :inverted => "▼"
 }
-
-// A tag is as tall as this much of the mirror, in meters.
-const tag_height = 0.075
 
 pub view Counter() {
   <section class="panel counter" aria-label="Head counter">
@@ -38,19 +37,36 @@ pub view Counter() {
 }
 
 pub view HeadTags() {
+  // These are in pixels, and depend on the window and on the size of the visitor's text.
+  var booth_height = 0.0
+  var full_height: Size = 1
+
+  live levels = funhouse.heads.map(head => {
+    whole_pixels(front.percent_down(middle_of(head)) / 100.0 * @booth_height)
+  })
+
+  live column = tags.stack(@levels, @full_height, whole_pixels(@booth_height))
+
+  fn measure(ruler: HTMLElement) {
+    size = ruler.get_bounding_client_rect()
+    @booth_height = size.height
+    @full_height = whole_pixels(size.width)
+  }
+
   <div class="tags" aria-hidden="true">
+    <div class="ruler" on.mount={ResizeObserver(_ => measure(element)).observe(element)}></div>
     <div
       class="center-line"
       style.top="{front.percent_down(surface.top)}%"
       style.bottom="{100.0 - front.percent_down(surface.bottom)}%"
     ></div>
     for i, head in funhouse.heads key i {
-      <div
-        class="tag {head.facing.name}"
-        class.left={is_crowded_out(funhouse.heads, i)}
-        style.top="{front.percent_down(middle_of(head))}%"
-      >
-        <span class="chip">
+      middle = @column.tops[i] + @column.tag_height / 2
+      drop = @levels[i] - middle
+      <div class="tag {head.facing.name}" style.top="{middle}px">
+        <div class="thread" style.top="{drop}px"></div>
+        <svg class="bend"><line x1="0" y1={drop + 1} x2="100%" y2="1"/></svg>
+        <span class="chip" style.scale={F64(@column.tag_height) / F64(@full_height)}>
           "{i + 1} {arrow(head.facing)}" <span class="word">" {head.facing.name}"</span>
         </span>
       </div>
@@ -58,9 +74,4 @@ pub view HeadTags() {
   </div>
 }
 
-// Tags go on the right, unless one would cover the tag above it there.
-fn is_crowded_out(heads: [Head], i: Int) -> Bool {
-  i > 0
-    and middle_of(heads[i - 1]) - middle_of(heads[i]) < tag_height
-    and not is_crowded_out(heads, i - 1)
-}
+fn whole_pixels(length: F64) -> Size { length.round().to_int() else panic("a length is finite") }

@@ -1,7 +1,8 @@
 import random
-import test_tabs { BrowserTab, becomes_true, css, role, wait }
+import test_tabs { BoundingBox, BrowserTab, becomes_true, css, role, wait }
 import ./clamps { Clamps, Setting }
-import ./reference { clamped }
+import ./mirror { Mirror }
+import ./scene { Scene }
 import ./visitor {
   is_color, is_inside, listed_heads, mirror_canvas, on_mirror, press_mirror, walk_in,
 }
@@ -154,29 +155,57 @@ test "on a small phone, every tag can be read while heads split and merge" {
 }
 
 // How high up the mirror each head is from 2.7 m, from the top down.
-fn heights_of_heads(set: Clamps) -> List<F64> {
-  clamped(set.settings, 2.7)
-    .heads()
-    .reversed()
-    .map(head => 0.4 + 0.001 * F64(head.start + head.end))
+fn heights_of_heads(set: Clamps, seconds: F64) -> List<F64> {
+  var glass = Mirror()
+  glass.set_clamps(set)
+  glass.advance(seconds)
+  seen = Scene { surface: glass.surface(), distance: 2.7 }.heads()
+  seen.reversed().map(head => 0.4 + 0.001 * F64(head.start + head.end))
 }
 
-// Draws clamps until two heads are within 7 cm of each other.
+fn is_crowded(set: Clamps, seconds: F64) -> Bool {
+  heights = heights_of_heads(set, seconds)
+  any i in 1..heights.size { heights[i - 1] - heights[i] < 0.07 }
+}
+
+// An early look rules out most draws, which saves waiting for them to settle.
 fn crowding_clamps(seed: Int) -> Clamps {
   var dice = random.new(seed), set = Clamps {}
   loop {
     for edit setting in set.settings { setting = dice.below(31) - 15 }
-    heights = heights_of_heads(set)
-    if any i in 1..heights.size { heights[i - 1] - heights[i] < 0.07 } { return set }
+    if is_crowded(set, 1.0) and is_crowded(set, 5.0) { return set }
   }
 }
 
-test "in any window, every tag of a crowd can be read" {
+fn middle(box: BoundingBox) -> F64 { box.y + box.height / 2.0 }
+
+fn expect_threads_to(tab: BrowserTab, heights: [F64]) {
+  top = tab.bounding_box(mirror_canvas()).y
+  (threads, chips) = (tab.bounding_boxes(css(".thread")), tab.bounding_boxes(css(".tag .chip")))
+  expect threads.size == heights.size
+  for i, thread in threads {
+    expect middle(thread).is_near(top + on_mirror(tab, 0.0, heights[i]).1, 1.0)
+
+    // The bend's ends meet the thread and the chip.
+    path = ":nth-child({i + 1} of .tag) .bend"
+    bend = tab.bounding_box(css(path))
+    expect bend.x.is_near(thread.x + thread.width, 0.1)
+    expect (bend.x + bend.width).is_near(chips[i].x, 0.1)
+    for (end, met) in [("y1", thread), ("y2", chips[i])] {
+      down = tab.attribute(css("{path} line"), end)?.to_float() else panic("a line has two ends")
+      expect (bend.y + down).is_near(middle(met), 0.1)
+    }
+  }
+}
+
+test "in any window, every tag of a crowd can be read, and leads to its own head" {
   set_time_limit(180s)
   set = crowding_clamps(each(1..=4))
+  heights = heights_of_heads(set, 15.0)
   tab = settle_in_clamps(set.settings, 2.7)
   for (width, height) in [(320, 640), (390, 800), (667, 375), (1280, 670), (1920, 1080)] {
     tab.resize(width, height)
     expect_readable_tags(tab)
+    expect_threads_to(tab, heights)
   }
 }
