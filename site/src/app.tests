@@ -1,5 +1,8 @@
-import test_tabs { becomes_true, css, wait }
-import ./visitor { is_shoe_in_place, is_wobbling, listed_heads, mirror_canvas, walk_in }
+import test_tabs { BoundingBox, BrowserTab, becomes_true, css, wait }
+import ./visitor {
+  is_inside, is_shoe_in_place, is_wobbling, listed_heads, mirror_canvas, on_mirror, walk_in,
+  walk_in_by_touch,
+}
 
 with test_tabs
 
@@ -24,6 +27,35 @@ test "the page fits the window, with the mirror and its tools in view" {
   expect not tab.overflows_horizontally(css("html"))
   tools = tab.bounding_box(css(".toolbar"))
   expect tab.bounding_box(mirror_canvas()).width >= 300.0 and tools.y + tools.height <= F64(height)
+}
+
+fn expect_booth_and_buttons_in_view(tab: BrowserTab, width: Int, height: Int) {
+  screen = BoundingBox { x: 0.0, y: 0.0, width: F64(width), height: F64(height) }
+  parts = [css(".booth"), css(".total"), "Press", "Pull", "Clamp", "Shake", "Freeze", "Photo"]
+  boxes = parts.map(part => tab.bounding_box(part))
+  for i, box in boxes {
+    expect is_inside(box, screen) and not boxes[..i].any(other => other.overlaps(box))
+  }
+
+  expect boxes[0].height >= 280.0 and not tab.overflows_horizontally(css("html"))
+}
+
+test "a phone that's held sideways can be played without scrolling" {
+  set_time_limit(120s)
+  (width, height) = each((844, 390), (667, 375))
+  tab = walk_in_by_touch(width, height)
+  expect_booth_and_buttons_in_view(tab, width, height)
+  (across, down) = on_mirror(tab, 0.0, 1.2)
+  tab.finger_down(mirror_canvas(), across, down)
+  wait(4s)
+  expect listed_heads(tab) == ["upright", "inverted", "upright"]
+
+  tab.finger_up()
+  tab.tap("Totem pole")
+  wait(15s)
+  tags = tab.bounding_boxes(css(".tag"))
+  expect tags.size == 7
+  for i, tag in tags { expect not tags[..i].any(other => other.overlaps(tag)) }
 }
 
 test "nothing that a visitor does at random breaks the page" {
