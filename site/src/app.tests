@@ -27,6 +27,8 @@ test "the page fits the window, with the mirror and its tools in view" {
   expect not tab.overflows_horizontally(css("html"))
   tools = tab.bounding_box(css(".toolbar"))
   expect tab.bounding_box(mirror_canvas()).width >= 300.0 and tools.y + tools.height <= F64(height)
+  booth = tab.bounding_box(css(".booth"))
+  expect booth.y + booth.height <= tools.y
 }
 
 fn expect_booth_and_buttons_in_view(tab: BrowserTab, width: Int, height: Int) {
@@ -56,6 +58,21 @@ test "a phone that's held sideways can be played without scrolling" {
   tags = tab.bounding_boxes(css(".tag"))
   expect tags.size == 7
   for i, tag in tags { expect not tags[..i].any(other => other.overlaps(tag)) }
+}
+
+// The lower ones are what's left beside a browser's own bars.
+test "every sideways phone shows the booth, its buttons and the count, whatever the hint says" {
+  set_time_limit(120s)
+  tab = if each(true, false) { walk_in_by_touch(390, 800) } else { walk_in() }
+  for button in ["Clamp", "Freeze"] {
+    tab.click(button)
+    for width in [568, 667, 739, 740, 844, 956] {
+      for height in [300, 375, 440] {
+        tab.resize(width, height)
+        expect_booth_and_buttons_in_view(tab, width, height)
+      }
+    }
+  }
 }
 
 test "nothing that a visitor does at random breaks the page" {
