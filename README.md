@@ -101,6 +101,9 @@ wardrobe and the controls are only tested.
   and nor does a hand that was already on the sheet or a clamp.
 - A hand holds on as it was if the tool is changed, so a clamp's slider stays until it's let go.
 - A finger drags things in the side view only if it sets off sideways. Otherwise it scrolls.
+- On a phone that's held sideways, the whole booth stays on the left, and its six buttons and the
+  number of heads are beside it on the first screen. That goes for any window that's from 560 to
+  1,099 pixels wide and under 500 high.
 - The page opens with a poke, unless the device asks for less motion.
 - The outfit is kept in the browser, and its tabs share it. Nothing else is saved, and nothing is
   sent anywhere.

@@ -169,3 +169,24 @@ dialog h2 { color: var(--gold); }
   html { scroll-padding-top: 110vw; }
   .booth { position: sticky; top: 0; z-index: 1; }
 }
+
+/* On a sideways phone, the mirror stays on the left while the rest scrolls beside it. */
+@media (560px <= width < 1100px) and (height < 500px) {
+  main {
+    --booth-width: min((100dvh - 16px) * 0.94, 100vw - 280px);
+    display: flex;
+    flex-direction: column;
+    gap: 8px;
+    align-items: stretch;
+    padding: 8px 10px 16px calc(var(--booth-width) + 20px);
+  }
+  main > header p { display: none; }
+  main > header { flex-wrap: nowrap; gap: 6px; align-items: center; }
+  h1 { font-size: clamp(0.85rem, 2.5vw, 1.25rem); line-height: 1.1; }
+  .stage, .science { display: contents; }
+  .booth { position: fixed; top: 8px; left: 10px; width: var(--booth-width); box-shadow: none; }
+  .tricks { grid-template-columns: repeat(auto-fit, minmax(max(6rem, 30%), 1fr)); }
+
+  /* The hint comes after these, so that it can't push the count off the screen. */
+  main > header, .toolbar, .counter { order: -1; }
+}
