@@ -110,7 +110,7 @@ wardrobe and the controls are only tested.
 
 ## The code
 
-It's all in site/src, where lengths are in meters.
+It's all in site/src, where lengths are in meters unless they're said to be pixels.
 
 | Part | Files |
 |-|-|
