@@ -9,6 +9,7 @@ and slowly pull itself together.
   The sheet and its clamps can be dragged there too.
 - Add **syrup** to make the ripples crawl, **freeze** a good moment and save a **photo**, or start
   from one of the **tricks**.
+- **Rewind** to a moment that you missed, or to the one with the **most heads**, and play on from it.
 
 It's written in Stet, whose pages are experimental, and it has only been tried in Chromium.
 
@@ -31,9 +32,26 @@ It's written in Stet, whose pages are experimental, and it has only been tried i
 - **A sliver that falls between two rays,** which are 2 mm apart, is neither painted on the center
   line nor counted.
 - **A reload or a trick replaces clamps that were set by hand,** and Surprise replaces the outfit.
-  There's no undo.
+  Rewinding brings back the clamps from before a trick, but not an outfit.
 - **Only a pointer can drag the whole width of the sheet out to 22 cm.** From the keyboard, a clamp
   takes it to 15.
+
+## Rewinding
+
+- **The record** is the last 30 seconds of the sheet's motion, by the visitor's clock, in moments
+  that are at most 0.02 seconds apart. It begins with the sheet as it first hung, and time that's
+  spent still or frozen doesn't count. A reload starts afresh.
+- **Rewind, Back, Forward and Most heads** are disabled until the sheet has moved. Using one freezes
+  the mirror, even at an end of the record, where it goes no further.
+- **Only the mirror is turned back.** The outfit, distance, syrup and tool stay. Most heads and the
+  strip count from where the figure stands now, and of moments that tie, Most heads takes the newest.
+- **Looking loses nothing.** While the mirror stays frozen no moment changes, and "now" brings back
+  what was there.
+- **Whatever thaws the mirror plays on** from the moment that's shown, with its speed, its clamps and
+  the rest of its shake. The later moments are dropped, as the hint warns.
+- **A hand from back then doesn't come back.** One that's down during a rewind neither thaws the
+  mirror nor changes what's shown. If it's still down at the thaw, it holds the sheet from then on,
+  or turns its clamp when it next moves.
 
 ## The rules that it keeps
 
