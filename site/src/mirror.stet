@@ -94,6 +94,13 @@ pub fn Mirror.shake(edit self) {
   @is_still = false
 }
 
+// Everything but the hands goes back to how it was. Those that are down now hold on.
+pub fn Mirror.turn_back(edit self, earlier: Mirror) {
+  hands = @hands.filter(hand => not hand.is_lifted)
+  is_still = earlier.is_still and earlier.hands.is_empty() and hands.is_empty()
+  self = Mirror { ..earlier, hands, is_still }
+}
+
 // Lets `seconds` pass on the visitor's clock. The sheet has a clock of its own, which syrup slows.
 pub fn Mirror.advance(edit self, seconds: F64, syrup: Syrup = 0) {
   var left = seconds
