@@ -86,6 +86,7 @@ canvas { display: block; width: 100%; user-select: none; }
 }
 
 .hint { font-size: 0.9rem; text-align: center; }
+.caution { color: var(--gold); }
 
 .science { grid-area: science; display: grid; gap: 10px; }
 .panel {

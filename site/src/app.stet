@@ -6,6 +6,7 @@ import ./front_view { FrontView }
 import ./funhouse
 import ./hand { Hint, Tools }
 import ./help { Help, obey_shortcut }
+import ./rewind { RewindControls }
 import ./side_view { SideView }
 import ./taps
 import ./wardrobe { Wardrobe }
@@ -25,6 +26,7 @@ view Page() {
     <section class="stage" aria-label="The booth">
       <FrontView/>
       <div class="toolbar"><Tools/><Actions/></div>
+      <RewindControls/>
       <Hint/>
     </section>
     <div class="science">

@@ -8,7 +8,7 @@ import ./taps { Button }
 
 pub view ClampControls() {
   for eyelet in reverse 0..eyelet_count {
-    <ClampControl eyelet={eyelet} setting={funhouse.glass.clamps.settings[eyelet]}/>
+    <ClampControl eyelet={eyelet} setting={funhouse.clamps.settings[eyelet]}/>
   }
 }
 

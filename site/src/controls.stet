@@ -43,7 +43,7 @@ pub view Tricks() {
     <h2>"Tricks"</h2>
     <Button
       class="small"
-      disabled={funhouse.glass.clamps.is_empty()}
+      disabled={funhouse.clamps.is_empty()}
       on.press={funhouse.set_clamps(Clamps {})}
     >
       "Take off the clamps"
@@ -62,5 +62,5 @@ fn set_up(trick: Trick) {
 }
 
 fn is_set_up(trick: Trick) -> Bool {
-  funhouse.glass.clamps == trick.clamps() and funhouse.distance == trick.distance
+  funhouse.clamps == trick.clamps() and funhouse.distance == trick.distance
 }

@@ -44,7 +44,7 @@ fn paint_booth(rows: Int) {
   ready = @pen else return
   paint_front(ready, funhouse.current, funhouse.cutout, rows)
   paint_syrup(ready, funhouse.current.surface, funhouse.syrup)
-  paint_front_clamps(ready, funhouse.current.surface, funhouse.glass.clamps)
+  paint_front_clamps(ready, funhouse.current.surface, funhouse.clamps)
 }
 
 // A photo is traced in full detail, even if the mirror is moving.
@@ -63,7 +63,7 @@ pub view FrontView() {
       funhouse.current,
       funhouse.worn,
       funhouse.picture_rows,
-      funhouse.glass.clamps,
+      funhouse.clamps,
       funhouse.syrup
 
     paint_booth(funhouse.picture_rows)

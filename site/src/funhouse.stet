@@ -7,19 +7,33 @@ import ./figure { figure }
 import ./mirror { Mirror, Syrup, palm, poke_depth }
 import ./outfit { Outfit }
 import ./racks { Pick }
+import ./record { Record }
 import ./scene { Distance, Scene, center_ray_count, furthest, nearest }
 import ./sheet { Grip }
 import ./vector { Point }
 
-pub var glass = Mirror()
+// The mirror as it is now, which a rewind leaves alone until it's thawed.
+var glass = Mirror()
+
 pub var distance: Distance = 1.9
 pub var syrup: Syrup = 0
 pub var is_frozen = false
 
+pub var past = Record()
+pub var has_moved = false
+
+// The moment that the visitor has rewound to, from then until the thaw. It may be the newest.
+var chosen: Int? = none
+
 var detail = Detail()
 
-// Everything that the page shows of the mirror is worked out from this.
-pub live current = Scene { surface: @glass.surface(), distance: @distance }
+pub live moment = @chosen else @past.newest()
+pub live is_rewound = @moment < @past.newest()
+live shown = if @is_rewound { @past.moments[@moment].mirror } else { @glass }
+
+// Everything that the page shows of the mirror is worked out from these.
+pub live current = Scene { surface: @shown.surface(), distance: @distance }
+pub live clamps = @shown.clamps
 
 live saved_outfit = storage.slot("outfit", Outfit {})
 pub live worn = @saved_outfit.value
@@ -41,7 +55,10 @@ task wobble {
     now = await Window.next_frame()
 
     // A hidden tab gets no frames, so a long gap counts as a short one.
-    @glass.advance(min(now - last_frame, 250.0) / 1000.0, syrup: @syrup)
+    frame = Duration.from_float_seconds(min(now - last_frame, 250.0) / 1000.0)
+      else panic("a frame's time is finite")
+    @past.follow(edit @glass, frame, @syrup)
+    @has_moved = true
     @detail.note_frame(now - last_frame)
     last_frame = now
   }
@@ -65,17 +82,33 @@ pub fn wear(picks: [Pick]) {
 }
 
 pub fn set_syrup(thickness: Syrup) { @syrup = thickness }
-pub fn toggle_freeze() { @is_frozen = not @is_frozen }
+pub fn toggle_freeze() { if @is_frozen { thaw() } else { @is_frozen = true } }
+
+fn thaw() {
+  if @is_rewound { @past.play_on(edit @glass, @moment) }
+  @chosen = none
+  @is_frozen = false
+}
+
+// A step past either end stops there.
+pub fn rewind_to(wanted: Int) {
+  @chosen = wanted.clamp(0, @past.newest())
+  @is_frozen = true
+}
+
+pub fn step(moments: Int) { rewind_to(@moment + moments) }
+
+pub fn grip_of(id: Int) -> Grip? { @glass.grip_of(id) }
 
 // Doing anything new to a frozen mirror thaws it. A hand that was already on it doesn't, so that a
 // press can be frozen and then let go.
 pub fn hold(id: Int, grip: Grip) {
-  if @glass.grip_of(id) is none { @is_frozen = false }
+  if @glass.grip_of(id) is none { thaw() }
   @glass.hold(id, grip)
 }
 
 pub fn shake() {
-  @is_frozen = false
+  thaw()
   @glass.shake()
 }
 
@@ -91,15 +124,15 @@ task let_go_on_leaving {
 
 pub fn stand_at(wanted: F64) { @distance = wanted.round_to(2).clamp(nearest, furthest) }
 
-pub fn set_clamps(clamps: Clamps) {
-  @is_frozen = false
-  @glass.set_clamps(clamps)
+pub fn set_clamps(wanted: Clamps) {
+  thaw()
+  @glass.set_clamps(wanted)
 }
 
-pub fn toggle_clamp(eyelet: Eyelet) { set_clamps(@glass.clamps.toggled(eyelet)) }
+pub fn toggle_clamp(eyelet: Eyelet) { set_clamps(@clamps.toggled(eyelet)) }
 
 // As with a hand on the sheet, one that was already on the clamp doesn't thaw the mirror.
 pub fn adjust_clamp(eyelet: Eyelet, setting: Setting, was_held: Bool) {
-  if not was_held { @is_frozen = false }
+  if not was_held { thaw() }
   @glass.set_clamps(@glass.clamps.adjusted(eyelet, setting))
 }

@@ -31,7 +31,7 @@ pub fn touch(id: Int, at: Point) {
 }
 
 pub fn slide(id: Int, to: Point) {
-  if funhouse.glass.grip_of(id) is some(grip) { funhouse.hold(id, palm(to, grip.depth)) }
+  if funhouse.grip_of(id) is some(grip) { funhouse.hold(id, palm(to, grip.depth)) }
 }
 
 pub view Tools() {
@@ -51,7 +51,9 @@ pub view Tools() {
 
 pub view Hint() {
   <p class="hint">
-    if funhouse.is_frozen {
+    if funhouse.is_rewound {
+      <span class="caution">"Rewound. Playing on drops the later moments."</span>
+    } else if funhouse.is_frozen {
       "Frozen mid-wobble. Touch the mirror to thaw it."
     } else {
       {@tool.hint}

@@ -27,7 +27,7 @@ fn held_at(at: Point) -> Held? {
   if at.x > 0.5 or not (surface.bottom - 0.2 <= at.y <= surface.top) { return none }
   eyelet = nearest_eyelet(at.y)
   is_on_clamp =
-    funhouse.glass.clamps.settings[eyelet] is not none and (at.y - eyelet_y(eyelet)).abs() <= 0.1
+    funhouse.clamps.settings[eyelet] is not none and (at.y - eyelet_y(eyelet)).abs() <= 0.1
   if is_on_clamp { :clamp(eyelet) } else { :sheet(at.y) }
 }
 
@@ -74,11 +74,11 @@ pub view SideView() {
   var pen: CanvasRenderingContext2D? = none
 
   task paint {
-    restart on @pen, funhouse.current, funhouse.worn, funhouse.glass.clamps
+    restart on @pen, funhouse.current, funhouse.worn, funhouse.clamps
 
     if @pen is some(pen) {
       paint_side(pen, funhouse.current, funhouse.cutout, funhouse.heads)
-      paint_side_clamps(pen, funhouse.current.surface, funhouse.glass.clamps)
+      paint_side_clamps(pen, funhouse.current.surface, funhouse.clamps)
     }
   }
 

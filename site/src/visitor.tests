@@ -1,6 +1,6 @@
 // What the page tests do with the mirror, in meters. These helpers have their own numbers for
 // where things are, so that a mistake in the page's can't hide.
-import test_tabs { BoundingBox, BrowserTab, TestColor, css, open_blank_tab }
+import test_tabs { BoundingBox, BrowserTab, TestColor, css, open_blank_tab, wait }
 
 pub fn mirror_canvas() -> Text { css("#mirror") }
 
@@ -86,4 +86,43 @@ pub fn is_inside(inner: BoundingBox, outer: BoundingBox) -> Bool {
     and inner.x + inner.width <= outer.x + outer.width
     and outer.y <= inner.y
     and inner.y + inner.height <= outer.y + outer.height
+}
+
+pub fn is_frozen(tab: BrowserTab) -> Bool { tab.attribute("Freeze", "aria-pressed") == "true" }
+
+// What Rewind reads, which has to be what a screen reader is told too.
+pub fn reading(tab: BrowserTab) -> Text {
+  shown = tab.texts(css("#rewind"))[0]
+  expect tab.attribute("Rewind", "aria-valuetext") == shown
+  shown
+}
+
+pub fn seconds_ago(tab: BrowserTab) -> F64 {
+  if reading(tab) == "now" { return 0.0 }
+  reading(tab).strip_suffix(" s ago")?.to_float() else panic("Rewind reads {reading(tab)}")
+}
+
+// Goes to the oldest moment, and gives its age.
+pub fn rewind_fully(tab: BrowserTab) -> F64 {
+  tab.press_in("Rewind", "home")
+  seconds_ago(tab)
+}
+
+// At four frames a second, there are 52 moments to a second.
+pub fn rewind_to_second(tab: BrowserTab, after_oldest: F64) {
+  oldest = rewind_fully(tab)
+  tab.type("Rewind", "{(after_oldest * 52.0).round().to_int_clamped()}")
+  expect (oldest - seconds_ago(tab)).is_near(after_oldest, 0.021)
+}
+
+// Every pixel of the booth. It's encoded in real time, which one long wait would skip.
+pub fn photograph(tab: BrowserTab) -> List<u8> {
+  before = tab.downloads().size
+  tab.click("Photo")
+  for _ in 0..500 {
+    if tab.downloads().size > before { break }
+    wait(1ms)
+  }
+
+  tab.downloads()[before].body
 }

@@ -1,0 +1,200 @@
+import test_tabs { BrowserTab, css, wait }
+import ./visitor {
+  is_frozen, is_shoe_in_place, is_wobbling, listed_heads, photograph, press_mirror, reading,
+  rewind_fully, rewind_to_second, seconds_ago, walk_in,
+}
+
+with test_tabs
+
+const controls = ["Rewind", "Back", "Forward"]
+
+fn shaken(time: Duration) -> BrowserTab {
+  tab = walk_in()
+  tab.click("Shake")
+  wait(time)
+  tab
+}
+
+fn warns(tab: BrowserTab) -> Bool { tab.has_text(css(".hint"), "drops the later moments") }
+
+test "there's nothing to rewind until the sheet has moved, or after a reload" {
+  tab = walk_in()
+  wait(5s)
+  expect reading(tab) == "now" and controls.all(control => tab.is_disabled(control))
+  tab.point_at(css(".track"), 40.0, 10.0)
+  tab.pointer_down()
+  tab.pointer_up()
+  expect not is_frozen(tab)
+
+  tab.click("Shake")
+  wait(1s)
+  expect reading(tab) == "now" and controls.all(control => tab.is_enabled(control))
+  tab.reload()
+  expect controls.all(control => tab.is_disabled(control))
+}
+
+test "Back, Forward and the arrow keys step by one moment, and stop at the ends" {
+  set_time_limit(120s)
+  tab = shaken(1s)
+  uses_keys = each(false, true)
+  for (from, steps, readings) in [
+    (
+      "end",
+      ["Forward", "Back", "Back", "Forward"],
+      ["now", "0.01 s ago", "0.03 s ago", "0.01 s ago"],
+    ),
+    (
+      "home",
+      ["Back", "Forward", "Back", "Back"],
+      ["1.00 s ago", "0.98 s ago", "1.00 s ago", "1.00 s ago"],
+    ),
+  ] {
+    tab.press_in("Rewind", from)
+    for i, step in steps {
+      if uses_keys {
+        tab.press(if step == "Back" { "left" } else { "right" })
+      } else {
+        tab.click(step)
+      }
+
+      expect reading(tab) == readings[i] and warns(tab) == (readings[i] != "now")
+    }
+  }
+}
+
+test "using any of the controls freezes the mirror, even where it goes nowhere" {
+  set_time_limit(120s)
+  tab = shaken(1s)
+  for way in ["button", "key", "thumb"] {
+    tab.press_in("Rewind", "tab")
+    expect is_wobbling(tab)
+    match way {
+      "button" => tab.click("Forward")
+      "key" => tab.press_in("Rewind", "right")
+      else => {
+        box = tab.bounding_box("Rewind")
+        tab.point_at("Rewind", box.width - 6.0, box.height / 2.0)
+        tab.pointer_down()
+        tab.pointer_up()
+      }
+    }
+
+    expect is_frozen(tab) and reading(tab) == "now"
+    tab.click("Freeze")
+  }
+}
+
+test "the mouse drags Rewind from one end to the other" {
+  tab = shaken(2s)
+  width = tab.bounding_box("Rewind").width
+  tab.point_at("Rewind", width / 2.0, 10.0)
+  tab.pointer_down()
+  expect seconds_ago(tab).is_near(1.0, 0.03)
+  tab.point_at("Rewind", -30.0, 10.0)
+  expect reading(tab) == "2.00 s ago" and is_shoe_in_place(tab)
+  tab.point_at("Rewind", width + 30.0, 10.0)
+  expect reading(tab) == "now" and not is_shoe_in_place(tab)
+}
+
+test "a rewound moment looks just as it did at the time, whatever has been looked at since" {
+  set_time_limit(120s)
+  tab = walk_in()
+  tab.click("Triplets")
+  tab.click("Shake")
+  wait(1s)
+  tab.click("Freeze")
+  (then, heads) = (photograph(tab), tab.texts(css("#heads li, .tag")))
+  tab.click("Take off the clamps")
+  wait(1s)
+  tab.click("Freeze")
+  now = photograph(tab)
+
+  rewind_to_second(tab, 1.0)
+  expect photograph(tab) == then and tab.texts(css("#heads li, .tag")) == heads
+  for choice in ["Top hat", "Pull"] { tab.click(choice) }
+  for (slider, value) in [("Distance", "2.7"), ("Syrup", "50")] { tab.type(slider, value) }
+  wait(1m)
+  expect rewind_fully(tab) == 2.0 and tab.is_checked("Top hat")
+  expect tab.value("Distance") == "2.7" and tab.value("Syrup") == "50"
+
+  tab.click("Party hat")
+  for (slider, value) in [("Distance", "1.9"), ("Syrup", "0")] { tab.type(slider, value) }
+  rewind_to_second(tab, 1.0)
+  expect photograph(tab) == then
+  tab.press_in("Rewind", "end")
+  expect photograph(tab) == now and now != then
+}
+
+test "whatever thaws the mirror plays on from the moment that's shown" {
+  set_time_limit(180s)
+  tab = walk_in()
+  for control in ["Clamp", "Clamp at 0.7 m"] { tab.click(control) }
+  wait(1s)
+  tab.click("Totem pole")
+  wait(1s)
+  rewind_to_second(tab, 0.5)
+  expect tab.texts(css(".screw")) == ["10 cm in"]
+
+  way = each("Freeze", "Shake", "Press", "Clamp at 1.7 m", "screw", "Triplets")
+  if way == "screw" { tab.press_in("Clamp at 0.7 m, depth", "right") } else { tab.click(way) }
+  if way == "Press" { press_mirror(tab, 0.0, 1.2) }
+  expect is_wobbling(tab) and reading(tab) == "now" and not warns(tab)
+
+  tab.press("3")
+  screws: List<Text> = match way {
+    "Clamp at 1.7 m" => ["10 cm in", "10 cm in"]
+    "screw" => ["9 cm in"]
+    "Triplets" => ["9 cm in", "11 cm in", "7 cm in"]
+    else => ["10 cm in"]
+  }
+
+  expect tab.texts(css(".screw")) == screws
+  wait(1s)
+  expect rewind_fully(tab) == 1.5 and tab.count(css(".screw")) == 0
+}
+
+test "a dent that's played on from springs out, since no hand is on it" {
+  set_time_limit(120s)
+  tab = walk_in()
+  press_mirror(tab, 0.0, 1.2)
+  wait(4s)
+  tab.pointer_up()
+  wait(20s)
+  rewind_to_second(tab, 3.4)
+  expect listed_heads(tab) == ["upright", "inverted", "upright"]
+  tab.click("Freeze")
+  wait(20s)
+  expect listed_heads(tab) == ["upright"] and is_shoe_in_place(tab) and not is_wobbling(tab)
+}
+
+test "rewinding brings back the clamps that a trick wiped out, and not the distance" {
+  set_time_limit(120s)
+  tab = walk_in()
+  for control in ["Clamp", "Totem pole", "Beanpole"] {
+    tab.click(control)
+    wait(20s)
+  }
+
+  rewind_to_second(tab, rewind_fully(tab) - 9.0)
+  totem: List<Text> = [
+    "11 cm out", "2 cm out", "1 cm in", "6 cm in", "6 cm in", "8 cm in", "5 cm in",
+  ]
+  expect tab.texts(css(".screw")).reversed() == totem and tab.value("Distance") == "1.3"
+  tab.type("Distance", "2.4")
+  expect is_frozen(tab) and listed_heads(tab).size == 7
+  expect tab.attribute("Totem pole", "aria-pressed") == "true"
+
+  heads = listed_heads(tab)
+  tab.click("Freeze")
+  wait(20s)
+  expect tab.texts(css(".screw")).reversed() == totem and listed_heads(tab) == heads
+}
+
+test "the record goes by the visitor's clock, even in the thickest syrup" {
+  set_time_limit(120s)
+  tab = walk_in()
+  tab.type("Syrup", "100")
+  tab.click("Shake")
+  wait(10s)
+  expect rewind_fully(tab) == 10.0
+}
