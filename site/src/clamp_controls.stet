@@ -1,4 +1,5 @@
 // A button on each eyelet, and a slider beside each clamp, laid over the mirror's left edge.
+import browser
 import icons { Icon }
 import ./clamps { Eyelet, Setting, eyelet_count, eyelet_y, max_setting }
 import ./frame { front }
@@ -16,16 +17,28 @@ view ClampControl(eyelet: Eyelet, setting: Setting?) {
   live name = "Clamp at {eyelet_y(eyelet).to_fixed(1)} m"
   var is_held = false
   var is_turning = false
+  var slider: HTMLInputElement? = none
 
   fn turn(to: Setting) {
     funhouse.adjust_clamp(eyelet, to, @is_turning)
     @is_turning = true
+
+    // A rewound clamp doesn't turn, so its thumb mustn't either.
+    kept = funhouse.clamps.settings[eyelet] else return
+    if kept != to and @slider is some(slider) { slider.value = "{kept}" }
   }
 
   // Only a freeze from before the hand came down is thawed by its first turn.
   fn take_hold() {
     @is_held = true
     @is_turning = not funhouse.is_frozen
+  }
+
+  // Nor is a rewind from after it came down.
+  task rest_through_rewind {
+    restart on funhouse.rewinds
+
+    if @is_held { @is_turning = true }
   }
 
   fn let_go() {
@@ -62,6 +75,7 @@ view ClampControl(eyelet: Eyelet, setting: Setting?) {
           max={max_setting}
           value={centimeters}
           on.input={turn(value)}
+          on.mount={@slider = element}
           on.change={@is_turning = false}
           on.pointerdown={take_hold()}
           on.pointerup={let_go()}

@@ -25,6 +25,9 @@ pub var has_moved = false
 // The moment that the visitor has rewound to, from then until the thaw. It may be the newest.
 var chosen: Int? = none
 
+// If this has changed since a pointer landed, that pointer was down during a rewind.
+pub var rewinds = 0
+
 var detail = Detail()
 
 pub live moment = @chosen else @past.newest()
@@ -94,6 +97,7 @@ fn thaw() {
 pub fn rewind_to(wanted: Int) {
   @chosen = wanted.clamp(0, @past.newest())
   @is_frozen = true
+  @rewinds += 1
 }
 
 pub fn step(moments: Int) { rewind_to(@moment + moments) }
@@ -102,8 +106,8 @@ pub fn grip_of(id: Int) -> Grip? { @glass.grip_of(id) }
 
 // Doing anything new to a frozen mirror thaws it. A hand that was already on it doesn't, so that a
 // press can be frozen and then let go.
-pub fn hold(id: Int, grip: Grip) {
-  if @glass.grip_of(id) is none { thaw() }
+pub fn hold(id: Int, grip: Grip, was_down: Bool = false) {
+  if not was_down and @glass.grip_of(id) is none { thaw() }
   @glass.hold(id, grip)
 }
 
@@ -131,8 +135,9 @@ pub fn set_clamps(wanted: Clamps) {
 
 pub fn toggle_clamp(eyelet: Eyelet) { set_clamps(@clamps.toggled(eyelet)) }
 
-// As with a hand on the sheet, one that was already on the clamp doesn't thaw the mirror.
+// As with a hand on the sheet, one that was already on the clamp doesn't thaw the mirror, or
+// change a moment that has been rewound to.
 pub fn adjust_clamp(eyelet: Eyelet, setting: Setting, was_held: Bool) {
   if not was_held { thaw() }
-  @glass.set_clamps(@glass.clamps.adjusted(eyelet, setting))
+  if @chosen is none { @glass.set_clamps(@glass.clamps.adjusted(eyelet, setting)) }
 }

@@ -12,8 +12,9 @@ import ./vector { Point }
 // `offset` is how far from its middle the figure was picked up.
 type Held = figure(offset: F64) | sheet(y: F64) | clamp(Eyelet)
 
-// `start` is where in the window the pointer came down, in pixels.
-data Drag { held: Held, start: Point, has_begun: Bool = false }
+// `start` is where in the window the pointer came down, in pixels, and `rewinds` is how many there
+// had been by then.
+data Drag { held: Held, start: Point, rewinds: Int, has_begun: Bool = false }
 
 // What each pointer is dragging.
 var drags = Map<Int, Drag>()
@@ -33,7 +34,7 @@ fn held_at(at: Point) -> Held? {
 
 fn grab(pointer: PointerEvent) {
   held = held_at(side.point_under(pointer)) else return
-  @drags[pointer.id] = Drag { held, start: in_window(pointer) }
+  @drags[pointer.id] = Drag { held, start: in_window(pointer), rewinds: funhouse.rewinds }
 }
 
 fn in_window(pointer: PointerEvent) -> Point { Point { x: pointer.client_x, y: pointer.client_y } }
@@ -50,10 +51,11 @@ fn drag(pointer: PointerEvent) {
   so_far = @drags.get(id) else return
   if not so_far.has_begun and may_be_scrolling(pointer, so_far.start) { return }
   @drags[id] = Drag { ..so_far, has_begun: true }
+  was_down = so_far.has_begun or so_far.rewinds != funhouse.rewinds
   match so_far.held {
     :figure(offset) => funhouse.stand_at(to.x - offset)
-    :sheet(y) => funhouse.hold(id, both_hands(y, to.x))
-    :clamp(eyelet) => funhouse.adjust_clamp(eyelet, nearest_setting(to.x), so_far.has_begun)
+    :sheet(y) => funhouse.hold(id, both_hands(y, to.x), was_down: was_down)
+    :clamp(eyelet) => funhouse.adjust_clamp(eyelet, nearest_setting(to.x), was_down)
   }
 }
 

@@ -1,7 +1,7 @@
 import test_tabs { BrowserTab, css, role, wait }
 import ./visitor {
-  is_color, listed_heads, mirror_canvas, on_mirror, on_side, seen_from_side, side_canvas,
-  walk_in_by_touch,
+  is_color, listed_heads, mirror_canvas, on_mirror, on_side, photograph, reading, seconds_ago,
+  seen_from_side, side_canvas, walk_in_by_touch,
 }
 
 with test_tabs
@@ -339,4 +339,73 @@ test "each press of Photo saves one, however soon it follows the last" {
   for _ in 0..2 { tab.tap("Photo") }
 
   expect_photos(tab, 4)
+}
+
+test "a second finger steps back, and the first slides and lifts without changing anything" {
+  set_time_limit(120s)
+  tab = walk_in_by_touch(390, 800)
+  tap(tab, "Shake")
+  wait(20s)
+  hold_sheet(tab)
+  wait(each(0s, 500ms))
+  tap(tab, "Back")
+  expect is_on(tab, "Freeze") and reading(tab) == "0.01 s ago"
+  picture = photograph(tab)
+
+  slide_along(tab, :front_of_sheet, 0.0)
+  wait(1s)
+  tab.finger_up()
+  wait(1s)
+  expect is_on(tab, "Freeze") and reading(tab) == "0.01 s ago" and photograph(tab) == picture
+}
+
+test "whatever a finger is on during a rewind, it changes nothing until the thaw, and then holds" {
+  set_time_limit(180s)
+  handle = Handle.all[each(0..Handle.all.size)]
+  tab = rest_on(handle)
+  wait(1s)
+  tab.press("3")
+
+  // The finger hasn't moved yet, and the one on the slider comes down on a frozen mirror.
+  if handle == :screw {
+    tab.finger_up()
+    tap(tab, "Freeze")
+    (target, (across, down)) = spot_along(tab, handle, -0.1)
+    tab.finger_down(target, across, down)
+  }
+
+  (setting, label) = (tab.value(screw), tab.texts(css(".screw")))
+  for (button, age, meters) in [("Back", "0.01 s ago", 0.2), ("Forward", "now", 0.1)] {
+    tap(tab, button)
+    picture = photograph(tab)
+    slide_along(tab, handle, meters)
+    wait(1s)
+    expect is_on(tab, "Freeze") and reading(tab) == age and photograph(tab) == picture
+    expect tab.value(screw) == setting and tab.texts(css(".screw")) == label
+  }
+
+  for button in ["Back", "Freeze"] { tap(tab, button) }
+  if handle is :clamp | :screw {
+    expect tab.value(screw) == setting
+    slide_along(tab, handle, 0.2)
+    expect tab.texts(css(".screw")) == ["15 cm out"]
+  } else {
+    wait(4s)
+    (depth, y) = if handle == :front_of_sheet { (-0.14, 0.9) } else { (0.1, 0.6) }
+    expect is_color(seen_from_side(tab, depth, y), 0xdfe6f5)
+  }
+}
+
+test "a finger drags Rewind, whether or not another is on the mirror" {
+  set_time_limit(120s)
+  tab = holding_three_heads()
+  if each(true, false) { tab.finger_up() }
+  width = tab.bounding_box("Rewind").width
+  tab.finger_down("Rewind", width - 8.0, 10.0, finger: 2)
+  expect is_on(tab, "Freeze")
+  tab.finger_move("Rewind", width / 2.0, 10.0, finger: 2)
+  expect seconds_ago(tab).is_near(2.0, 0.05)
+  tab.finger_move("Rewind", 1.0, 10.0, finger: 2)
+  tab.finger_up(finger: 2)
+  expect reading(tab) == "4.00 s ago" and listed_heads(tab) == ["upright"]
 }
