@@ -11,7 +11,7 @@ import ./side_view { SideView }
 import ./taps
 import ./wardrobe { Wardrobe }
 
-const config = site.Config { base: "./", wasm: ["site/src/picture"] }
+const config = site.Config { base: "./", wasm: ["site/src/picture", "site/src/tally"] }
 
 // The outfit is all that's saved.
 claim never uses Storage.set except [funhouse.wear]

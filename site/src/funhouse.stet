@@ -19,7 +19,7 @@ pub var distance: Distance = 1.9
 pub var syrup: Syrup = 0
 pub var is_frozen = false
 
-pub var past = Record()
+pub var past = Record(@distance)
 pub var has_moved = false
 
 // The moment that the visitor has rewound to, from then until the thaw. It may be the newest.
@@ -60,7 +60,7 @@ task wobble {
     // A hidden tab gets no frames, so a long gap counts as a short one.
     frame = Duration.from_float_seconds(min(now - last_frame, 250.0) / 1000.0)
       else panic("a frame's time is finite")
-    @past.follow(edit @glass, frame, @syrup)
+    @past.follow(edit @glass, frame, @syrup, @distance)
     @has_moved = true
     @detail.note_frame(now - last_frame)
     last_frame = now
@@ -101,6 +101,7 @@ pub fn rewind_to(wanted: Int) {
 }
 
 pub fn step(moments: Int) { rewind_to(@moment + moments) }
+pub fn find_most_heads() { rewind_to(@past.most_heads(@distance)) }
 
 pub fn grip_of(id: Int) -> Grip? { @glass.grip_of(id) }
 

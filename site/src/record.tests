@@ -3,11 +3,11 @@ import ./tricks { Trick }
 import ./vector { Point }
 
 // A mirror and its record, which are moved as the page moves them.
-type Booth { mirror: Mirror = Mirror(), record: Record = Record() }
+type Booth { mirror: Mirror = Mirror(), record: Record = Record(1.9), distance: Distance = 1.9 }
 
 fn Booth.wait(edit self, time: Duration, frame: Duration = 250ms, syrup: Syrup = 0) {
   for _ in 0..time / frame {
-    if not @mirror.is_still { @record.follow(edit @mirror, frame, syrup) }
+    if not @mirror.is_still { @record.follow(edit @mirror, frame, syrup, @distance) }
   }
 }
 
@@ -96,5 +96,26 @@ test "a sheet that's turned back to where it hung still has no time to add" {
   booth.wait(1s)
   booth.play_on(0)
   booth.wait(1s)
-  expect booth.record == Record()
+  expect booth.record == Record(1.9)
+}
+
+fn heads_from(record: Record, distance: Distance) -> List<Int> {
+  record.moments.map(moment => Scene { surface: moment.mirror.surface(), distance }.heads().size)
+}
+
+test "the most heads are found from where the figure stands, however far a recount has got" (
+  first: u8,
+  last: u8,
+  recounted: u8,
+) {
+  var booth = shaken()
+  booth.wait(1s)
+  booth.distance = 1.0 + F64(first) / 150.0
+  booth.wait(1s)
+  distance: Distance = 1.0 + F64(last) / 150.0
+  booth.record.recount(distance, recounted)
+
+  counts = heads_from(booth.record, distance)
+  expect booth.record.most_heads(distance) == counts.find_last_where(n => n == counts.max())
+  expect booth.record.moments.map(moment => moment.head_count) == counts
 }

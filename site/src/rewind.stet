@@ -41,5 +41,9 @@ pub view RewindControls() {
     <Button class="step" aria-label="Forward" disabled={@is_blank} on.press={funhouse.step(1)}>
       <Icon name={icons.step_forward}/>
     </Button>
+    <Button class="most" disabled={@is_blank} on.press={funhouse.find_most_heads()}>
+      <Icon name={icons.users}/>
+      "Most heads"
+    </Button>
   </div>
 }

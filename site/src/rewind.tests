@@ -6,7 +6,8 @@ import ./visitor {
 
 with test_tabs
 
-const controls = ["Rewind", "Back", "Forward"]
+const controls = ["Rewind", "Back", "Forward", "Most heads"]
+const four_heads: List<Text> = ["inverted", "upright", "inverted", "upright"]
 
 fn shaken(time: Duration) -> BrowserTab {
   tab = walk_in()
@@ -197,4 +198,70 @@ test "the record goes by the visitor's clock, even in the thickest syrup" {
   tab.click("Shake")
   wait(10s)
   expect rewind_fully(tab) == 10.0
+}
+
+// How long after the oldest moment Most heads stops.
+fn find_most_heads(tab: BrowserTab) -> F64 {
+  oldest = rewind_fully(tab)
+  tab.click("Most heads")
+  oldest - seconds_ago(tab)
+}
+
+test "five minutes after a shake, Most heads finds its four heads, and Photo saves them" {
+  set_time_limit(120s)
+  tab = shaken(5m)
+  expect listed_heads(tab) == ["upright"]
+  at_rest = photograph(tab)
+  tab.click("Most heads")
+  expect is_frozen(tab) and listed_heads(tab) == four_heads
+  expect tab.texts(css(".tag")) == ["1 ▼ inverted", "2 ▲ upright", "3 ▼ inverted", "4 ▲ upright"]
+  expect photograph(tab) != at_rest
+  expect 15.0 <= rewind_fully(tab) <= 17.0 and 1.4 <= find_most_heads(tab) <= 1.7
+}
+
+test "Most heads is right at once after a move, and looking around loses nothing" {
+  set_time_limit(120s)
+  tab = shaken(20s)
+  tab.type("Distance", "2.7")
+  now = photograph(tab)
+  tab.type("Distance", "1.9")
+  tab.click("Most heads")
+  tab.type("Distance", "2.7")
+  tab.click("Most heads")
+  expect listed_heads(tab) == ["upright", "inverted", "upright", "inverted", "upright"]
+
+  picture = photograph(tab)
+  for _ in 0..3 { tab.click("Back") }
+  expect photograph(tab) != picture
+  for _ in 0..3 { tab.click("Forward") }
+  expect photograph(tab) == picture
+
+  _ = rewind_fully(tab)
+  expect listed_heads(tab) == ["upright"] and is_shoe_in_place(tab)
+  tab.press("end")
+  expect photograph(tab) == now
+}
+
+test "a shake that's played on from its middle goes on to the same four heads" {
+  set_time_limit(120s)
+  tab = shaken(20s)
+  rewind_to_second(tab, 0.4)
+  tab.click("Freeze")
+  expect reading(tab) == "now" and is_wobbling(tab)
+  wait(20s)
+  expect 15.0 <= rewind_fully(tab) <= 17.0 and 1.4 <= find_most_heads(tab) <= 1.7
+  expect listed_heads(tab) == four_heads
+}
+
+test "after three shakes the record is 30 seconds long, and the last shake wins the tie" {
+  set_time_limit(180s)
+  tab = walk_in()
+  for _ in 0..3 {
+    tab.click("Shake")
+    wait(20s)
+  }
+
+  expect 29.98 <= rewind_fully(tab) <= 30.0
+  tab.click("Most heads")
+  expect listed_heads(tab).size == 4 and seconds_ago(tab) < 15.0
 }

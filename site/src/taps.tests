@@ -396,6 +396,17 @@ test "whatever a finger is on during a rewind, it changes nothing until the thaw
   }
 }
 
+test "a second finger finds the most heads, and each of its steps is one moment" {
+  set_time_limit(120s)
+  tab = holding_three_heads()
+  for button in ["Back", "Back", "Back", "Forward"] { tap(tab, button) }
+  expect reading(tab) == "0.03 s ago"
+  tap(tab, "Most heads")
+
+  // The dent's first ripples have more heads than the dent does.
+  expect is_on(tab, "Freeze") and seconds_ago(tab) > 3.0 and listed_heads(tab).size == 5
+}
+
 test "a finger drags Rewind, whether or not another is on the mirror" {
   set_time_limit(120s)
   tab = holding_three_heads()
