@@ -85,6 +85,7 @@ canvas { display: block; width: 100%; user-select: none; }
   .toolbar svg { display: none; }
 }
 
+.rewinder { container-type: inline-size; }
 .hint { font-size: 0.9rem; text-align: center; }
 .caution { color: var(--gold); }
 

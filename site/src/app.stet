@@ -26,7 +26,7 @@ view Page() {
     <section class="stage" aria-label="The booth">
       <FrontView/>
       <div class="toolbar"><Tools/><Actions/></div>
-      <RewindControls/>
+      <div class="rewinder"><RewindControls/></div>
       <Hint/>
     </section>
     <div class="science">

@@ -67,6 +67,18 @@ task wobble {
   }
 }
 
+// Counting a whole record again would hold up many frames. So it waits until the figure has
+// stopped, and then does a little at a time.
+task recount {
+  restart on @distance
+
+  await sleep(100ms)
+  while not @past.is_counted_from(@distance) {
+    @past.recount(@distance, 100)
+    await sleep(1ms)
+  }
+}
+
 // The page opens with a poke, to show what the mirror does. No pointer has this id.
 const greeting_hand = -200
 
@@ -85,7 +97,10 @@ pub fn wear(picks: [Pick]) {
 }
 
 pub fn set_syrup(thickness: Syrup) { @syrup = thickness }
-pub fn toggle_freeze() { if @is_frozen { thaw() } else { @is_frozen = true } }
+
+pub fn toggle_freeze() {
+  if @is_frozen { thaw() } else { @is_frozen = true }
+}
 
 fn thaw() {
   if @is_rewound { @past.play_on(edit @glass, @moment) }

@@ -70,6 +70,10 @@ pub fn Record.play_on(edit self, edit mirror: Mirror, moment: Int) {
   @moments.truncate(moment + 1)
 }
 
+pub fn Record.is_counted_from(self, distance: Distance) -> Bool {
+  @moments.all(moment => moment.counted_from == distance)
+}
+
 // Counts again at most `limit` of the moments that were counted from some other distance.
 pub fn Record.recount(edit self, distance: Distance, limit: Size) {
   var left = limit

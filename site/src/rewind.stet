@@ -1,5 +1,6 @@
 // The controls that go back through the record.
 import icons { Icon }
+import ./chart { Chart }
 import ./funhouse
 import ./taps { Button }
 
@@ -34,15 +35,15 @@ pub view RewindControls() {
         on.pointerdown={if event.button == 0 and not @is_blank { funhouse.step(0) }}
         on.keydown={if is_slider_key(event.key) { funhouse.step(0) }}
       />
+      <Chart/>
     </div>
-    <Button class="step" aria-label="Back" disabled={@is_blank} on.press={funhouse.step(-1)}>
+    <Button class="back" aria-label="Back" disabled={@is_blank} on.press={funhouse.step(-1)}>
       <Icon name={icons.step_back}/>
     </Button>
-    <Button class="step" aria-label="Forward" disabled={@is_blank} on.press={funhouse.step(1)}>
+    <Button class="forward" aria-label="Forward" disabled={@is_blank} on.press={funhouse.step(1)}>
       <Icon name={icons.step_forward}/>
     </Button>
     <Button class="most" disabled={@is_blank} on.press={funhouse.find_most_heads()}>
-      <Icon name={icons.users}/>
       "Most heads"
     </Button>
   </div>

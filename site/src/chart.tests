@@ -1,0 +1,68 @@
+import test_tabs { BrowserTab, css, wait }
+import ./mirror { Mirror }
+import ./record { Record }
+import ./scene { Scene }
+import ./visitor { listed_heads, walk_in }
+
+with test_tabs
+
+expect stretches_with([2, 1, 3, 3, 0, 2], 2) == [(0, 0), (2, 3), (5, 5)]
+expect stretches_with([1, 1], 2).is_empty()
+
+// How many blocks are stacked up at each pixel along the strip.
+fn charted(tab: BrowserTab, top: Int) -> List<Int> {
+  box = tab.bounding_box(css("#chart"))
+  List.filled_by(box.width.to_int_clamped(), across => {
+    var blocks = 0
+    while blocks < top {
+      down = box.height * (1.0 - (F64(blocks) + 0.6) / F64(top))
+      if tab.color_at(css("#chart"), F64(across) + 0.5, down).a < 128 { break }
+      blocks += 1
+    }
+
+    blocks
+  })
+}
+
+// The head count of each moment in a shake, at four frames a second.
+fn counts_in_shake(distance: F64) -> List<Int> {
+  var mirror = Mirror(), record = Record(1.9)
+  mirror.shake()
+  while not mirror.is_still { record.follow(edit mirror, 250ms, 0, 1.9) }
+  record.moments.map(moment => Scene { surface: moment.mirror.surface(), distance }.heads().size)
+}
+
+fn expect_chart_of(tab: BrowserTab, counts: [Int]) {
+  stacks = charted(tab, max(counts.max() else 0, 4))
+  places = List.filled_by(counts.size, i => i * (stacks.size - 1) / (counts.size - 1))
+
+  // However brief a peak is, it's there. And no stack is higher than some moment beside it.
+  expect every i, count in counts { stacks[places[i]] >= count }
+  for place, stack in stacks {
+    expect any i, count in counts { count == stack and (places[i] - place).abs() <= 3 }
+  }
+}
+
+test "the strip charts every moment, and catches up with a move within a second" {
+  set_time_limit(180s)
+  tab = walk_in()
+  tab.click("Shake")
+  wait(20s)
+  expect_chart_of(tab, counts_in_shake(1.9))
+  tab.type("Distance", "2.7")
+  wait(1s)
+  expect_chart_of(tab, counts_in_shake(2.7))
+}
+
+test "pointing at a peak of the strip rewinds to it" {
+  set_time_limit(120s)
+  tab = walk_in()
+  tab.click("Shake")
+  wait(2s)
+  stacks = charted(tab, 4)
+  last = stacks.find_last_where(stack => stack == 4) else panic("a shake has four heads")
+  inset = tab.bounding_box(css("#chart")).x - tab.bounding_box("Rewind").x
+  tab.point_at("Rewind", inset + F64(last - 2), 5.0)
+  tab.pointer_down()
+  expect listed_heads(tab).size == 4
+}
