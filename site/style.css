@@ -63,13 +63,20 @@ canvas { display: block; width: 100%; user-select: none; }
 
 /* The mirror is as large as it can be while its tools stay on the screen. */
 .stage {
+  --spare-height: calc(100dvh - 214px);
   position: sticky;
   top: 8px;
   grid-area: stage;
   display: grid;
   gap: 8px;
-  width: clamp(340px, (100dvh - 150px) * 0.94, 100vw - 630px);
+  width: clamp(340px, var(--spare-height) * 0.94, 100vw - 630px);
 }
+
+/* Under a smaller mirror, the controls for rewinding take two rows. */
+@media (height < 715px) {
+  .stage { --spare-height: calc(100dvh - 262px); }
+}
+
 .booth { position: relative; overflow: hidden; border-radius: 14px; box-shadow: 0 10px 40px #0008; }
 .booth canvas { cursor: pointer; }
 .toolbar {
@@ -80,9 +87,18 @@ canvas { display: block; width: 100%; user-select: none; }
   container-type: inline-size;
 }
 
-@container (width < 550px) {
+@container (width < 600px) {
   .toolbar button { padding-inline: 9px; }
+}
+
+@container (width < 550px) {
   .toolbar svg { display: none; }
+}
+
+/* The six buttons share one row, which leaves room for Rewind. */
+@container (width < 430px) {
+  .toolbar > * { flex-grow: 1; }
+  .toolbar button { flex-grow: 1; min-width: 0; padding-inline: 3px; font-size: 0.85rem; }
 }
 
 .rewinder { container-type: inline-size; }
@@ -148,7 +164,7 @@ dialog h2 { color: var(--gold); }
   main {
     grid-template: "header header" "stage science" "wardrobe wardrobe" / auto minmax(310px, 30rem);
   }
-  .stage { position: static; width: clamp(340px, (100dvh - 150px) * 0.94, 100vw - 380px); }
+  .stage { position: static; width: clamp(340px, var(--spare-height) * 0.94, 100vw - 380px); }
 }
 
 @media (width < 740px) {
@@ -189,6 +205,6 @@ dialog h2 { color: var(--gold); }
   .booth { position: fixed; top: 8px; left: 10px; width: var(--booth-width); box-shadow: none; }
   .tricks { grid-template-columns: repeat(auto-fit, minmax(max(6rem, 30%), 1fr)); }
 
-  /* The hint comes after these, so that it can't push the count off the screen. */
+  /* Rewind and the hint come after these, so that they can't push the count off the screen. */
   main > header, .toolbar, .counter { order: -1; }
 }

@@ -29,12 +29,14 @@ test "the page fits the window, with the mirror and its tools in view" {
   expect tab.bounding_box(mirror_canvas()).width >= 300.0 and tools.y + tools.height <= F64(height)
   booth = tab.bounding_box(css(".booth"))
   expect booth.y + booth.height <= tools.y
+  rewind = tab.bounding_box(css(".rewind"))
+  expect rewind.y + rewind.height <= F64(height)
 }
 
-fn expect_booth_and_buttons_in_view(tab: BrowserTab, width: Int, height: Int) {
+fn expect_booth_and_buttons_in_view(tab: BrowserTab, width: Int, height: Int, also: [Text] = []) {
   screen = BoundingBox { x: 0.0, y: 0.0, width: F64(width), height: F64(height) }
   parts = [css(".booth"), css(".total"), "Press", "Pull", "Clamp", "Shake", "Freeze", "Photo"]
-  boxes = parts.map(part => tab.bounding_box(part))
+  boxes = (parts + also).map(part => tab.bounding_box(part))
   for i, box in boxes {
     expect is_inside(box, screen) and not boxes[..i].any(other => other.overlaps(box))
   }
@@ -72,6 +74,22 @@ test "every sideways phone shows the booth, its buttons and the count, whatever 
         expect_booth_and_buttons_in_view(tab, width, height)
       }
     }
+  }
+}
+
+test "the controls for rewinding are on the first screen too, with the hint's warning" {
+  set_time_limit(120s)
+  tab = if each(true, false) { walk_in_by_touch(390, 800) } else { walk_in() }
+  tab.press("s")
+  wait(3s)
+  for (width, height) in [(1280, 800), (390, 800), (844, 390), (667, 375)] {
+    tab.resize(width, height)
+    tab.click("Most heads")
+    expect tab.bounding_box(css("html")).y == 0.0
+    controls: List<Text> = ["Rewind", css("#rewind"), "Back", "Forward", "Most heads", css(".hint")]
+    expect_booth_and_buttons_in_view(tab, width, height, also: controls)
+    strip = tab.bounding_box(css("#chart"))
+    expect is_inside(strip, tab.bounding_box("Rewind")) and strip.width >= 200.0
   }
 }
 

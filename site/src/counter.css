@@ -44,6 +44,14 @@
   color: var(--cream);
 }
 
+/* On a sideways phone it gives up its heading, to leave room for Rewind. */
+@media (560px <= width < 1100px) and (height < 500px) {
+  .counter { grid-template-columns: 4.4rem 1fr; gap: 8px; height: 5.2rem; padding: 6px 8px; }
+  .counter h2 { position: absolute; clip-path: inset(50%); }
+  .total { line-height: 1.1; }
+  .total strong { font-size: 2.4rem; }
+}
+
 .tags { position: absolute; inset: 0; container-type: inline-size; pointer-events: none; }
 .center-line { position: absolute; left: 50%; translate: -50%; border-left: 2px dotted #fff6; }
 

@@ -21,13 +21,13 @@
 .most { grid-area: most; }
 .most:enabled { color: var(--gold); border-color: var(--gold); }
 
-/* The thumb is a bulb on a rail, and shines up behind the moment that it's under. */
+/* The thumb is a bulb on a rail, with a needle that passes behind the chart. */
 .track {
   --thumb: 16px;
   --rail: linear-gradient(#8a5a1c 0 0) center bottom 7px / calc(100% - var(--thumb)) 3px no-repeat;
   --bulb:
     radial-gradient(circle at 50% calc(100% - 8px), #fff6d6 3px, var(--gold) 6px, transparent 8px),
-    conic-gradient(from -11deg at 50% calc(100% - 2px), #ffe9a880 22deg, transparent 0);
+    linear-gradient(var(--cream) 0 0) center / 2px 100% no-repeat;
   grid-area: track;
   position: relative;
   height: 44px;
@@ -76,7 +76,7 @@
 
 .track input:focus-visible { border-radius: 8px; outline: 2px solid var(--gold); }
 
-@container (width < 460px) {
+@container (width < 470px) {
   .rewind {
     grid-template: "track track track track" "reading back forward most" / 1fr auto auto auto;
   }
