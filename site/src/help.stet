@@ -55,8 +55,16 @@ pub view Help() {
         "its rays run. Only heads on the dotted center line are counted."
       </p>
       <p>
+        <b>"Missed a good one? "</b>
+        "The mirror remembers its last 30 seconds of motion. Slide Rewind, step with Back and "
+        "Forward, or jump to Most heads. The strip charts the heads from where you stand now. "
+        "Looking loses nothing, but a thaw plays on from the moment that's shown, and drops the "
+        "later ones."
+      </p>
+      <p>
         <b>"No mouse? "</b>
-        "Tab to the mirror, move your hand with the arrow keys, and hold Space to touch it."
+        "Tab to the mirror, move your hand with the arrow keys, and hold Space to touch it. On "
+        "Rewind, the arrow keys step by one moment."
       </p>
       <shortcuts.Sheet commands={commands}/>
     </dialog.Dialog>

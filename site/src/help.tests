@@ -22,6 +22,7 @@ test "the explanation opens and closes" {
   tab = walk_in()
   tab.click("How it works")
   expect tab.has_text(role(:dialog), "Why do heads come in pairs?")
+  expect tab.has_text(role(:dialog), "Slide Rewind")
   if each(true, false) { tab.click("Close") } else { tab.press("escape") }
   expect tab.count(role(:dialog)) == 0
 }
