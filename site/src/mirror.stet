@@ -96,9 +96,25 @@ pub fn Mirror.shake(edit self) {
 
 // Everything but the hands goes back to how it was. Those that are down now hold on.
 pub fn Mirror.turn_back(edit self, earlier: Mirror) {
+  claim @carries_on_from(earlier)
+  claim every hand in @hands {
+    not hand.is_lifted and (any down in old @hands { identical(hand, down) })
+  }
+
+  claim every hand in old @hands {
+    hand.is_lifted or (any kept in @hands { identical(hand, kept) })
+  }
+
   hands = @hands.filter(hand => not hand.is_lifted)
   is_still = earlier.is_still and earlier.hands.is_empty() and hands.is_empty()
   self = Mirror { ..earlier, hands, is_still }
+}
+
+// The sheet includes its speeds.
+pub spec fn Mirror.carries_on_from(self, earlier: Mirror) -> Bool {
+  identical(@sheet, earlier.sheet)
+    and identical(@clamps, earlier.clamps)
+    and identical(@shake_left, earlier.shake_left)
 }
 
 // Lets `seconds` pass on the visitor's clock. The sheet has a clock of its own, which syrup slows.

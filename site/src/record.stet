@@ -13,8 +13,24 @@ pub type Snapshot {
   pub readonly head_count: Int,
   counted_from: Distance,
 }
+  claim @head_count == heads_seen(@mirror, @counted_from)
+
+// What the head counter reads for a mirror.
+spec fn heads_seen(mirror: Mirror, distance: Distance) -> Int {
+  Scene { surface: mirror.surface(), distance }.heads().size
+}
+
+spec fn Snapshot.is_same_moment(self, other: Snapshot) -> Bool {
+  @time == other.time and identical(@mirror, other.mirror)
+}
+
+spec fn are_same_moments(these: [Snapshot], those: [Snapshot]) -> Bool {
+  these.size == those.size and (every i in 0..these.size { these[i].is_same_moment(those[i]) })
+}
 
 fn Snapshot.new(time: Duration, take mirror: Mirror, distance: Distance) -> Snapshot {
+  claim result.time == time and identical(result.mirror, old mirror)
+
   head_count = count_heads(Scene { surface: mirror.surface(), distance })
   Snapshot { time, mirror, head_count, counted_from: distance }
 }
@@ -26,6 +42,9 @@ fn Snapshot.recount(edit self, distance: Distance) {
 
 // The moments go from the oldest to the newest.
 pub type Record { pub readonly moments: List<Snapshot> }
+  claim @moments.size >= 1
+  claim every i in 1..@moments.size { 0s <= @moments[i].time - @moments[i - 1].time <= 20ms }
+  claim @moments[@moments.size - 1].time - @moments[0].time <= 30s
 
 pub fn Record.new(distance: Distance) -> Record {
   Record { moments: [Snapshot(0s, Mirror(), distance)] }
@@ -45,6 +64,8 @@ pub fn Record.follow(
   syrup: Syrup,
   distance: Distance,
 ) {
+  claim frame <= 0s or identical(@moments[@newest()].mirror, mirror)
+
   var left = frame
   while left > 0s {
     gap = min(left, widest_gap)
@@ -55,17 +76,35 @@ pub fn Record.follow(
 }
 
 fn Record.add(edit self, take latest: Snapshot) {
+  proved require 0s <= latest.time - @moments[@newest()].time <= 20ms
+
+  // No moment is altered or made up.
+  claim identical(@moments[@newest()], old latest)
+  claim every i in 0..@newest() {
+    any before in old @moments { identical(@moments[i], before) }
+  }
+
+  // The oldest is dropped only from a full record.
+  claim identical(@moments[0], old @moments[0]) or @age(0) > 29.98s
+
   // A fast screen has more frames than are needed, and each one would take memory.
   if @moments.size >= 2 and latest.time - @moments[@newest() - 1].time <= widest_gap {
     @moments.pop()
   }
 
   @moments.push(latest)
-  while @age(0) > span { @moments.remove(0) }
+  var expired = 0
+  while latest.time - @moments[expired].time > span { expired += 1 }
+
+  @moments.remove_range(0, expired)
 }
 
 // Puts the mirror back as it was at a moment, and forgets those that came after it.
 pub fn Record.play_on(edit self, edit mirror: Mirror, moment: Int) {
+  require 0 <= moment < @moments.size
+  claim identical(@moments, old @moments[..moment + 1])
+  claim mirror.carries_on_from(old @moments[moment].mirror)
+
   mirror.turn_back(@moments[moment].mirror)
   @moments.truncate(moment + 1)
 }
@@ -76,6 +115,9 @@ pub fn Record.is_counted_from(self, distance: Distance) -> Bool {
 
 // Counts again at most `limit` of the moments that were counted from some other distance.
 pub fn Record.recount(edit self, distance: Distance, limit: Size) {
+  claim are_same_moments(@moments, old @moments)
+  claim if limit >= @moments.size { @is_counted_from(distance) }
+
   var left = limit
   for i in 0..@moments.size {
     if left == 0 { break }
@@ -87,11 +129,28 @@ pub fn Record.recount(edit self, distance: Distance, limit: Size) {
 
 // The newest of the moments that have the most heads from this distance.
 pub fn Record.most_heads(edit self, distance: Distance) -> Int {
+  claim are_same_moments(@moments, old @moments)
+  claim 0 <= result < @moments.size
+  claim every i in 0..@moments.size { @heads_at(i, distance) <= @heads_at(result, distance) }
+  claim every i in result + 1..@moments.size {
+    @heads_at(i, distance) < @heads_at(result, distance)
+  }
+
   @recount(distance, @moments.size)
   var best = 0
   for i, moment in @moments {
+    invariant 0 <= best < @moments.size and best <= i
+    invariant every older in 0..i { @moments[older].head_count <= @moments[best].head_count }
+    invariant every newer in best + 1..i { @moments[newer].head_count < @moments[best].head_count }
+
     if moment.head_count >= @moments[best].head_count { best = i }
   }
 
   best
+}
+
+spec fn Record.heads_at(self, moment: Int, distance: Distance) -> Int {
+  require 0 <= moment < @moments.size
+
+  heads_seen(@moments[moment].mirror, distance)
 }
