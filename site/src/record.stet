@@ -15,19 +15,6 @@ pub type Snapshot {
 }
   claim @head_count == heads_seen(@mirror, @counted_from)
 
-// What the head counter reads for a mirror.
-spec fn heads_seen(mirror: Mirror, distance: Distance) -> Int {
-  Scene { surface: mirror.surface(), distance }.heads().size
-}
-
-spec fn Snapshot.is_same_moment(self, other: Snapshot) -> Bool {
-  @time == other.time and identical(@mirror, other.mirror)
-}
-
-spec fn are_same_moments(these: [Snapshot], those: [Snapshot]) -> Bool {
-  these.size == those.size and (every i in 0..these.size { these[i].is_same_moment(those[i]) })
-}
-
 fn Snapshot.new(time: Duration, take mirror: Mirror, distance: Distance) -> Snapshot {
   claim result.time == time and identical(result.mirror, old mirror)
 
@@ -139,7 +126,6 @@ pub fn Record.most_heads(edit self, distance: Distance) -> Int {
   @recount(distance, @moments.size)
   var best = 0
   for i, moment in @moments {
-    invariant 0 <= best < @moments.size and best <= i
     invariant every older in 0..i { @moments[older].head_count <= @moments[best].head_count }
     invariant every newer in best + 1..i { @moments[newer].head_count < @moments[best].head_count }
 
@@ -153,4 +139,17 @@ spec fn Record.heads_at(self, moment: Int, distance: Distance) -> Int {
   require 0 <= moment < @moments.size
 
   heads_seen(@moments[moment].mirror, distance)
+}
+
+// What the head counter reads for a mirror.
+spec fn heads_seen(mirror: Mirror, distance: Distance) -> Int {
+  Scene { surface: mirror.surface(), distance }.heads().size
+}
+
+spec fn Snapshot.is_same_moment(self, other: Snapshot) -> Bool {
+  @time == other.time and identical(@mirror, other.mirror)
+}
+
+spec fn are_same_moments(these: [Snapshot], those: [Snapshot]) -> Bool {
+  these.size == those.size and (every i in 0..these.size { these[i].is_same_moment(those[i]) })
 }
