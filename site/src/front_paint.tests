@@ -3,7 +3,10 @@ import ./figure { figure }
 import ./mirror { Mirror }
 import ./outfit { Outfit }
 import ./tricks { Trick }
-import ./visitor { is_color, is_wobbling, listed_heads, mirror_canvas, on_mirror, walk_in }
+import ./visitor {
+  is_color, is_wobbling, listed_heads, mirror_canvas, on_mirror, rewind_to_second, seen_from_side,
+  walk_in,
+}
 
 with test_tabs
 
@@ -69,6 +72,35 @@ test "a frozen mirror and a photo show that very moment, in full detail" {
       expect is_color(color, expected[400 + i], within: 3)
     }
   }
+}
+
+test "a rewound moment is on the canvas in full detail, and in the side view and the counter" {
+  set_time_limit(120s)
+  tab = walk_in()
+  tab.click("Shake")
+  wait(1s)
+  tab.click("Triplets")
+  wait(2s)
+  rewind_to_second(tab, 1.0)
+
+  var mirror = Mirror()
+  mirror.shake()
+  for _ in 0..4 { mirror.advance(0.25) }
+  for aside in [0, 40] {
+    expected = traced(mirror, 1.9, aside: aside)
+    for i, color in painted(tab, 400, 600, aside: aside) {
+      expect is_color(color, expected[400 + i], within: 3)
+    }
+  }
+
+  // The sheet is lit where it shows a head, and no clamp is on it.
+  for y in [0.5, 0.7, 0.9, 1.1, 1.3, 1.5, 1.7] {
+    color = seen_from_side(tab, mirror.surface().depth_at(0.0, y), y)
+    expect [0xdfe6f5, 0x7df0a8, 0xff9ad5].any(code => is_color(color, code))
+  }
+
+  heads = Scene { surface: mirror.surface(), distance: 1.9 }.heads().reversed()
+  expect listed_heads(tab) == heads.map(head => "{head.facing.name}")
 }
 
 // The picture gets coarser over these seconds, since its frames come late.
