@@ -40,7 +40,8 @@ It's written in Stet, whose pages are experimental, and it has only been tried i
 
 - **The record** is the last 30 seconds of the sheet's motion, by the visitor's clock, in moments
   that are at most 0.02 seconds apart. It begins with the sheet as it first hung, and time that's
-  spent still or frozen doesn't count. A reload starts afresh.
+  spent still or frozen doesn't count. A reload starts afresh. Below four frames a second the sheet
+  falls behind the clock, as it always has, and its record does too.
 - **Rewind, Back, Forward and Most heads** are disabled until the sheet has moved. Using one freezes
   the mirror, even at an end of the record, where it goes no further.
 - **Only the mirror is turned back.** The outfit, distance, syrup and tool stay. Most heads and the
@@ -107,6 +108,32 @@ off a button, scrolls or is interrupted presses nothing.
 - Only tested: with a finger on the sheet or a clamp in either view, and with fingers that come and
   go in each order.
 
+**A rewound moment is exactly a shape that the sheet really had, and is the same at each return.**
+Each one is a whole copy of the mirror. The sheet moves at most 0.02 seconds between copies, however
+long a frame is. On a screen with 100 frames a second or more, some copies aren't kept.
+
+- Proved: after each frame the newest moment is the mirror as it is. Adding a moment alters no other,
+  and nor does counting heads.
+- Proved: by the record's own clock, moments are at most 0.02 seconds apart and span at most 30. The
+  oldest is dropped only if more than 29.98 seconds are left.
+- Proved: playing on keeps just the moments up to the chosen one, and gives the mirror that moment's
+  shape, speed, clamps and shake. The hands on it are just those that are down now.
+- Only tested: that the record's clock is the visitor's, that the controls choose the right moment,
+  that nothing but a thaw plays on, and what a hand does during a rewind.
+
+**The picture, the side view, the counter, the tags and the photo all show the same moment.** They
+all read one scene, and no view can read the present sheet while an earlier one is shown.
+
+- Only tested: each is read back after a rewind.
+
+**From where the figure stands, no remembered moment has more heads than the one that Most heads
+finds.** Each moment's count is kept, and is worked out again after the figure moves.
+
+- Proved: for the distance that it's given, the search finds the newest of the moments for which the
+  head counter reads highest, whichever distances their counts were kept from.
+- Only tested: that the button gives it the figure's distance, and that the strip charts those
+  counts, shows every peak and catches up with a move.
+
 The compiler checks that only the function that puts on clothes writes to the browser's storage, and
 that the page has no HTTP call or link. The rest of the sheet's motion, the clamps, the syrup, the
 wardrobe and the controls are only tested.
@@ -121,7 +148,8 @@ wardrobe and the controls are only tested.
 - A finger drags things in the side view only if it sets off sideways. Otherwise it scrolls.
 - On a phone that's held sideways, the whole booth stays on the left, and its six buttons and the
   number of heads are beside it on the first screen. That goes for any window that's from 560 to
-  1,099 pixels wide and under 500 high.
+  1,099 pixels wide and under 500 high. Rewind comes next, so one that's very low has to scroll to it.
+- The strip is part of Rewind, so pointing at a peak goes there. A finger on it never scrolls.
 - The page opens with a poke, unless the device asks for less motion.
 - The outfit is kept in the browser, and its tabs share it. Nothing else is saved, and nothing is
   sent anywhere.
@@ -134,13 +162,15 @@ It's all in site/src, where lengths are in meters unless they're said to be pixe
 |-|-|
 | The two rules | `optics`, `heads`, and `scene`, which follows a ray |
 | The sheet | `surface` (its shape), `sheet` (its motion), `mirror` (hands and syrup), `clamps`, `tricks` |
+| Rewinding | `record`, `tally` (runs as Wasm), `rewind` (the controls), `chart` (the strip) |
 | What the rays find | `room`, `shapes`, `cutout`, `figure`, `headwear`, `outfit` |
 | Drawing | `picture` (runs as Wasm), `detail`, `fan`, `front_paint`, `side_paint`, `pen`, `frame`, `tags` |
 | The page | `funhouse` (its state), `app`, the views that it draws, and `taps`, whose `Button` they all use |
 
 proofs/found keeps the proofs that take a long search. `stet prove` writes it.
 
-The page uses Stet's look, icons, dialog and shortcuts. It leaves three parts that might have fit.
+The page uses Stet's look, icons, dialog and shortcuts. It leaves four parts that might have fit.
 extra/gestures merges fingers into one pan or pinch, and here each finger makes its own dent. Tabs
 would hide the wardrobe's racks, which all fit at once. Tooltips don't show on a touch screen, so
-each rack spells out its choice in words.
+each rack spells out its choice in words. extra/undo takes one step at a time, and can't jump to a
+moment, list them or drop them by age.
