@@ -62,6 +62,7 @@
   background: var(--bulb);
   border: 0;
   border-radius: 0;
+  outline: none;
   box-shadow: none;
 }
 
@@ -71,6 +72,7 @@
   background: var(--bulb);
   border: 0;
   border-radius: 0;
+  outline: none;
   box-shadow: none;
 }
 
