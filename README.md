@@ -110,10 +110,10 @@ off a button, scrolls or is interrupted presses nothing.
 
 **A rewound moment is exactly a shape that the sheet really had, and is the same at each return.**
 Each one is a whole copy of the mirror. The sheet moves at most 0.02 seconds between copies, however
-long a frame is. On a screen with 100 frames a second or more, some copies aren't kept.
+long a frame is. A copy isn't kept if its neighbors are that close without it, as on a fast screen.
 
-- Proved: after each frame the newest moment is the mirror as it is. Adding a moment alters no other,
-  and nor does counting heads.
+- Proved: after each frame the newest moment is the mirror as it is. Adding a moment alters none that
+  are kept, and nor does counting heads.
 - Proved: by the record's own clock, moments are at most 0.02 seconds apart and span at most 30. The
   oldest is dropped only if more than 29.98 seconds are left.
 - Proved: playing on keeps just the moments up to the chosen one, and gives the mirror that moment's
