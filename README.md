@@ -5,8 +5,8 @@ and slowly pull itself together.
 
 - **Press, pull or clamp** the mirror with a mouse or several fingers, or **shake** it. From the
   keyboard, Tab to the mirror, move with the arrow keys and hold Space.
-- **Dress up** the figure, and drag it nearer or further in the side view, which shows the rays.
-  The sheet and its clamps can be dragged there too.
+- **Dress up** the figure, choose its **height**, and drag it nearer or further in the side view,
+  which shows the rays. The sheet and its clamps can be dragged there too.
 - Add **syrup** to make the ripples crawl, **freeze** a good moment and save a **photo**, or start
   from one of the **tricks**.
 - **Rewind** to a moment that you missed, or to the one with the **most heads**, and play on from it.
@@ -17,6 +17,12 @@ It's written in Stet, whose pages are experimental, and it has only been tried i
     stet test           # needs Node 22.15 or later, and Chromium
     stet prove
     stet release        # writes the site to site/dist
+
+## A question for the owner
+
+**May the Jeans be 4 cm longer at Medium?** They've always stopped about a centimeter short of the
+shoes. So in Jeans at Medium, the figure can't both be in one piece and look exactly as it did. It
+keeps its look, gap and all. At the other four heights, the Jeans reach the shoes.
 
 ## Where the brief was open
 
@@ -32,9 +38,21 @@ It's written in Stet, whose pages are experimental, and it has only been tried i
 - **A sliver that falls between two rays,** which are 2 mm apart, is neither painted on the center
   line nor counted.
 - **A reload or a trick replaces clamps that were set by hand,** and Surprise replaces the outfit.
-  Rewinding brings back the clamps from before a trick, but not an outfit.
+  Rewinding brings back the clamps from before a trick, but not an outfit or a height.
 - **Only a pointer can drag the whole width of the sheet out to 22 cm.** From the keyboard, a clamp
   takes it to 15.
+
+## Height
+
+- **Only the legs change length.** They're 40 or 20 cm shorter than at Medium, or 15 or 30 cm longer.
+  What's worn on them stretches with them, apart from the shoes and a boot's foot.
+- **The eye and the head ride with the hips,** so the rays start, and the heads are counted, at the
+  chosen height. In a flat mirror, the rim cuts off the tip of a Towering figure's tallest hats.
+- **The height is part of the outfit.** It starts at Medium, as does an outfit that was saved without
+  one, and Surprise picks it too. Choosing it neither thaws the mirror nor changes the distance.
+- **A trick sets the height to Medium,** in every tab, and shows as chosen only at Medium.
+- **The Height rack's pictures** show the whole figure at one scale. Those of the other racks always
+  show it at Medium.
 
 ## Rewinding
 
@@ -45,7 +63,8 @@ It's written in Stet, whose pages are experimental, and it has only been tried i
 - **Rewind, Back, Forward and Most heads** are disabled until the sheet has moved. Using one freezes
   the mirror, even at an end of the record, where it goes no further.
 - **Only the mirror is turned back.** The outfit, distance, syrup and tool stay. Most heads and the
-  strip count from where the figure stands now, and of moments that tie, Most heads takes the newest.
+  strip count from where the figure stands now, at its present height, and of moments that tie, Most
+  heads takes the newest.
 - **Looking loses nothing.** While the mirror stays frozen no moment changes, and "now" brings back
   what was there.
 - **Whatever thaws the mirror plays on** from the moment that's shown, with its speed, its clamps and
