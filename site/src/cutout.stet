@@ -7,7 +7,9 @@ import ./vector { Point }
 const half_width = 0.75
 const cell_size = 0.075
 const columns = 20
-const rows = 29
+
+// These reach the ceiling.
+const rows = 33
 
 // Edges are never softened over more than this, so a cell needn't know of shapes further away.
 const max_blur = 0.03

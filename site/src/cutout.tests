@@ -1,6 +1,6 @@
 import ./color { hex }
 import ./figure { figure }
-import ./outfit { Face, Hair, Hat, Legs, Outfit, Pose, Top }
+import ./outfit { Face, Hair, Hat, Height, Legs, Outfit, Pose, Top }
 import ./shapes { dot }
 
 const blue = hex(0x0000ff)
@@ -21,12 +21,13 @@ test "the grid gives the same colors as trying every shape, for everything in th
     face: Face.all[i],
     top: Top.all[i],
     legs: Legs.all[i],
+    height: Height.all[i],
     pose: Pose.all[i],
   }
 
   cutout = Cutout(figure(outfit))
   for across in -70..=70 {
-    for up in 0..=190 {
+    for up in 0..=205 {
       at = Point { x: F64(across) * 0.0123, y: F64(up) * 0.0123 }
       var plain = blue
       for shape in cutout.shapes { plain = paint_over(plain, shape, at, 1.0 / max_blur) }

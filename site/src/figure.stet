@@ -1,28 +1,41 @@
-// The cartoon figure, as shapes from back to front. Its feet are at (0, 0).
+// The cartoon figure, as shapes from back to front. Its feet are at (0, 0). Each part is
+// drawn as it is at Medium, and then raised to the outfit's height.
 import ./color { Color, gold, hex, red, white }
 import ./headwear { head }
-import ./outfit { Outfit, Pose }
+import ./outfit { Height, Outfit, Pose }
 import ./shapes { Shape, both_sides, dot, ink, line, oval, polygon }
 import ./vector { Point }
 
 const denim = hex(0x2c4a9e)
 const shoulder = (0.17, 1.1)
+const hips = 0.685
+const ankles = 0.12
 
 pub fn figure(outfit: Outfit) -> List<Shape> {
   (left, right) = arms_of(outfit.pose)
-  legs(outfit)
-    + arm(left, outfit).map(shape => shape.flipped())
+  upper_body = arm(left, outfit).map(shape => shape.flipped())
     + arm(right, outfit)
     + torso(outfit)
     + head(outfit)
+  legs(outfit).map(shape => shape.raised(y => leg_rise(y, outfit.height)))
+    + skirt(outfit).map(shape => shape.raised(y => skirt_rise(y, outfit.height)))
+    + upper_body.map(shape => shape.raised(_ => outfit.height.rise))
 }
+
+// The legs stretch evenly from the top of the shoes to the hem of the shirt.
+fn leg_rise(y: F64, height: Height) -> F64 {
+  height.rise * ((y - ankles) / (hips - ankles)).clamp(0.0, 1.0)
+}
+
+// A skirt stretches half as much, or it would be squashed flat on the shortest legs.
+fn skirt_rise(y: F64, height: Height) -> F64 { (leg_rise(y, height) + height.rise) / 2.0 }
 
 fn legs(outfit: Outfit) -> List<Shape> {
   (skin, dye) = (outfit.skin.color, outfit.dye.color)
   match outfit.legs {
     :socks => both_sides([leg(0.66, skin), leg(0.4, white)] + sock_stripes() + shoe() + [shorts()])
-    :jeans => both_sides([trouser_leg(0.16, 0.07, denim)] + shoe())
-    :tutu => both_sides([leg(0.66, white)] + shoe()) + [tutu(0.5, white), tutu(0.57, hex(0xff9ad5))]
+    :jeans => both_sides([trouser_leg(jeans_hem(outfit.height), 0.07, denim)] + shoe())
+    :tutu => both_sides([leg(0.66, white)] + shoe())
     :boots => both_sides([leg(0.66, skin), shorts(), boot(dye)])
     :baggy => both_sides([oval(0.13, 0.42, 0.135, 0.3, hex(0x8b46e0))] + polka_dots() + shoe())
   }
@@ -33,6 +46,11 @@ fn leg(from_y: F64, color: Color) -> Shape { line([(0.105, from_y), (0.105, 0.1)
 fn trouser_leg(to_y: F64, half_width: F64, color: Color) -> Shape {
   (inside, outside) = (0.11 - half_width, 0.11 + half_width)
   polygon([(0.0, 0.72), (0.18, 0.72), (outside, to_y), (inside, to_y), (0.0, 0.6)], 0.008, color)
+}
+
+// At Medium they stop just short of the shoes, since that figure has to look as it always has.
+fn jeans_hem(height: Height) -> F64 {
+  if height == :medium { 0.16 } else { ankles }
 }
 
 fn shorts() -> Shape { trouser_leg(0.51, 0.09, denim) }
@@ -59,6 +77,10 @@ fn boot(color: Color) -> Shape {
     0.028,
     color,
   )
+}
+
+fn skirt(outfit: Outfit) -> List<Shape> {
+  if outfit.legs == :tutu { [tutu(0.5, white), tutu(0.57, hex(0xff9ad5))] } else { [] }
 }
 
 fn tutu(hem: F64, color: Color) -> Shape {

@@ -1,5 +1,8 @@
+import codec
+import sha256
 import ./cutout { Cutout }
-import ./outfit { Hair, Hat }
+import ./outfit { Dye, Face, Hair, Hat, Legs, Skin, Top }
+import ./shapes { ink_width }
 import ./scene { eye_height, head_half_height, head_half_width }
 
 test "the figure fills the whole oval that the counter takes for its head" {
@@ -15,4 +18,123 @@ test "a hat and a pose change the figure's outline" {
   fancy = Cutout(figure(Outfit { hat: :topper, pose: :wide }))
   expect not plain.covers(over_head) and not plain.covers(out_wide)
   expect fancy.covers(over_head) and fancy.covers(out_wide)
+}
+
+// Of these 25 outfits, one has each hat with each hair, each top with each pose, and each kind of
+// legs with each height.
+fn sample_outfit(i: Int, j: Int) -> Outfit {
+  Outfit {
+    hat: Hat.all[i],
+    hair: Hair.all[j],
+    face: Face.all[i],
+    top: Top.all[i],
+    legs: Legs.all[i],
+    height: Height.all[j],
+    pose: Pose.all[j],
+    dye: Dye.all[i],
+    skin: Skin.all[j],
+  }
+}
+
+// These were taken before there were heights.
+const old_fingerprints = [
+  "4cd9e9e29c548cec", "58839608af5c7a71", "9bc13e90ca777a92", "8374a925316edcd4",
+  "b40fa65235fa811c",
+]
+
+test "at Medium, everything in the wardrobe has exactly the shapes that it always had" {
+  i = each(0..5)
+  drawn = figure(Outfit { ..sample_outfit(i, i), height: :medium }).map(shape => {
+    "{shape.path()} {shape.padding} {shape.color.css()} {shape.is_outlined}"
+  })
+
+  expect codec.hex(sha256.sha256(drawn.join("\n"))[..8]) == old_fingerprints[i]
+}
+
+// How low and how high a shape reaches, without its outline.
+fn reach(shape: Shape) -> (F64, F64) {
+  levels: List<F64> = match shape.form {
+    :oval(center, radii) => [center.y - radii.y, center.y + radii.y]
+    :line(points) | :polygon(points) => points.map(point => point.y)
+  }
+
+  upward = levels.sorted()
+  (upward[0] - shape.padding, upward[upward.size - 1] + shape.padding)
+}
+
+test "in every outfit, the shoes are on the floor and the hat is under the ceiling" {
+  worn = Outfit { legs: Legs.all[each(0..5)], height: Height.all[each(0..5)] }
+  for n in 0..3125 {
+    outfit = Outfit {
+      ..worn,
+      hat: Hat.all[n % 5],
+      hair: Hair.all[n / 5 % 5],
+      face: Face.all[n / 25 % 5],
+      top: Top.all[n / 125 % 5],
+      pose: Pose.all[n / 625],
+    }
+
+    reaches = figure(outfit).map(reach)
+    expect reaches.all(((low, high)) => low >= 0.0 and high + ink_width < 2.45)
+    expect reaches.any(((low, _)) => low <= ink_width)
+  }
+}
+
+fn is_painted(cutout: Cutout, at: Point) -> Bool {
+  clear = hex(0x010203)
+  cutout.color_over(clear, at, 0.0) != clear
+}
+
+// How many separate pieces are painted, on a grid of 5 millimeters.
+fn pieces(outfit: Outfit) -> Int {
+  (cutout, columns) = (Cutout(figure(outfit)), 300)
+  var unvisited = List.filled_by(490 * columns, i => {
+    is_painted(cutout, Point { x: 0.005 * F64(i % columns - 150), y: 0.005 * F64(i / columns) })
+  })
+
+  var count = 0
+  for start in 0..unvisited.size {
+    if not unvisited[start] { continue }
+    count += 1
+    var waiting: List<Int> = [start]
+    while waiting.pop() is some(i) {
+      if i < 0 or not unvisited[i] { continue }
+      unvisited[i] = false
+      waiting.extend([i - 1, i + 1, i - columns, i + columns])
+    }
+  }
+
+  count
+}
+
+// README.md asks the owner about that gap.
+test "the figure is in one piece, apart from the shoes that Jeans have always missed at Medium" {
+  outfit = sample_outfit(each(0..5), each(0..5))
+  expect pieces(outfit) == (if outfit.legs == :jeans and outfit.height == :medium { 3 } else { 1 })
+}
+
+test "from the hips up the figure only rides up or down, and its shoes stay as they are" {
+  j = each(0..5)
+  (outfit, rise) = (sample_outfit(each(0..5), j), [-0.4, -0.2, 0.0, 0.15, 0.3][j])
+  (chosen, medium) = (Cutout(figure(outfit)), Cutout(figure(Outfit { ..outfit, height: :medium })))
+  for across in -60..=60 {
+    for up in 0..=170 {
+      at = Point { x: 0.0123 * F64(across), y: 0.0123 * F64(up) }
+      if 0.075 < at.y < 0.75 { continue }
+      moved = Point { ..at, y: if at.y > 0.5 { at.y + rise } else { at.y } }
+      error = chosen.color_over(denim, moved, 0.01) - medium.color_over(denim, at, 0.01)
+      expect error.red.abs() + error.green.abs() + error.blue.abs() < 1e-6
+    }
+  }
+}
+
+test "at every height, Rain boots end below the hips, and a Tutu ends above the shoes" {
+  j = each(0..5)
+  (height, shirt_hem) = (Height.all[j], [0.285, 0.485, 0.685, 0.835, 0.985][j])
+  boots = figure(Outfit { legs: :boots, height, top: :braces, dye: :blue, hat: :bare })
+    .filter(shape => shape.color == Dye.blue.color and shape.is_outlined)
+  expect boots.size == 2 and boots.all(shape => 0.2 < reach(shape).1 < shirt_hem - 0.05)
+
+  dancer = Cutout(figure(Outfit { legs: :tutu, height }))
+  expect every across in 20..40 { not dancer.covers(Point { x: 0.01 * F64(across), y: 0.14 }) }
 }

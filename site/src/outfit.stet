@@ -42,6 +42,15 @@ pub table Legs | label: Str {
   baggy        | "Baggy pants"
 }
 
+// `rise` is how much longer the legs are than at Medium.
+pub table Height | label: Str   | rise: F64 {
+  pint_sized     | "Pint-sized" | -0.4
+  short          | "Short"      | -0.2
+  medium         | "Medium"     | 0.0
+  tall           | "Tall"       | 0.15
+  towering       | "Towering"   | 0.3
+}
+
 pub table Pose | label: Str {
   easy         | "At ease"
   wave         | "Waving"
@@ -72,6 +81,7 @@ pub data Outfit {
   face: Face = :plain,
   top: Top = :stripes,
   legs: Legs = :socks,
+  height: Height = :medium,
   pose: Pose = :wave,
   dye: Dye = :yellow,
   skin: Skin = :tan,

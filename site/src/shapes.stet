@@ -44,6 +44,24 @@ pub fn Shape.flipped(self) -> Shape {
 
 fn flip(point: Point) -> Point { Point { x: -point.x, y: point.y } }
 
+// The same shape, with each of its levels raised by `rise_at` that level. Its padding stays as
+// thick, and a dot stays round.
+pub fn Shape.raised(self, rise_at: fn(F64) -> F64) -> Shape {
+  form: Form = match @form {
+    :oval(center, radii) if radii.x == radii.y => :oval(raise(center, rise_at(center.y)), radii)
+    :oval(center, radii) => {
+      (below, above) = (rise_at(center.y - radii.y), rise_at(center.y + radii.y))
+      :oval(raise(center, (above + below) / 2.0), raise(radii, (above - below) / 2.0))
+    }
+    :line(points) => :line(points.map(point => raise(point, rise_at(point.y))))
+    :polygon(points) => :polygon(points.map(point => raise(point, rise_at(point.y))))
+  }
+
+  Shape { ..self, form }
+}
+
+fn raise(point: Point, rise: F64) -> Point { Point { x: point.x, y: point.y + rise } }
+
 pub fn both_sides(shapes: [Shape]) -> List<Shape> {
   shapes.flat_map(shape => [shape, shape.flipped()])
 }

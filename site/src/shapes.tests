@@ -21,3 +21,11 @@ test "a polygon may have a notch" {
 test "a flipped shape is on the other side" {
   expect dot(1.0, 2.0, 0.5, ink).flipped().is_from(-1.0, 2.0, -0.5)
 }
+
+test "a shape that's raised more at its top is stretched, unless it's a dot" {
+  egg = oval(1.0, 2.0, 0.5, 0.25, ink).raised(y => y)
+  expect egg.is_from(1.0, 3.5, 0.0) and egg.is_from(1.0, 4.5, 0.0) and egg.is_from(1.5, 4.0, 0.0)
+  expect dot(1.0, 2.0, 0.5, ink).raised(y => y) == dot(1.0, 4.0, 0.5, ink)
+  post = line([(0.0, 0.0), (0.0, 1.0)], 0.1, ink).raised(y => y)
+  expect post == line([(0.0, 0.0), (0.0, 2.0)], 0.1, ink)
+}
