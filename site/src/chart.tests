@@ -29,7 +29,7 @@ fn counts_in_shake(distance: F64) -> List<Int> {
   var mirror = Mirror(), record = Record(1.9)
   mirror.shake()
   while not mirror.is_still { record.follow(edit mirror, 250ms, 0, 1.9) }
-  record.moments.map(moment => Scene { surface: moment.mirror.surface(), distance }.heads().size)
+  record.moments.map(moment => Scene { surface: moment.mirror.surface(), distance, height: :medium }.heads().size)
 }
 
 fn expect_chart_of(tab: BrowserTab, counts: [Int]) {

@@ -159,7 +159,7 @@ fn heights_of_heads(set: Clamps, seconds: F64) -> List<F64> {
   var glass = Mirror()
   glass.set_clamps(set)
   glass.advance(seconds)
-  seen = Scene { surface: glass.surface(), distance: 2.7 }.heads()
+  seen = Scene { surface: glass.surface(), distance: 2.7, height: :medium }.heads()
   seen.reversed().map(head => 0.4 + 0.001 * F64(head.start + head.end))
 }
 

@@ -1,7 +1,7 @@
 import ./shapes { ink, line }
 import ./surface { Surface }
 
-const flat = Scene { surface: Surface.flat(), distance: 2.0 }
+const flat = Scene { surface: Surface.flat(), distance: 2.0, height: :medium }
 
 // A post from the floor to a height of 1.7 meters.
 fn post() -> Cutout { Cutout([line([(0.0, 0.0), (0.0, 1.6)], 0.1, ink)]) }

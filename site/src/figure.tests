@@ -3,13 +3,15 @@ import sha256
 import ./cutout { Cutout }
 import ./outfit { Dye, Face, Hair, Hat, Legs, Skin, Top }
 import ./shapes { ink_width }
-import ./scene { eye_height, head_half_height, head_half_width }
+import ./reference { eye_level }
+import ./scene { head_half_height, head_half_width }
 
 test "the figure fills the whole oval that the counter takes for its head" {
-  cutout = Cutout(figure(Outfit { hat: Hat.bare, hair: Hair.tuft }))
+  height = Height.all[each(0..5)]
+  cutout = Cutout(figure(Outfit { hat: Hat.bare, hair: Hair.tuft, height }))
   angle = F64(30 * each(0..12)).to_radians()
   edge = Point { x: head_half_width * angle.cos(), y: head_half_height * angle.sin() }
-  expect cutout.covers(Point { x: 0.0, y: eye_height } + edge * 0.999)
+  expect cutout.covers(Point { x: 0.0, y: eye_level(height) } + edge * 0.999)
 }
 
 test "a hat and a pose change the figure's outline" {

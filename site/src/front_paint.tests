@@ -26,7 +26,7 @@ fn let_rest(tab: BrowserTab) { expect becomes_true(30s, () => not is_wobbling(ta
 // The colors that those rays are traced in. The center line runs between two of the canvas's
 // columns, so each is half the picture's middle column and half the next.
 fn traced(mirror: Mirror, distance: F64, aside: Int = 0) -> List<Int> {
-  scene = Scene { surface: mirror.surface(), distance }
+  scene = Scene { surface: mirror.surface(), distance, height: :medium }
   pixels = picture.trace_picture(scene, Cutout(figure(Outfit {})), 800)
   List.filled_by(800, ray => {
     at = 4 * ((799 - ray) * 701 + 350 + aside)
@@ -99,7 +99,7 @@ test "a rewound moment is on the canvas in full detail, and in the side view and
     expect [0xdfe6f5, 0x7df0a8, 0xff9ad5].any(code => is_color(color, code))
   }
 
-  heads = Scene { surface: mirror.surface(), distance: 1.9 }.heads().reversed()
+  heads = Scene { surface: mirror.surface(), distance: 1.9, height: :medium }.heads().reversed()
   expect listed_heads(tab) == heads.map(head => "{head.facing.name}")
 }
 

@@ -35,7 +35,7 @@ pub live is_rewound = @moment < @past.newest()
 live shown = if @is_rewound { @past.moments[@moment].mirror } else { @glass }
 
 // Everything that the page shows of the mirror is worked out from these.
-pub live current = Scene { surface: @shown.surface(), distance: @distance }
+pub live current = Scene { surface: @shown.surface(), distance: @distance, height: @worn.height }
 pub live clamps = @shown.clamps
 
 live saved_outfit = storage.slot("outfit", Outfit {})

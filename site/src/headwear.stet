@@ -1,7 +1,7 @@
 // The figure's head, and all that goes on it, as shapes from back to front.
 import ./color { Color, gold, hex, red, white }
 import ./outfit { Face, Hair, Hat, Outfit }
-import ./scene { eye_height, head_half_height, head_half_width }
+import ./scene { medium_eye_height, head_half_height, head_half_width }
 import ./shapes { Shape, both_sides, dot, ink, line, oval, polygon }
 
 const ginger = hex(0xf0631f)
@@ -20,7 +20,7 @@ pub fn head(outfit: Outfit) -> List<Shape> {
 // The face is the very oval that the head counter looks for.
 fn bare_head(skin: Color) -> List<Shape> {
   both_sides([dot(0.235, 1.385, 0.045, skin)])
-    + [oval(0.0, eye_height, head_half_width, head_half_height, skin)]
+    + [oval(0.0, medium_eye_height, head_half_width, head_half_height, skin)]
     + both_sides([
       oval(0.155, 1.325, 0.042, 0.027, skin.toward(red, 0.3)).bare(),
       oval(0.085, 1.415, 0.046, 0.052, white),

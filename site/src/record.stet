@@ -18,12 +18,12 @@ pub type Snapshot {
 fn Snapshot.new(time: Duration, take mirror: Mirror, distance: Distance) -> Snapshot {
   claim result.time == time and identical(result.mirror, old mirror)
 
-  head_count = count_heads(Scene { surface: mirror.surface(), distance })
+  head_count = count_heads(Scene { surface: mirror.surface(), distance, height: :medium })
   Snapshot { time, mirror, head_count, counted_from: distance }
 }
 
 fn Snapshot.recount(edit self, distance: Distance) {
-  @head_count = count_heads(Scene { surface: @mirror.surface(), distance })
+  @head_count = count_heads(Scene { surface: @mirror.surface(), distance, height: :medium })
   @counted_from = distance
 }
 
@@ -143,7 +143,7 @@ spec fn Record.heads_at(self, moment: Int, distance: Distance) -> Int {
 
 // What the head counter reads for a mirror.
 spec fn heads_seen(mirror: Mirror, distance: Distance) -> Int {
-  Scene { surface: mirror.surface(), distance }.heads().size
+  Scene { surface: mirror.surface(), distance, height: :medium }.heads().size
 }
 
 spec fn Snapshot.is_same_moment(self, other: Snapshot) -> Bool {

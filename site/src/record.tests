@@ -100,7 +100,9 @@ test "a sheet that's turned back to where it hung still has no time to add" {
 }
 
 fn heads_from(record: Record, distance: Distance) -> List<Int> {
-  record.moments.map(moment => Scene { surface: moment.mirror.surface(), distance }.heads().size)
+  record.moments.map(
+    moment => Scene { surface: moment.mirror.surface(), distance, height: :medium }.heads().size
+  )
 }
 
 test "the most heads are found from where the figure stands, however far a recount has got" (

@@ -1,33 +1,43 @@
-// A slow, plain account of what a mirror shows, for tests to compare the page with. It's told only
-// the sheet's depth, and has its own numbers and its own way to bounce a ray.
+// A slow, plain account of what a mirror shows, for tests to compare the page with. It takes only the
+// sheet's depth, the distance and the choice of height from a scene, and has its own numbers and its
+// own way to bounce a ray.
 import random
 import ./clamps { Clamps, Setting, eyelet_count }
 import ./mirror { Mirror, both_hands, palm }
+import ./outfit { Height }
 import ./scene { Distance, Scene }
-import ./surface { Surface }
 import ./vector { Point, Vector }
 
 fn unit(vector: Vector) -> Vector { vector / vector.dot(vector).sqrt() }
 
+pub table eye_level(height: Height) -> F64 {
+  :pint_sized => 1.0
+  :short => 1.2
+  :medium => 1.4
+  :tall => 1.55
+  :towering => 1.7
+}
+
 // The eye's ray to a point of the mirror carries on as if it came from the eye's image, behind the
 // mirror. This gives that image and that point.
-fn image_and_spot(shape: Surface, distance: F64, x: F64, y: F64) -> (Vector, Vector) {
-  step = 1e-6
+fn image_and_spot(scene: Scene, x: F64, y: F64) -> (Vector, Vector) {
+  (shape, step) = (scene.surface, 1e-6)
   normal = unit(Vector {
     x: shape.depth_at(x - step, y) - shape.depth_at(x + step, y),
     y: shape.depth_at(x, y - step) - shape.depth_at(x, y + step),
     z: 2.0 * step,
   })
 
-  (spot, eye) = (Vector { x, y, z: shape.depth_at(x, y) }, Vector { y: 1.4, z: distance })
+  spot = Vector { x, y, z: shape.depth_at(x, y) }
+  eye = Vector { y: eye_level(scene.height), z: scene.distance }
   (eye - normal * (2.0 * normal.dot(eye - spot)), spot)
 }
 
 // Where the eye's ray to a point of the mirror passes the figure's plane, if there were no walls.
-pub fn point_seen(shape: Surface, distance: F64, x: F64, y: F64) -> Point? {
-  (image, spot) = image_and_spot(shape, distance, x, y)
+pub fn point_seen(scene: Scene, x: F64, y: F64) -> Point? {
+  (image, spot) = image_and_spot(scene, x, y)
   if image.z >= spot.z { return none }
-  at = image + (spot - image) * ((distance - image.z) / (spot.z - image.z))
+  at = image + (spot - image) * ((scene.distance - image.z) / (spot.z - image.z))
   Point { x: at.x, y: at.y }
 }
 
@@ -35,8 +45,8 @@ pub fn point_seen(shape: Surface, distance: F64, x: F64, y: F64) -> Point? {
 pub data Ending { at: Vector, on_wall: Point, light: Int, dark: Int }
 
 // Where the eye's ray to a point of the mirror leaves the room, if there were no figure.
-pub fn ending_seen(shape: Surface, distance: F64, x: F64, y: F64) -> Ending {
-  (image, spot) = image_and_spot(shape, distance, x, y)
+pub fn ending_seen(scene: Scene, x: F64, y: F64) -> Ending {
+  (image, spot) = image_and_spot(scene, x, y)
   var inside = spot, outside = spot + unit(spot - image) * 10.0
   for _ in 0..32 {
     at = (inside + outside) / 2.0
@@ -66,11 +76,11 @@ pub data Place { bottom: F64, top: F64, rises: Int = 0, falls: Int = 0 }
 
 // From the bottom up, by rays that are eight times as close together as the counter's. The rim
 // hides 16 millimeters at each end.
-pub fn places_seen(shape: Surface, distance: F64) -> List<Place> {
+pub fn places_seen(scene: Scene) -> List<Place> {
   var places = List<Place>(), below: F64? = none
   for ray in 0..=6272 {
     y = 0.416 + F64(ray) * 0.00025
-    height = height_on_head(point_seen(shape, distance, 0.0, y))
+    height = height_on_head(point_seen(scene, 0.0, y), eye_level(scene.height))
     match (below, height) {
       (none, some(_)) => places.push(Place { bottom: y, top: y })
       (some(before), some(now)) => {
@@ -87,20 +97,20 @@ pub fn places_seen(shape: Surface, distance: F64) -> List<Place> {
   places
 }
 
-fn height_on_head(seen: Point?) -> F64? {
+fn height_on_head(seen: Point?, middle: F64) -> F64? {
   at = try seen
-  if (at.x / 0.235).hypot((at.y - 1.4) / 0.22) <= 1.0 { at.y } else { none }
+  if (at.x / 0.235).hypot((at.y - middle) / 0.22) <= 1.0 { at.y } else { none }
 }
 
 pub fn clamped(settings: [Setting?; eyelet_count], distance: Distance) -> Scene {
   var mirror = Mirror()
   mirror.set_clamps(Clamps { settings })
   mirror.advance(30.0)
-  Scene { surface: mirror.surface(), distance }
+  Scene { surface: mirror.surface(), distance, height: :medium }
 }
 
 // A sheet that's caught in mid-wobble, as clamps, hands and a shake fight over it.
-pub fn manhandled(seed: Int) -> Scene {
+pub fn manhandled(seed: Int, height: Height) -> Scene {
   var dice = random.new(seed), mirror = Mirror(), clamps = Clamps {}
   for edit setting in clamps.settings { setting = [none, none, -15, 15, -10, 4][dice.below(6)] }
   mirror.set_clamps(clamps)
@@ -112,5 +122,5 @@ pub fn manhandled(seed: Int) -> Scene {
   }
 
   mirror.advance(dice.float())
-  Scene { surface: mirror.surface(), distance: [1.0, 1.5, 2.1, 2.7][dice.below(4)] }
+  Scene { surface: mirror.surface(), distance: [1.0, 1.5, 2.1, 2.7][dice.below(4)], height }
 }

@@ -2,13 +2,14 @@
 // and the head counter all get their rays here.
 import ./heads { Facing, Head, find_heads, is_labeled }
 import ./optics { Ray, is_reflection, reflect }
+import ./outfit { Height }
 import ./room { Landing }
 import ./surface { Strip, Surface, is_within_height, is_within_width }
 import ./vector { Point, Vector }
 
 // The figure is a flat cutout that faces the mirror. Its head is an oval with the eye in the
 // middle.
-pub const eye_height = 1.4
+pub const medium_eye_height = 1.4
 pub const head_half_width = 0.235
 pub const head_half_height = 0.22
 
@@ -26,12 +27,29 @@ pub type CenterRay = Int where 0 <= it < center_ray_count
 // it is. A ray that finds the head has a twin for that, which meets the mirror this much higher.
 const twin_gap = 1e-6
 
-pub data Scene { surface: Surface, distance: Distance }
+pub data Scene { surface: Surface, distance: Distance, height: Height }
 
 // What becomes of one ray. `crossing` is where it passes the figure's plane, if it gets that far.
 pub data Sight { reflected: Ray, crossing: Point?, landing: Landing }
 
-pub fn Scene.eye(self) -> Vector { Vector { y: eye_height, z: @distance } }
+// The eye rides up and down with the hips.
+fn eye_height(height: Height) -> F64 {
+  claim (result - face_middle(height)).abs() <= 1e-12
+
+  medium_eye_height + height.rise
+}
+
+spec fn face_middle(height: Height) -> F64 {
+  match height {
+    :pint_sized => 1.0
+    :short => 1.2
+    :medium => 1.4
+    :tall => 1.55
+    :towering => 1.7
+  }
+}
+
+pub fn Scene.eye(self) -> Vector { Vector { y: eye_height(@height), z: @distance } }
 
 // A whole row of the picture shares a strip, which has to be cut from this scene's own surface.
 pub fn Scene.look(self, strip: Strip, x: F64) -> Sight {
@@ -49,7 +67,7 @@ pub fn Scene.look(self, strip: Strip, x: F64) -> Sight {
 // The ray goes from the eye to the surface at (x, y), and bounces off the slope of that very point.
 spec fn Scene.is_sight_of(self, sight: Sight, x: F64, y: F64) -> Bool {
   patch = @surface.strip(y).patch(x)
-  (eye, spot) = (Vector { y: eye_height, z: @distance }, Vector { x, y, z: patch.depth })
+  (eye, spot) = (Vector { y: eye_height(@height), z: @distance }, Vector { x, y, z: patch.depth })
   sight.reflected.origin == spot
     and is_reflection(sight.reflected.direction, spot - eye, patch.slope)
     and identical(sight.landing, room.land(sight.reflected))
@@ -119,7 +137,7 @@ fn Scene.glimpse(self, ray: CenterRay) -> Facing? {
   prove is_under_rim(y) == (ray < 8 or ray >= 792)
   if is_under_rim(y) { return none }
   at = try @look_at_center(y).crossing
-  if not is_on_head(at) { return none }
+  if not is_on_head(at, @height) { return none }
   twin = @look_at_center(y + twin_gap).reflected
   if @at_figure(twin).y < at.y { :inverted } else { :upright }
 }
@@ -128,14 +146,16 @@ fn is_under_rim(y: F64) -> Bool {
   y < surface.bottom + surface.rim_overlap or y > surface.top - surface.rim_overlap
 }
 
-fn is_on_head(at: Point) -> Bool {
-  // The face is an oval that's 47 centimeters wide, and runs from 1.18 to 1.62 meters up.
-  spec size = at.x * at.x / (0.235 * 0.235) + (at.y - 1.4) * (at.y - 1.4) / (0.22 * 0.22)
+fn is_on_head(at: Point, height: Height) -> Bool {
+  // The face is an oval that's 47 centimeters wide and 44 high.
+  spec up = at.y - face_middle(height)
+  spec size = at.x * at.x / (0.235 * 0.235) + up * up / (0.22 * 0.22)
   claim if at.x.abs() <= 5.0 and at.y.abs() <= 5.0 {
     if result { size <= 1.000001 } else { size >= 0.999999 }
   }
 
-  Point { x: at.x / head_half_width, y: (at.y - eye_height) / head_half_height }.length() <= 1.0
+  above_eye = at.y - eye_height(height)
+  Point { x: at.x / head_half_width, y: above_eye / head_half_height }.length() <= 1.0
 }
 
 spec fn Scene.glimpse_of(self, ray: Int) -> Facing? {
@@ -145,7 +165,9 @@ spec fn Scene.glimpse_of(self, ray: Int) -> Facing? {
 // The rim hides eight rays at each end.
 spec fn Scene.sees_head(self, ray: Int) -> Bool {
   opaque
-  8 <= ray < 792 and @look_at_center(center_ray_y(ray)).crossing is some(at) and is_on_head(at)
+  8 <= ray < 792
+    and @look_at_center(center_ray_y(ray)).crossing is some(at)
+    and is_on_head(at, @height)
 }
 
 // Looking a micrometer higher in the mirror finds a lower part of the figure.

@@ -136,14 +136,14 @@ test "the rays and the beam of a bent mirror are drawn to where the reference's 
   tab.click("Clamp")
   tab.click("Clamp at 0.9 m")
   wait(15s)
-  shape = clamped([none, none, -10, none, none, none, none], 1.9).surface
+  scene = clamped([none, none, -10, none, none, none, none], 1.9)
 
   // A ray that misses the figure, which is 2 meters tall in its hat, ends in a dot on a wall.
   var dots = 0
   for ray in 0..20 {
     y = 0.441 + 0.08 * F64(ray)
-    if point_seen(shape, 1.9, 0.0, y) is some(at) and 0.0 < at.y < 2.05 { continue }
-    ending = ending_seen(shape, 1.9, 0.0, y)
+    if point_seen(scene, 0.0, y) is some(at) and 0.0 < at.y < 2.05 { continue }
+    ending = ending_seen(scene, 0.0, y)
     expect is_color(seen_from_side(tab, ending.at.z, ending.at.y), ending.light, within: 30)
     dots += 1
   }
@@ -151,7 +151,7 @@ test "the rays and the beam of a bent mirror are drawn to where the reference's 
   expect dots == 6
 
   // The top head's beam comes back from the mirror to the crown.
-  y = (places_seen(shape, 1.9).last() else panic("there should be a head")).top
-  halfway = seen_from_side(tab, (shape.depth_at(0.0, y) + 1.9) / 2.0, (y + 1.62) / 2.0)
+  y = (places_seen(scene).last() else panic("there should be a head")).top
+  halfway = seen_from_side(tab, (scene.surface.depth_at(0.0, y) + 1.9) / 2.0, (y + 1.62) / 2.0)
   expect is_color(halfway, 0x7df0a8, within: 40)
 }

@@ -6,7 +6,7 @@ fn settled(trick: Trick) -> Scene {
   var mirror = Mirror()
   mirror.set_clamps(trick.clamps())
   mirror.advance(30.0)
-  Scene { surface: mirror.surface(), distance: trick.distance }
+  Scene { surface: mirror.surface(), distance: trick.distance, height: :medium }
 }
 
 fn facings(trick: Trick) -> List<Facing> { settled(trick).heads().map(head => head.facing) }
