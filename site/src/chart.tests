@@ -1,6 +1,6 @@
 import test_tabs { BrowserTab, css, wait }
 import ./mirror { Mirror }
-import ./record { Record }
+import ./record { Record, Viewpoint }
 import ./scene { Scene }
 import ./visitor { listed_heads, walk_in }
 
@@ -26,10 +26,13 @@ fn charted(tab: BrowserTab, top: Int) -> List<Int> {
 
 // The head count of each moment in a shake, at four frames a second.
 fn counts_in_shake(distance: F64) -> List<Int> {
-  var mirror = Mirror(), record = Record(1.9)
+  at_first = Viewpoint { distance: 1.9, height: :medium }
+  var mirror = Mirror(), record = Record(at_first)
   mirror.shake()
-  while not mirror.is_still { record.follow(edit mirror, 250ms, 0, 1.9) }
-  record.moments.map(moment => Scene { surface: moment.mirror.surface(), distance, height: :medium }.heads().size)
+  while not mirror.is_still { record.follow(edit mirror, 250ms, 0, at_first) }
+  record.moments.map(
+    moment => Scene { surface: moment.mirror.surface(), distance, height: :medium }.heads().size
+  )
 }
 
 fn expect_chart_of(tab: BrowserTab, counts: [Int]) {

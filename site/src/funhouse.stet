@@ -7,8 +7,8 @@ import ./figure { figure }
 import ./mirror { Mirror, Syrup, palm, poke_depth }
 import ./outfit { Outfit }
 import ./racks { Pick }
-import ./record { Record }
-import ./scene { Distance, Scene, center_ray_count, furthest, nearest }
+import ./record { Record, Viewpoint }
+import ./scene { Distance, center_ray_count, furthest, nearest }
 import ./sheet { Grip }
 import ./vector { Point }
 
@@ -19,7 +19,13 @@ pub var distance: Distance = 1.9
 pub var syrup: Syrup = 0
 pub var is_frozen = false
 
-pub var past = Record(@distance)
+live saved_outfit = storage.slot("outfit", Outfit {})
+pub live worn = @saved_outfit.value
+pub live cutout = Cutout(figure(@worn))
+
+live viewpoint = Viewpoint { distance: @distance, height: @worn.height }
+
+pub var past = Record(@viewpoint)
 pub var has_moved = false
 
 // The moment that the visitor has rewound to, from then until the thaw. It may be the newest.
@@ -35,12 +41,8 @@ pub live is_rewound = @moment < @past.newest()
 live shown = if @is_rewound { @past.moments[@moment].mirror } else { @glass }
 
 // Everything that the page shows of the mirror is worked out from these.
-pub live current = Scene { surface: @shown.surface(), distance: @distance, height: @worn.height }
+pub live current = @viewpoint.scene(@shown)
 pub live clamps = @shown.clamps
-
-live saved_outfit = storage.slot("outfit", Outfit {})
-pub live worn = @saved_outfit.value
-pub live cutout = Cutout(figure(@worn))
 
 // From the top of the mirror down, which is how they're numbered.
 pub live heads = @current.heads().reversed()
@@ -60,7 +62,7 @@ task wobble {
     // A hidden tab gets no frames, so a long gap counts as a short one.
     frame = Duration.from_float_seconds(min(now - last_frame, 250.0) / 1000.0)
       else panic("a frame's time is finite")
-    @past.follow(edit @glass, frame, @syrup, @distance)
+    @past.follow(edit @glass, frame, @syrup, @viewpoint)
     @has_moved = true
     @detail.note_frame(now - last_frame)
     last_frame = now
@@ -70,11 +72,11 @@ task wobble {
 // Counting a whole record again would hold up many frames. So it waits until the figure has
 // stopped, and then does a little at a time.
 task recount {
-  restart on @distance
+  restart on @viewpoint
 
   await sleep(100ms)
-  while not @past.is_counted_from(@distance) {
-    @past.recount(@distance, 100)
+  while not @past.is_counted_from(@viewpoint) {
+    @past.recount(@viewpoint, 100)
     await sleep(1ms)
   }
 }
@@ -116,7 +118,7 @@ pub fn rewind_to(wanted: Int) {
 }
 
 pub fn step(moments: Int) { rewind_to(@moment + moments) }
-pub fn find_most_heads() { rewind_to(@past.most_heads(@distance)) }
+pub fn find_most_heads() { rewind_to(@past.most_heads(@viewpoint)) }
 
 pub fn grip_of(id: Int) -> Grip? { @glass.grip_of(id) }
 

@@ -1,30 +1,38 @@
 // The last 30 seconds of the mirror's motion, by the visitor's clock.
 import ./mirror { Mirror, Syrup }
+import ./outfit { Height }
 import ./scene { Distance, Scene }
 import ./tally { count_heads }
 
 const span = 30s
 const widest_gap = 20ms
 
+// All that a count of heads depends on, apart from the mirror.
+pub data Viewpoint { distance: Distance, height: Height }
+
+pub fn Viewpoint.scene(self, mirror: Mirror) -> Scene {
+  Scene { surface: mirror.surface(), distance: @distance, height: @height }
+}
+
 // The whole mirror at one moment. `time` is how long it had been moving for by then.
 pub type Snapshot {
   pub readonly time: Duration,
   pub readonly mirror: Mirror,
   pub readonly head_count: Int,
-  counted_from: Distance,
+  counted_from: Viewpoint,
 }
   claim @head_count == heads_seen(@mirror, @counted_from)
 
-fn Snapshot.new(time: Duration, take mirror: Mirror, distance: Distance) -> Snapshot {
+fn Snapshot.new(time: Duration, take mirror: Mirror, viewpoint: Viewpoint) -> Snapshot {
   claim result.time == time and identical(result.mirror, old mirror)
 
-  head_count = count_heads(Scene { surface: mirror.surface(), distance, height: :medium })
-  Snapshot { time, mirror, head_count, counted_from: distance }
+  head_count = count_heads(viewpoint.scene(mirror))
+  Snapshot { time, mirror, head_count, counted_from: viewpoint }
 }
 
-fn Snapshot.recount(edit self, distance: Distance) {
-  @head_count = count_heads(Scene { surface: @mirror.surface(), distance, height: :medium })
-  @counted_from = distance
+fn Snapshot.recount(edit self, viewpoint: Viewpoint) {
+  @head_count = count_heads(viewpoint.scene(@mirror))
+  @counted_from = viewpoint
 }
 
 // The moments go from the oldest to the newest.
@@ -33,8 +41,8 @@ pub type Record { pub readonly moments: List<Snapshot> }
   claim every i in 1..@moments.size { 0s <= @moments[i].time - @moments[i - 1].time <= 20ms }
   claim @moments[@moments.size - 1].time - @moments[0].time <= 30s
 
-pub fn Record.new(distance: Distance) -> Record {
-  Record { moments: [Snapshot(0s, Mirror(), distance)] }
+pub fn Record.new(viewpoint: Viewpoint) -> Record {
+  Record { moments: [Snapshot(0s, Mirror(), viewpoint)] }
 }
 
 pub fn Record.newest(self) -> Int { @moments.size - 1 }
@@ -49,7 +57,7 @@ pub fn Record.follow(
   edit mirror: Mirror,
   frame: Duration,
   syrup: Syrup,
-  distance: Distance,
+  viewpoint: Viewpoint,
 ) {
   claim frame <= 0s or identical(@moments[@newest()].mirror, mirror)
 
@@ -57,7 +65,7 @@ pub fn Record.follow(
   while left > 0s {
     gap = min(left, widest_gap)
     mirror.advance(gap.float_seconds(), syrup: syrup)
-    @add(Snapshot(@moments[@newest()].time + gap, mirror, distance))
+    @add(Snapshot(@moments[@newest()].time + gap, mirror, viewpoint))
     left -= gap
   }
 }
@@ -96,34 +104,34 @@ pub fn Record.play_on(edit self, edit mirror: Mirror, moment: Int) {
   @moments.truncate(moment + 1)
 }
 
-pub fn Record.is_counted_from(self, distance: Distance) -> Bool {
-  @moments.all(moment => moment.counted_from == distance)
+pub fn Record.is_counted_from(self, viewpoint: Viewpoint) -> Bool {
+  @moments.all(moment => moment.counted_from == viewpoint)
 }
 
-// Counts again at most `limit` of the moments that were counted from some other distance.
-pub fn Record.recount(edit self, distance: Distance, limit: Size) {
+// Counts again at most `limit` of the moments that were counted from some other viewpoint.
+pub fn Record.recount(edit self, viewpoint: Viewpoint, limit: Size) {
   claim are_same_moments(@moments, old @moments)
-  claim if limit >= @moments.size { @is_counted_from(distance) }
+  claim if limit >= @moments.size { @is_counted_from(viewpoint) }
 
   var left = limit
   for i in 0..@moments.size {
     if left == 0 { break }
-    if @moments[i].counted_from == distance { continue }
-    @moments[i].recount(distance)
+    if @moments[i].counted_from == viewpoint { continue }
+    @moments[i].recount(viewpoint)
     left -= 1
   }
 }
 
-// The newest of the moments that have the most heads from this distance.
-pub fn Record.most_heads(edit self, distance: Distance) -> Int {
+// The newest of the moments that have the most heads from this viewpoint.
+pub fn Record.most_heads(edit self, viewpoint: Viewpoint) -> Int {
   claim are_same_moments(@moments, old @moments)
   claim 0 <= result < @moments.size
-  claim every i in 0..@moments.size { @heads_at(i, distance) <= @heads_at(result, distance) }
+  claim every i in 0..@moments.size { @heads_at(i, viewpoint) <= @heads_at(result, viewpoint) }
   claim every i in result + 1..@moments.size {
-    @heads_at(i, distance) < @heads_at(result, distance)
+    @heads_at(i, viewpoint) < @heads_at(result, viewpoint)
   }
 
-  @recount(distance, @moments.size)
+  @recount(viewpoint, @moments.size)
   var best = 0
   for i, moment in @moments {
     invariant every older in 0..i { @moments[older].head_count <= @moments[best].head_count }
@@ -135,15 +143,16 @@ pub fn Record.most_heads(edit self, distance: Distance) -> Int {
   best
 }
 
-spec fn Record.heads_at(self, moment: Int, distance: Distance) -> Int {
+spec fn Record.heads_at(self, moment: Int, viewpoint: Viewpoint) -> Int {
   require 0 <= moment < @moments.size
 
-  heads_seen(@moments[moment].mirror, distance)
+  heads_seen(@moments[moment].mirror, viewpoint)
 }
 
 // What the head counter reads for a mirror.
-spec fn heads_seen(mirror: Mirror, distance: Distance) -> Int {
-  Scene { surface: mirror.surface(), distance, height: :medium }.heads().size
+spec fn heads_seen(mirror: Mirror, viewpoint: Viewpoint) -> Int {
+  Viewpoint { distance, height } = viewpoint
+  Scene { surface: mirror.surface(), distance, height }.heads().size
 }
 
 spec fn Snapshot.is_same_moment(self, other: Snapshot) -> Bool {

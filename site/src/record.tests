@@ -2,12 +2,18 @@ import ./mirror { palm, poke_depth }
 import ./tricks { Trick }
 import ./vector { Point }
 
+const at_first = Viewpoint { distance: 1.9, height: :medium }
+
 // A mirror and its record, which are moved as the page moves them.
-type Booth { mirror: Mirror = Mirror(), record: Record = Record(1.9), distance: Distance = 1.9 }
+type Booth {
+  mirror: Mirror = Mirror(),
+  record: Record = Record(at_first),
+  viewpoint: Viewpoint = at_first,
+}
 
 fn Booth.wait(edit self, time: Duration, frame: Duration = 250ms, syrup: Syrup = 0) {
   for _ in 0..time / frame {
-    if not @mirror.is_still { @record.follow(edit @mirror, frame, syrup, @distance) }
+    if not @mirror.is_still { @record.follow(edit @mirror, frame, syrup, @viewpoint) }
   }
 }
 
@@ -96,28 +102,42 @@ test "a sheet that's turned back to where it hung still has no time to add" {
   booth.wait(1s)
   booth.play_on(0)
   booth.wait(1s)
-  expect booth.record == Record(1.9)
+  expect booth.record == Record(at_first)
 }
 
-fn heads_from(record: Record, distance: Distance) -> List<Int> {
-  record.moments.map(
-    moment => Scene { surface: moment.mirror.surface(), distance, height: :medium }.heads().size
-  )
+fn heads_from(record: Record, distance: Distance, height: Height) -> List<Int> {
+  record.moments.map(moment => {
+    Scene { surface: moment.mirror.surface(), distance, height }.heads().size
+  })
 }
 
 test "the most heads are found from where the figure stands, however far a recount has got" (
   first: u8,
   last: u8,
+  first_height: Height,
+  height: Height,
   recounted: u8,
 ) {
   var booth = shaken()
   booth.wait(1s)
-  booth.distance = 1.0 + F64(first) / 150.0
+  booth.viewpoint = Viewpoint { distance: 1.0 + F64(first) / 150.0, height: first_height }
   booth.wait(1s)
-  distance: Distance = 1.0 + F64(last) / 150.0
-  booth.record.recount(distance, recounted)
+  viewpoint = Viewpoint { distance: 1.0 + F64(last) / 150.0, height }
+  booth.record.recount(viewpoint, recounted)
 
-  counts = heads_from(booth.record, distance)
-  expect booth.record.most_heads(distance) == counts.find_last_where(n => n == counts.max())
+  counts = heads_from(booth.record, viewpoint.distance, height)
+  expect booth.record.most_heads(viewpoint) == counts.find_last_where(n => n == counts.max())
   expect booth.record.moments.map(moment => moment.head_count) == counts
+}
+
+test "a new height alone makes every count stale" {
+  var booth = shaken()
+  booth.wait(2s)
+  tiny = Viewpoint { ..at_first, height: :pint_sized }
+  expect booth.record.is_counted_from(at_first) and not booth.record.is_counted_from(tiny)
+
+  booth.record.recount(tiny, 1000)
+  counts = booth.record.moments.map(moment => moment.head_count)
+  expect counts == heads_from(booth.record, 1.9, :pint_sized)
+  expect counts != heads_from(booth.record, 1.9, :medium)
 }
