@@ -54,6 +54,9 @@ test "dressing or moving the figure leaves a frozen mirror frozen" {
   freeze_three_heads(tab)
   tab.click("Top hat")
   tab.click("Surprise")
+
+  // A surprise picks a height too, and the number of heads depends on that.
+  tab.click("Medium")
   tab.type("Distance", "2")
   wait(10s)
   expect tab.attribute("Freeze", "aria-pressed") == "true" and listed_heads(tab).size == 3

@@ -1,6 +1,6 @@
 // The wardrobe's racks, each of which has the choices for one part of an outfit.
 import ./frame { Frame }
-import ./outfit { Dye, Face, Hair, Hat, Legs, Outfit, Pose, Skin, Top }
+import ./outfit { Dye, Face, Hair, Hat, Height, Legs, Outfit, Pose, Skin, Top }
 
 // A rack's pictures show a square of the figure, which has this height at its middle.
 pub table Rack | label: Str | middle: F64 | size: F64 {
@@ -9,6 +9,7 @@ pub table Rack | label: Str | middle: F64 | size: F64 {
   face         | "Face"     | 1.38        | 0.46
   top          | "Top"      | 0.95        | 0.6
   legs         | "Legs"     | 0.36        | 0.78
+  height       | "Height"   | 1.17        | 2.5
   pose         | "Pose"     | 1.12        | 1.44
   dye          | "Color"    | 0.95        | 0.6
   skin         | "Skin"     | 1.38        | 0.46
@@ -24,9 +25,22 @@ pub fn Rack.choices(self, worn: Outfit) -> List<Choice> {
     :face => Face.all.map(face => Choice { label: face.label, outfit: Outfit { ..worn, face } })
     :top => Top.all.map(top => Choice { label: top.label, outfit: Outfit { ..worn, top } })
     :legs => Legs.all.map(legs => Choice { label: legs.label, outfit: Outfit { ..worn, legs } })
+    :height =>
+      Height.all.map(height => Choice { label: height.label, outfit: Outfit { ..worn, height } })
     :pose => Pose.all.map(pose => Choice { label: pose.label, outfit: Outfit { ..worn, pose } })
     :dye => Dye.all.map(dye => Choice { label: dye.label, outfit: Outfit { ..worn, dye } })
     :skin => Skin.all.map(skin => Choice { label: skin.label, outfit: Outfit { ..worn, skin } })
+  }
+}
+
+// What the figure wears in the picture of a choice.
+pub fn Rack.pictured(self, outfit: Outfit) -> Outfit {
+  match self {
+    :height => outfit
+    // A hat would hide the hair that's on offer.
+    :hair => Outfit { ..outfit, hat: :bare, height: :medium }
+    // At any other height, the rack's part would be out of its square.
+    else => Outfit { ..outfit, height: :medium }
   }
 }
 

@@ -32,7 +32,7 @@ view Choices(rack: Rack) {
     </p>
     for position, choice in rack.choices(funhouse.worn) {
       <div class="tile">
-        <Thumbnail rack={rack} shown={choice.outfit}/>
+        <Thumbnail rack={rack} shown={rack.pictured(choice.outfit)}/>
         <input
           type="radio"
           name="rack-{rack.name}"
@@ -60,11 +60,7 @@ view Thumbnail(rack: Rack, shown: Outfit) {
     if @pen is some(pen) {
       pen.reset()
       set_frame(pen, rack.frame())
-
-      // A hat would hide the hair that's on offer.
-      for shape in figure(if rack == :hair { Outfit { ..shown, hat: :bare } } else { shown }) {
-        draw_shape(pen, shape)
-      }
+      for shape in figure(shown) { draw_shape(pen, shape) }
     }
   }
 
