@@ -59,8 +59,11 @@ pub view Tricks() {
 fn set_up(trick: Trick) {
   funhouse.set_clamps(trick.clamps())
   funhouse.stand_at(trick.distance)
+  funhouse.set_height(:medium)
 }
 
 fn is_set_up(trick: Trick) -> Bool {
-  funhouse.clamps == trick.clamps() and funhouse.distance == trick.distance
+  funhouse.clamps == trick.clamps()
+    and funhouse.distance == trick.distance
+    and funhouse.worn.height == :medium
 }

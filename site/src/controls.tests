@@ -1,4 +1,4 @@
-import test_tabs { BrowserTab, becomes_true, css, wait }
+import test_tabs { BrowserTab, becomes_true, css, role, wait }
 import ./visitor {
   is_shoe_in_place, is_wobbling, listed_heads, point_at_mirror, point_at_side, press_mirror,
   walk_in,
@@ -147,6 +147,41 @@ test "a trick sets the clamps and the distance, until either is changed" {
   tab.click("Take off the clamps")
   wait(15s)
   expect is_shoe_in_place(tab) and tab.is_disabled("Take off the clamps")
+}
+
+test "a trick sets the height to Medium, and shows as chosen only there" {
+  set_time_limit(120s)
+  tab = walk_in()
+  for control in ["Clamp", "Crown", "Pint-sized", "Triplets"] { tab.click(control) }
+  expect tab.is_checked("Medium") and tab.is_checked("Crown")
+  expect tab.attribute("Triplets", "aria-pressed") == "true"
+  wait(10s)
+  expect listed_heads(tab) == ["upright", "inverted", "upright"]
+
+  for (height, is_chosen) in [("Tall", "false"), ("Medium", "true")] {
+    tab.click(height)
+    expect tab.texts(css(".screw")) == ["9 cm in", "11 cm in", "7 cm in"]
+    expect tab.value("Distance") == "1.9" and tab.attribute("Triplets", "aria-pressed") == is_chosen
+  }
+}
+
+test "a trick saves Medium over a height that another tab saved unheard, and keeps the rest" {
+  tab = walk_in()
+  tab.store(:local, "outfit", `{"hat":"crown","height":"tall"}`, is_heard: false)
+  tab.click("Triplets")
+  tab.reload()
+  expect tab.is_checked("Medium") and tab.is_checked("Crown")
+}
+
+test "when nothing more can be saved, a trick still works, and has nothing to save at Medium" {
+  tab = walk_in()
+  tab.set_storage_full(true)
+  tab.click("Triplets")
+  expect tab.texts(role(:alert)).all(notice => notice.is_blank())
+
+  for control in ["Crown", "Tall", "Beanpole"] { tab.click(control) }
+  expect tab.is_checked("Medium") and tab.is_checked("Crown")
+  expect tab.texts(role(:alert)).any(notice => not notice.is_blank())
 }
 
 test "a photo is a picture of the whole booth, and doesn't stop the wobble" {

@@ -5,7 +5,7 @@ import ./cutout { Cutout }
 import ./detail { Detail }
 import ./figure { figure }
 import ./mirror { Mirror, Syrup, palm, poke_depth }
-import ./outfit { Outfit }
+import ./outfit { Height, Outfit }
 import ./racks { Pick }
 import ./record { Record, Viewpoint }
 import ./scene { Distance, center_ray_count, furthest, nearest }
@@ -96,6 +96,12 @@ pub fn wear(picks: [Pick]) {
   @saved_outfit.change(it => {
     for pick in picks { pick.put_on(edit it) }
   })
+}
+
+// A save can fail and bring up a notice, so there's none if the newest outfit is that tall already.
+pub fn set_height(height: Height) {
+  @saved_outfit.read_again()
+  if @worn.height != height { wear([Pick { rack: :height, position: Int(height) }]) }
 }
 
 pub fn set_syrup(thickness: Syrup) { @syrup = thickness }
