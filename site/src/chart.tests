@@ -1,8 +1,9 @@
 import test_tabs { BrowserTab, css, wait }
 import ./mirror { Mirror }
+import ./outfit { Height }
 import ./record { Record, Viewpoint }
 import ./scene { Scene }
-import ./visitor { listed_heads, walk_in }
+import ./visitor { is_frozen, listed_heads, reading, walk_in }
 
 with test_tabs
 
@@ -25,13 +26,13 @@ fn charted(tab: BrowserTab, top: Int) -> List<Int> {
 }
 
 // The head count of each moment in a shake, at four frames a second.
-fn counts_in_shake(distance: F64) -> List<Int> {
+fn counts_in_shake(distance: F64, height: Height) -> List<Int> {
   at_first = Viewpoint { distance: 1.9, height: :medium }
   var mirror = Mirror(), record = Record(at_first)
   mirror.shake()
   while not mirror.is_still { record.follow(edit mirror, 250ms, 0, at_first) }
   record.moments.map(
-    moment => Scene { surface: moment.mirror.surface(), distance, height: :medium }.heads().size
+    moment => Scene { surface: moment.mirror.surface(), distance, height }.heads().size
   )
 }
 
@@ -51,10 +52,31 @@ test "the strip charts every moment, and catches up with a move within a second"
   tab = walk_in()
   tab.click("Shake")
   wait(20s)
-  expect_chart_of(tab, counts_in_shake(1.9))
+  expect_chart_of(tab, counts_in_shake(1.9, :medium))
   tab.type("Distance", "2.7")
   wait(1s)
-  expect_chart_of(tab, counts_in_shake(2.7))
+  expect_chart_of(tab, counts_in_shake(2.7, :medium))
+}
+
+test "the strip and Most heads go by the present height, which rewinding leaves alone" {
+  set_time_limit(180s)
+  tab = walk_in()
+  tab.click("Shake")
+  wait(20s)
+  tab.click("Most heads")
+  found_at_medium = reading(tab)
+  tab.click("Pint-sized")
+  wait(1s)
+  expect_chart_of(tab, counts_in_shake(1.9, :pint_sized))
+  expect is_frozen(tab) and reading(tab) == found_at_medium
+
+  // This doesn't wait for the strip to catch up.
+  tab.click("Towering")
+  tab.click("Most heads")
+  counts = counts_in_shake(1.9, :towering)
+  expect tab.value("Rewind").to_int() == counts.find_last_where(count => count == counts.max())
+  expect listed_heads(tab).size == counts.max() and reading(tab) != found_at_medium
+  expect tab.is_checked("Towering")
 }
 
 test "pointing at a peak of the strip rewinds to it" {
