@@ -45,7 +45,8 @@ keeps its look, gap and all. At the other four heights, the Jeans reach the shoe
 ## Height
 
 - **Only the legs change length.** They're 40 or 20 cm shorter than at Medium, or 15 or 30 cm longer.
-  What's worn on them stretches with them, apart from the shoes and a boot's foot.
+  What's worn on them stretches with them, apart from the shoes and a boot's foot. A tutu stretches
+  half as much, and polka dots stay round.
 - **The eye and the head ride with the hips,** so the rays start, and the heads are counted, at the
   chosen height. In a flat mirror, the rim cuts off the tip of a Towering figure's tallest hats.
 - **The height is part of the outfit.** It starts at Medium, as does an outfit that was saved without
@@ -83,13 +84,15 @@ ray from the figure's eye to a point of the sheet, and shows what that ray hits 
 - Proved: that covers every ray that the picture, the side view and the counter ask for, on any
   sheet whose nodes are within 35 cm of rest, from any distance between 1 and 2.7 m. However hard
   the sheet is driven, its nodes stop at 35 cm, and it never reaches the figure.
+- Proved: the eye is 1, 1.2, 1.4, 1.55 or 1.7 m up, as the scene's height goes from Pint-sized to
+  Towering, and the oval that the counter looks for is centered on it.
 - Checked at run time: that a depth or a distance is a number and not NaN, and that a picture has at
   least 160 rows.
 - Only tested: that the slope is how fast the depth changes, that the page draws the sheet's present
-  shape, that a bounced ray finds the right part of the figure or the room, and that its color gets
-  to the right pixel. The tests use mirrors that were worked out by hand. On bent ones, they compare
-  the figure, the room's squares and the side view's rays with a separate, plain ray tracer, which
-  is in reference.tests.
+  shape from the chosen height, that the face is drawn on that oval, that a bounced ray finds the
+  right part of the figure or the room, and that its color gets to the right pixel. The tests use
+  mirrors that were worked out by hand. On bent ones, they compare the figure, the room's squares
+  and the side view's rays with a separate, plain ray tracer, which is in reference.tests.
 
 **The head counter equals the separate places along the center line where the head is seen, and
 each is labeled upright or inverted from its rays.** The line is sampled by 800 rays, 2 mm apart,
@@ -146,12 +149,25 @@ all read one scene, and no view can read the present sheet while an earlier one 
 - Only tested: each is read back after a rewind.
 
 **From where the figure stands, no remembered moment has more heads than the one that Most heads
-finds.** Each moment's count is kept, and is worked out again after the figure moves.
+finds.** Each moment's count is kept, and is worked out again after the figure moves or changes its
+height.
 
-- Proved: for the distance that it's given, the search finds the newest of the moments for which the
-  head counter reads highest, whichever distances their counts were kept from.
-- Only tested: that the button gives it the figure's distance, and that the strip charts those
-  counts, shows every peak and catches up with a move.
+- Proved: for the distance and the height that it's given, the search finds the newest of the moments
+  for which the head counter reads highest, whichever ones their counts were kept from.
+- Only tested: that the button gives it the figure's distance and height, and that the strip charts
+  those counts, shows every peak and catches up with a change.
+
+**In every outfit, the figure is in one piece, with its shoes on the floor and its hat under the
+ceiling.** The one exception is the gap under the Jeans at Medium, which is asked about above.
+
+- Only tested: the floor and the ceiling, with all 78,125 shapes of outfit. The pieces are counted
+  for each hat with each hair, each top with each pose, and each kind of legs at each height.
+
+**At Medium, the mirror and the side view look exactly as they did before there were heights, and an
+outfit that was saved back then comes back whole.**
+
+- Only tested: each item's shapes are compared with a fingerprint of the old ones, and an old outfit
+  is read back.
 
 The compiler checks that only the function that puts on clothes writes to the browser's storage, and
 that the page has no HTTP call or link. The rest of the sheet's motion, the clamps, the syrup, the

@@ -1,6 +1,6 @@
-// A slow, plain account of what a mirror shows, for tests to compare the page with. It takes only the
-// sheet's depth, the distance and the choice of height from a scene, and has its own numbers and its
-// own way to bounce a ray.
+// A slow, plain account of what a mirror shows, for tests to compare the page with. It takes only
+// the sheet's depth, the distance and the choice of height from a scene, and has its own numbers
+// and its own way to bounce a ray.
 import random
 import ./clamps { Clamps, Setting, eyelet_count }
 import ./mirror { Mirror, both_hands, palm }
@@ -12,10 +12,10 @@ fn unit(vector: Vector) -> Vector { vector / vector.dot(vector).sqrt() }
 
 pub table eye_level(height: Height) -> F64 {
   :pint_sized => 1.0
-  :short => 1.2
-  :medium => 1.4
-  :tall => 1.55
-  :towering => 1.7
+  :short      => 1.2
+  :medium     => 1.4
+  :tall       => 1.55
+  :towering   => 1.7
 }
 
 // The eye's ray to a point of the mirror carries on as if it came from the eye's image, behind the

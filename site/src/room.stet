@@ -59,7 +59,7 @@ fn stripe(position: F64, blur: F64) -> F64 {
   (2.0 * from_edge / (blur + 1e-4)).clamp(-1.0, 1.0)
 }
 
-// The light is strongest behind the figure's chest, and the figure casts a soft shadow.
+// The light is strongest behind the figure, and the figure casts a soft shadow.
 fn Landing.brightness(self, feet: Vector) -> F64 {
   from_lamp = @at - Vector { y: 0.9, z: feet.z + 0.5 }
   glow = 1.06 - 0.045 * from_lamp.dot(from_lamp)

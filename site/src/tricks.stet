@@ -1,5 +1,5 @@
-// Some classic funhouse mirrors. Each is only a set of clamps and a place to stand, and was made for
-// a figure of Medium height.
+// Some classic funhouse mirrors. Each is only a set of clamps and a place to stand, and was made
+// for a figure of Medium height.
 import ./clamps { Clamps, Setting, eyelet_count }
 import ./scene { Distance }
 
