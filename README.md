@@ -79,13 +79,13 @@ keeps its look, gap and all. At the other four heights, the Jeans reach the shoe
 **Everything seen in the mirror comes from a ray reflected at its current slope.** Each pixel has a
 ray from the figure's eye to a point of the sheet, and shows what that ray hits after its bounce.
 
-- Proved: a ray bounces at the point of the scene's sheet that it looks at, off the slope that the
+- Proved: a ray bounces at the point of the sheet that it looks at, off the slope that the
   sheet gives for that point, and leaves at the angle at which it came in, to within rounding.
 - Proved: that covers every ray that the picture, the side view and the counter ask for, on any
   sheet whose nodes are within 35 cm of rest, from any distance between 1 and 2.7 m. However hard
   the sheet is driven, its nodes stop at 35 cm, and it never reaches the figure.
-- Proved: the eye is 1, 1.2, 1.4, 1.55 or 1.7 m up, as the scene's height goes from Pint-sized to
-  Towering, and the oval that the counter looks for is centered on it.
+- Proved: from Pint-sized to Towering, the eye is 1, 1.2, 1.4, 1.55 or 1.7 m up, and the oval that
+  the counter looks for is centered on it.
 - Checked at run time: that a depth or a distance is a number and not NaN, and that a picture has at
   least 160 rows.
 - Only tested: that the slope is how fast the depth changes, that the page draws the sheet's present
@@ -115,11 +115,12 @@ head inverted if its twin lands lower, so even a head that's one ray thin has a 
 
 **Every head that's counted has one tag that can be read, with the same number and way up as in the
 counter's list.** The tags are all on the right, away from the clamps' controls. Crowded ones spread
-up and down, and each one's thread bends to the height of its own head.
+up and down, and each one's thread bends to the height of its own head. At the usual size of text,
+a booth that's 280 pixels high holds 12 before they shrink.
 
 - Proved: given the heights of the booth and of a tag, each head gets one place, which is inside the
   booth and wholly below the one before. Tags shrink only if they can't all fit, and no more than
-  they have to. A booth that's 280 pixels high holds 12 at full size.
+  they have to.
 - Only tested: measuring those heights, drawing each tag in its place and clear of the controls, its
   words, its thread, and that it's level with its head when none is crowded.
 
@@ -134,17 +135,19 @@ off a button, scrolls or is interrupted presses nothing.
 Each one is a whole copy of the mirror. The sheet moves at most 0.02 seconds between copies, however
 long a frame is. A copy isn't kept if its neighbors are that close without it, as on a fast screen.
 
-- Proved: after each frame the newest moment is the mirror as it is. Adding a moment alters none that
-  are kept, and nor does counting heads.
-- Proved: by the record's own clock, moments are at most 0.02 seconds apart and span at most 30. The
-  oldest is dropped only if more than 29.98 seconds are left.
+- Proved: whenever the sheet moves on, the newest moment is the mirror as it then is. By the record's
+  own clock, moments are at most 0.02 seconds apart and span at most 30.
+- Proved: adding a moment alters none that are kept, and drops the oldest only if more than 29.98
+  seconds are left. Counting heads alters none.
 - Proved: playing on keeps just the moments up to the chosen one, and gives the mirror that moment's
-  shape, speed, clamps and shake. The hands on it are just those that are down now.
-- Only tested: that the record's clock is the visitor's, that the controls choose the right moment,
-  that nothing but a thaw plays on, and what a hand does during a rewind.
+  shape, speed, clamps and shake.
+- Only tested: that a moving sheet changes the record only by adding the shapes that it goes through,
+  that the record's clock is the visitor's, and that the controls choose the right moment.
+- Only tested: that nothing but a thaw plays on, that the sheet then moves again, that the hands on
+  it are just those that are down now, and what a hand does during a rewind.
 
 **The picture, the side view, the counter, the tags and the photo all show the same moment.** They
-all read one scene, and no view can read the present sheet while an earlier one is shown.
+are all worked out from one copy of the mirror.
 
 - Only tested: each is read back after a rewind.
 
@@ -153,7 +156,7 @@ finds.** Each moment's count is kept, and is worked out again after the figure m
 height.
 
 - Proved: for the distance and the height that it's given, the search finds the newest of the moments
-  for which the head counter reads highest, whichever ones their counts were kept from.
+  with the most heads, even if the figure has only just moved or changed its height.
 - Only tested: that the button gives it the figure's distance and height, and that the strip charts
   those counts, shows every peak and catches up with a change.
 
