@@ -1,5 +1,7 @@
 import test_tabs { BrowserTab, css, wait }
-import ./visitor { is_frozen, listed_heads, reading, walk_in_by_touch }
+import ./visitor {
+  is_frozen, listed_heads, reading, rewind_to_second, side_canvas, walk_in_by_touch,
+}
 
 with test_tabs
 
@@ -47,4 +49,40 @@ test "a swipe up from Distance or Syrup only scrolls, and a tap or a sideways dr
   expect swipe(tab, "Distance", end, []) == 0.0 and tab.texts(css("#distance")) == ["2.70 m"]
   expect swipe(tab, "Distance", end, [(-end, 0.0)]) == 0.0
   expect tab.texts(css("#distance")) == ["1.00 m"]
+}
+
+// The browser decides whether to scroll once a finger has gone 15 pixels, which the last two swipes
+// do just after setting off sideways.
+const swipes: List<List<(F64, F64)>> = [
+  [(0.0, -60.0)],
+  [(0.0, 60.0)],
+  [(-40.0, -60.0)],
+  [(4.0, 0.0), (30.0, 60.0)],
+  [(10.0, 0.0), (10.0, -120.0)],
+  [(-10.0, 0.0), (-10.0, 120.0)],
+]
+
+// Every slider is here, with one of each other kind of control.
+const controls = [screw, "Distance", "Syrup", "Rewind", "Clamp at 1.3 m", "Shake", "Crown", "side"]
+
+test "from any control, a finger that scrolls the page changes nothing else" {
+  set_time_limit(180s)
+  tab = walk_in_by_touch(700, 900)
+  for button in ["Clamp", "Clamp at 1.3 m"] { tab.tap(button) }
+  wait(1s)
+  expect tab.count(css("[type=range]")) == 4
+  control = controls[each(0..controls.size)]
+  target: Text = if control == "side" { side_canvas() } else { control }
+  for stops in swipes {
+    // There's room to scroll either way.
+    rewind_to_second(tab, 0.5)
+    tab.hover(target)
+    tab.scroll_by(target, 0.0, if tab.bounding_box(css("html")).y > -200.0 { 20.0 } else { -20.0 })
+    before = tab.screen()
+    has_scrolled = swipe(tab, target, 0.65 * length_of(tab, target), stops) != 0.0
+    expect not has_scrolled or tab.screen() == before
+    if control == "Rewind" or stops[0].0.abs() != 10.0 {
+      expect has_scrolled == (control != "Rewind")
+    }
+  }
 }
