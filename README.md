@@ -131,6 +131,13 @@ off a button, scrolls or is interrupted presses nothing.
 - Only tested: with a finger on the sheet or a clamp in either view, and with fingers that come and
   go in each order.
 
+**A finger that scrolls the page changes nothing else.** It drags a slider, or something in the side
+view, only if it sets off sideways, and then it can't scroll. A tap sets a slider as the finger
+lifts, unless it only stopped the page from scrolling. A finger on Rewind never scrolls.
+
+- Only tested: six kinds of swipe, from each slider and each other kind of control. Stopping a
+  scroll was only tried by hand, since the tests' page doesn't coast.
+
 **A rewound moment is exactly a shape that the sheet really had, and is the same at each return.**
 Each one is a whole copy of the mirror. The sheet moves at most 0.02 seconds between copies, however
 long a frame is. A copy isn't kept if its neighbors are that close without it, as on a fast screen.
@@ -183,7 +190,6 @@ wardrobe and the controls are only tested.
 - Touching, shaking or clamping a frozen mirror thaws it. Dressing or moving the figure doesn't,
   and nor does a hand that was already on the sheet or a clamp.
 - A hand holds on as it was if the tool is changed, so a clamp's slider stays until it's let go.
-- A finger drags things in the side view only if it sets off sideways. Otherwise it scrolls.
 - On a phone that's held sideways, the whole booth stays on the left, and its six buttons and the
   number of heads are beside it on the first screen. That goes for any window that's from 560 to
   1,099 pixels wide and under 500 high. Rewind comes next, so one that's very low has to scroll to it.
@@ -203,7 +209,7 @@ It's all in site/src, where lengths are in meters unless they're said to be pixe
 | Rewinding | `record`, `tally` (runs as Wasm), `rewind` (the controls), `chart` (the strip) |
 | What the rays find | `room`, `shapes`, `cutout`, `figure`, `headwear`, `outfit` |
 | Drawing | `picture` (runs as Wasm), `detail`, `fan`, `front_paint`, `side_paint`, `pen`, `frame`, `tags` |
-| The page | `funhouse` (its state), `app`, the views that it draws, and `taps`, whose `Button` they all use |
+| The page | `funhouse` (its state), `app`, the views that it draws, and what they share: `taps` (`Button`) and `slider` |
 
 proofs/found keeps the proofs that take a long search. `stet prove` writes it.
 

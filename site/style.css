@@ -58,8 +58,8 @@ button:hover { background: var(--edge); }
 canvas { display: block; width: 100%; user-select: none; }
 #mirror { touch-action: none; }
 
-/* Things in the side view are dragged sideways, so a finger can still scroll past it. */
-#side { touch-action: pan-y; }
+/* Sliders and things in the side view are dragged sideways, so a finger can still scroll past. */
+#side, [type="range"] { touch-action: pan-y; }
 
 /* The mirror is as large as it can be while its tools stay on the screen. */
 .stage {

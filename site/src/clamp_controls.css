@@ -35,4 +35,4 @@
   border-radius: 8px;
 }
 .screw small { font-size: 0.7rem; line-height: 1.2; white-space: nowrap; color: var(--cream); }
-.screw input { width: 100%; min-width: 0; height: 20px; min-height: 0; margin: 0; }
+.screw :global(input) { width: 100%; min-width: 0; height: 20px; min-height: 0; margin: 0; }

@@ -1,10 +1,10 @@
 // A button on each eyelet, and a slider beside each clamp, laid over the mirror's left edge.
-import browser
 import icons { Icon }
 import ./clamps { Eyelet, Setting, eyelet_count, eyelet_y, max_setting }
 import ./frame { front }
 import ./funhouse
 import ./hand
+import ./slider { Slider }
 import ./taps { Button }
 
 pub view ClampControls() {
@@ -17,15 +17,10 @@ view ClampControl(eyelet: Eyelet, setting: Setting?) {
   live name = "Clamp at {eyelet_y(eyelet).to_fixed(1)} m"
   var is_held = false
   var is_turning = false
-  var slider: HTMLInputElement? = none
 
   fn turn(to: Setting) {
     funhouse.adjust_clamp(eyelet, to, @is_turning)
-    @is_turning = true
-
-    // A rewound clamp doesn't turn, so its thumb mustn't either.
-    kept = funhouse.clamps.settings[eyelet] else return
-    if kept != to and @slider is some(slider) { slider.value = "{kept}" }
+    @is_turning = @is_held
   }
 
   // Only a freeze from before the hand came down is thawed by its first turn.
@@ -67,16 +62,13 @@ view ClampControl(eyelet: Eyelet, setting: Setting?) {
     if setting is some(centimeters) {
       <div class="screw">
         <small aria-hidden="true">{describe(centimeters)}</small>
-        <input
-          type="range"
+        <Slider
           aria-label="{@name}, depth"
           aria-valuetext={describe(centimeters)}
-          min={-max_setting}
-          max={max_setting}
-          value={centimeters}
-          on.input={turn(value)}
-          on.mount={@slider = element}
-          on.change={@is_turning = false}
+          min={F64(-max_setting)}
+          max={F64(max_setting)}
+          position={F64(centimeters)}
+          on.slide={turn(value.to_int() else panic("a slider's value is finite"))}
           on.pointerdown={take_hold()}
           on.pointerup={let_go()}
           on.pointerleave={let_go()}

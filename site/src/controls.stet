@@ -4,6 +4,7 @@ import ./clamps { Clamps }
 import ./front_view
 import ./funhouse
 import ./mirror { Syrup }
+import ./slider { Slider }
 import ./taps { Button }
 import ./tricks { Trick }
 
@@ -26,13 +27,12 @@ pub view Actions() {
 pub view SyrupSlider() {
   <div class="slider">
     <label for="syrup-slider">"Syrup"</label>
-    <input
-      type="range"
+    <Slider
       id="syrup-slider"
-      min="0"
-      max="100"
-      value={funhouse.syrup}
-      on.input={funhouse.set_syrup(value)}
+      min={0.0}
+      max={100.0}
+      position={F64(funhouse.syrup)}
+      on.slide={funhouse.set_syrup(value.to_int() else panic("a slider's value is finite"))}
     />
     <span id="syrup">{consistency(funhouse.syrup)}</span>
   </div>

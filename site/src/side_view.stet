@@ -6,7 +6,9 @@ import ./funhouse
 import ./mirror { both_hands }
 import ./scene { furthest, nearest }
 import ./side_paint { paint_side, paint_side_clamps }
+import ./slider { Slider }
 import ./surface
+import ./taps { in_window, may_be_scrolling }
 import ./vector { Point }
 
 // `offset` is how far from its middle the figure was picked up.
@@ -18,9 +20,6 @@ data Drag { held: Held, start: Point, rewinds: Int, has_begun: Bool = false }
 
 // What each pointer is dragging.
 var drags = Map<Int, Drag>()
-
-// A finger may stray this many pixels sideways before it scrolls.
-const stray = 8.0
 
 fn held_at(at: Point) -> Held? {
   offset = at.x - funhouse.distance
@@ -35,15 +34,6 @@ fn held_at(at: Point) -> Held? {
 fn grab(pointer: PointerEvent) {
   held = held_at(side.point_under(pointer)) else return
   @drags[pointer.id] = Drag { held, start: in_window(pointer), rewinds: funhouse.rewinds }
-}
-
-fn in_window(pointer: PointerEvent) -> Point { Point { x: pointer.client_x, y: pointer.client_y } }
-
-// The browser reports the first moves of a scroll too, so a finger or a pen drags nothing until
-// it's clearly going sideways.
-fn may_be_scrolling(pointer: PointerEvent, start: Point) -> Bool {
-  moved = in_window(pointer) - start
-  (pointer.touch or pointer.pen) and moved.x.abs() <= max(stray, moved.y.abs())
 }
 
 fn drag(pointer: PointerEvent) {
@@ -97,20 +87,21 @@ pub view SideView() {
       on.pointermove={drag(event)}
       on.pointerup={drop(event.id)}
       on.pointercancel={drop(event.id)}
+      // A drag never turns into a scroll.
+      on.touchmove={if @drags.any((_, so_far) => so_far.has_begun) { event.prevent_default() }}
     ></canvas>
     <p class="note">
       "Each bright beam leaves your eye and comes back to your head. Drag the figure, the sheet or a clamp."
     </p>
     <div class="slider">
       <label for="distance-slider">"Distance"</label>
-      <input
-        type="range"
+      <Slider
         id="distance-slider"
         min={nearest}
         max={furthest}
-        step="0.01"
-        value={funhouse.distance}
-        on.input={funhouse.stand_at(value)}
+        step={0.01}
+        position={funhouse.distance}
+        on.slide={funhouse.stand_at(value)}
       />
       <span id="distance">"{funhouse.distance.to_fixed(2)} m"</span>
     </div>

@@ -74,10 +74,11 @@ test "from any control, a finger that scrolls the page changes nothing else" {
   control = controls[each(0..controls.size)]
   target: Text = if control == "side" { side_canvas() } else { control }
   for stops in swipes {
-    // There's room to scroll either way.
     rewind_to_second(tab, 0.5)
-    tab.hover(target)
-    tab.scroll_by(target, 0.0, if tab.bounding_box(css("html")).y > -200.0 { 20.0 } else { -20.0 })
+
+    // This leaves room to scroll either way.
+    tab.scroll_by("Rewind", 0.0, -5000.0)
+    tab.scroll_by(css("h1"), 0.0, max(100.0, tab.bounding_box(target).y - 700.0))
     before = tab.screen()
     has_scrolled = swipe(tab, target, 0.65 * length_of(tab, target), stops) != 0.0
     expect not has_scrolled or tab.screen() == before
@@ -85,4 +86,38 @@ test "from any control, a finger that scrolls the page changes nothing else" {
       expect has_scrolled == (control != "Rewind")
     }
   }
+}
+
+test "a sideways drag sets a slider to wherever the finger has got to, and doesn't scroll" {
+  set_time_limit(120s)
+  tab = walk_in_by_touch(390, 800)
+  tab.scroll_by(css(".booth"), 0.0, 500.0)
+  travel = length_of(tab, "Syrup") - 16.0
+  tab.finger_down("Syrup", 8.0 + 0.9 * travel, 10.0)
+  top = tab.bounding_box("Syrup").y
+  for (percent, down) in [(70, 10.0), (20, -80.0), (45, 40.0)] {
+    tab.finger_move("Syrup", 8.0 + F64(percent) / 100.0 * travel, down)
+    expect tab.value("Syrup") == "{percent}" and tab.bounding_box("Syrup").y == top
+  }
+
+  tab.finger_up()
+  expect tab.texts(css("#syrup")) == ["honey"]
+
+  // The keys are heard again once the finger has gone.
+  tab.press_in("Syrup", "end")
+  expect tab.texts(css("#syrup")) == ["molasses"]
+}
+
+test "with company, a tap sets a slider, and a swipe up or an interrupted tap doesn't" {
+  set_time_limit(120s)
+  tab = walk_in_by_touch(1280, 800)
+  tab.finger_down(css("#mirror"), 250.0, 250.0, finger: 2)
+  end = length_of(tab, "Distance") - 2.0
+  _ = swipe(tab, "Distance", end, [(0.0, -100.0)])
+  expect tab.value("Distance") == "1.9"
+  _ = swipe(tab, "Distance", end, [])
+  expect tab.texts(css("#distance")) == ["2.70 m"]
+  tab.finger_down("Distance", 2.0, 10.0)
+  tab.cancel_touch()
+  expect tab.value("Distance") == "2.7"
 }

@@ -1,6 +1,10 @@
 // A browser sends no click for a finger that has shared the screen with another, so those taps are
 // worked out here. A lone finger is left to the browser, which knows when it only stopped a scroll.
 import browser
+import ./vector { Point }
+
+// A finger may stray this many pixels sideways before it scrolls.
+const stray = 8.0
 
 // For each finger that's on a control, whether it has had company since it landed.
 var has_had_company = Map<Int, Bool>()
@@ -24,6 +28,17 @@ pub fn land(pointer: PointerEvent) {
 pub fn leave(pointer: PointerEvent) { @has_had_company.swap_remove(pointer.id) }
 
 pub fn is_unclicked_tap(lifted: PointerEvent) -> Bool { @has_had_company.get(lifted.id) == true }
+
+pub fn in_window(pointer: PointerEvent) -> Point {
+  Point { x: pointer.client_x, y: pointer.client_y }
+}
+
+// The browser reports the first moves of a scroll too, so a finger or a pen drags nothing until
+// it's clearly going sideways.
+pub fn may_be_scrolling(pointer: PointerEvent, start: Point) -> Bool {
+  moved = in_window(pointer) - start
+  (pointer.touch or pointer.pen) and moved.x.abs() <= max(stray, moved.y.abs())
+}
 
 fn native(pointer: PointerEvent) -> browser.PointerEvent {
   browser.event_of(pointer.handle)?.as<browser.PointerEvent>()
