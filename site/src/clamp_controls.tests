@@ -1,6 +1,7 @@
 import test_tabs { BrowserTab, css, wait }
 import ./visitor {
   is_color, is_shoe_in_place, point_at_side, press_mirror, seen_at, seen_from_side, walk_in,
+  walk_in_by_touch,
 }
 
 with test_tabs
@@ -61,4 +62,48 @@ test "a clamp that's frozen in mid-drag can be let go without thawing the mirror
   point_at_side(tab, 0.1, 1.11)
   tab.pointer_up()
   expect tab.attribute("Freeze", "aria-pressed") == "true"
+}
+
+const screw = "Clamp at 1.1 m, depth"
+
+fn depth(tab: BrowserTab) -> Int { tab.value(screw).to_int() else panic("a depth is whole") }
+
+fn with_one_clamp(width: Int, height: Int, by_touch: Bool) -> BrowserTab {
+  tab = if by_touch { walk_in_by_touch(width, height) } else { walk_in() }
+  tab.resize(width, height)
+  for control in ["Clamp", "Clamp at 1.1 m"] { tab.click(control) }
+  tab
+}
+
+fn land_at(tab: BrowserTab, along: F64, by_touch: Bool) {
+  if by_touch {
+    tab.finger_down(screw, along, 8.0)
+  } else {
+    tab.point_at(screw, along, 8.0)
+    tab.pointer_down()
+  }
+}
+
+fn move_to(tab: BrowserTab, along: F64, by_touch: Bool) {
+  if by_touch { tab.finger_move(screw, along, 8.0) } else { tab.point_at(screw, along, 8.0) }
+}
+
+test "a clamp's slider that's dragged from end to end keeps its place, and never jumps back" {
+  set_time_limit(180s)
+  (width, height, by_touch) =
+    each((1366, 650, false), (390, 800, true), (844, 390, true), (320, 640, true))
+  tab = with_one_clamp(width, height, by_touch)
+  (box, button) = (tab.bounding_box(screw), tab.bounding_box("Clamp at 1.1 m"))
+  end = box.width.to_int_clamped() - 1
+  land_at(tab, 1.0, by_touch)
+  for (way, reading) in [(1, "15 cm out"), (-1, "15 cm in")] {
+    for pixels in 1..end {
+      before = depth(tab)
+      move_to(tab, F64(if way == 1 { 1 + pixels } else { end - pixels }), by_touch)
+      expect (depth(tab) - before) * way >= 0 and tab.bounding_box(screw) == box
+    }
+
+    expect tab.texts(css(".screw")) == [reading]
+    expect not button.overlaps(box) and not button.overlaps(tab.bounding_box(css(".screw small")))
+  }
 }
