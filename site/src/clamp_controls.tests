@@ -1,7 +1,7 @@
 import test_tabs { BrowserTab, css, wait }
 import ./visitor {
-  is_color, is_shoe_in_place, point_at_side, press_mirror, seen_at, seen_from_side, walk_in,
-  walk_in_by_touch,
+  is_color, is_inside, is_shoe_in_place, point_at_side, press_mirror, seen_at, seen_from_side,
+  walk_in, walk_in_by_touch,
 }
 
 with test_tabs
@@ -105,5 +105,57 @@ test "a clamp's slider that's dragged from end to end keeps its place, and never
 
     expect tab.texts(css(".screw")) == [reading]
     expect not button.overlaps(box) and not button.overlaps(tab.bounding_box(css(".screw small")))
+  }
+}
+
+test "wherever a drag sets off, the depth only goes the way that it does" {
+  set_time_limit(180s)
+  (width, height) = each((320, 640), (1280, 800))
+  by_touch = each(false, true)
+  tab = with_one_clamp(width, height, by_touch)
+  length = tab.bounding_box(screw).width
+
+  // These are on each half of the thumb, and near each end.
+  for start in [length / 2.0 - 6.0, length / 2.0 + 6.0, 2.0, length - 2.0] {
+    for way in [1, -1] {
+      tab.type(screw, "0")
+      land_at(tab, start, by_touch)
+      for pixels in [1, 2, 5, 10, 11, 20, 100] {
+        before = depth(tab)
+        move_to(tab, (start + F64(way * pixels)).clamp(-15.0, 100.0), by_touch)
+        expect (depth(tab) - before) * way >= 0
+      }
+
+      if by_touch { tab.finger_up() } else { tab.pointer_up() }
+      expect depth(tab) == 15 * way
+    }
+  }
+}
+
+const windows = [
+  (280, 600), (320, 640), (360, 740), (390, 800), (568, 260), (568, 300), (667, 375), (844, 340),
+  (844, 390), (768, 1024), (1024, 768), (1100, 600), (1366, 650), (1280, 800), (1920, 1080),
+]
+
+test "in any window, each clamp's slider and reading are in the clear, whatever the readings are" {
+  set_time_limit(180s)
+  tab = if each(true, false) { walk_in_by_touch(390, 800) } else { walk_in() }
+  for control in ["Clamp", "Upside down"] { tab.click(control) }
+  for (width, height) in windows {
+    tab.resize(width, height)
+    tab.type(screw, "-10")
+    (booth, sliders) = (tab.bounding_box(css(".booth")), tab.bounding_boxes(css(".screw input")))
+
+    // Beside the thumb, there's a pixel for each centimeter.
+    expect sliders.size == 7 and sliders.all(slider => slider.width >= 16.0 + 30.0)
+    for setting in ["0", "-9", "9", "10", "15"] {
+      tab.type(screw, setting)
+      expect tab.bounding_boxes(css(".screw input")) == sliders
+      expect not tab.overflows_horizontally(css(".screw, .screw small"))
+      parts = tab.bounding_boxes(css(".screw > *, .eyelet button"))
+      for i, part in parts {
+        expect is_inside(part, booth) and not parts[..i].any(other => other.overlaps(part))
+      }
+    }
   }
 }
