@@ -138,6 +138,12 @@ lifts, unless it only stopped the page from scrolling. A finger on Rewind never 
 - Only tested: six kinds of swipe, from each slider and each other kind of control. Stopping a
   scroll was only tried by hand, since the tests' page doesn't coast.
 
+**A clamp's depth only goes the way that its slider is dragged,** and the slider keeps its place and
+length, with nothing over it or its reading. A thumb that's ahead of a drag waits for it. If a finger
+lifts before it has caught up, that counts as a tap there.
+
+- Only tested: the layout in 15 windows, and drags by mouse and by finger in five.
+
 **A rewound moment is exactly a shape that the sheet really had, and is the same at each return.**
 Each one is a whole copy of the mirror. The sheet moves at most 0.02 seconds between copies, however
 long a frame is. A copy isn't kept if its neighbors are that close without it, as on a fast screen.

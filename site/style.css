@@ -77,7 +77,13 @@ canvas { display: block; width: 100%; user-select: none; }
   .stage { --spare-height: calc(100dvh - 262px); }
 }
 
-.booth { position: relative; overflow: hidden; border-radius: 14px; box-shadow: 0 10px 40px #0008; }
+.booth {
+  position: relative;
+  overflow: hidden;
+  container-type: inline-size;
+  border-radius: 14px;
+  box-shadow: 0 10px 40px #0008;
+}
 .booth canvas { cursor: pointer; }
 .toolbar {
   display: flex;

@@ -68,6 +68,7 @@ view ClampControl(eyelet: Eyelet, setting: Setting?) {
           min={F64(-max_setting)}
           max={F64(max_setting)}
           position={F64(centimeters)}
+          never_jumps_back={true}
           on.slide={turn(value.to_int() else panic("a slider's value is finite"))}
           on.pointerdown={take_hold()}
           on.pointerup={let_go()}

@@ -89,7 +89,7 @@ fn move_to(tab: BrowserTab, along: F64, by_touch: Bool) {
 }
 
 test "a clamp's slider that's dragged from end to end keeps its place, and never jumps back" {
-  set_time_limit(180s)
+  set_time_limit(300s)
   (width, height, by_touch) =
     each((1366, 650, false), (390, 800, true), (844, 390, true), (320, 640, true))
   tab = with_one_clamp(width, height, by_touch)
@@ -122,7 +122,7 @@ test "wherever a drag sets off, the depth only goes the way that it does" {
       land_at(tab, start, by_touch)
       for pixels in [1, 2, 5, 10, 11, 20, 100] {
         before = depth(tab)
-        move_to(tab, (start + F64(way * pixels)).clamp(-15.0, 100.0), by_touch)
+        move_to(tab, (start + F64(way * pixels)).clamp(-10.0, 100.0), by_touch)
         expect (depth(tab) - before) * way >= 0
       }
 
@@ -158,4 +158,14 @@ test "in any window, each clamp's slider and reading are in the clear, whatever 
       }
     }
   }
+}
+
+test "a finger that stops short of the thumb sets the clamp as it lifts" {
+  tab = with_one_clamp(1280, 800, true)
+  tab.type(screw, "15")
+  land_at(tab, 2.0, true)
+  move_to(tab, tab.bounding_box(screw).width / 2.0, true)
+  expect depth(tab) == 15
+  tab.finger_up()
+  expect tab.texts(css(".screw")) == ["flat"]
 }

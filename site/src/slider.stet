@@ -8,53 +8,65 @@ import ./vector { Point }
 const thumb_width = 16.0
 const longest_tap = 15.0
 
-// `start` is where in the window it came down.
-data Finger { id: Int, start: Point, is_dragging: Bool = false }
+// A pointer that's down on a slider. `start` is where in the window it came down, and `last_x` is
+// how far across it has got. Once it's dragging, `rightward` is the size of its latest move.
+data Hold { id: Int, start: Point, last_x: F64, rightward: F64? = none, has_set: Bool = false }
 
-// Every slider that the page can be scrolled from is one of these.
-pub view Slider(position: F64, min: F64, max: F64, step: F64 = 1.0, on.slide: F64, ...input) {
+// Every slider that the page can be scrolled from is one of these. With `never_jumps_back`, a thumb
+// that's ahead of a drag waits for it to catch up.
+pub view Slider(
+  position: F64,
+  min: F64,
+  max: F64,
+  step: F64 = 1.0,
+  never_jumps_back: Bool = false,
+  on.slide: F64,
+  ...input,
+) {
   var field: HTMLInputElement? = none
-  var finger: Finger? = none
+  var hold: Hold? = none
 
   // The browser goes on moving its thumb until the touch ends, even once the page is scrolling.
   var is_touched = false
 
-  // The thumb goes wherever `position` does, which may be nowhere.
   fn slide(to: F64) {
-    if @field is some(field) { field.value_as_number = position }
+    if edit @hold is some(hold) {
+      if never_jumps_back and hold.rightward is some(moved) and (to - position) * moved <= 0.0 {
+        return
+      }
+
+      hold.has_set = true
+    }
+
     if (to - position).abs() >= step / 2.0 { on.slide(to) }
   }
 
-  fn slide_under(pointer: PointerEvent) {
-    along = ((pointer.x - thumb_width / 2.0) / (pointer.width - thumb_width)).clamp(0.0, 1.0)
+  fn slide_under(finger: PointerEvent) {
+    along = ((finger.x - thumb_width / 2.0) / (finger.width - thumb_width)).clamp(0.0, 1.0)
     slide(min + (along * (max - min) / step).round() * step)
   }
 
+  // The thumb is put back, and then goes wherever `position` does, which may be nowhere.
   fn hear_browser(to: F64) {
-    slide(if @is_touched { position } else { to })
-  }
-
-  fn land(pointer: PointerEvent) {
-    if pointer.touch or pointer.pen {
-      @finger = Finger { id: pointer.id, start: in_window(pointer) }
-    }
+    if @field is some(field) { field.value_as_number = position }
+    if not @is_touched { slide(to) }
   }
 
   fn drag(pointer: PointerEvent) {
-    so_far = @finger else return
+    so_far = @hold else return
     if so_far.id != pointer.id { return }
-    if not so_far.is_dragging and may_be_scrolling(pointer, so_far.start) { return }
-    @finger = Finger { ..so_far, is_dragging: true }
-    slide_under(pointer)
+    if so_far.rightward is none and may_be_scrolling(pointer, so_far.start) { return }
+    @hold = Hold { ..so_far, last_x: pointer.client_x, rightward: pointer.client_x - so_far.last_x }
+    if pointer.touch or pointer.pen { slide_under(pointer) }
   }
 
+  // A drag that never caught up with the thumb counts as a tap where it ends.
   fn lift(pointer: PointerEvent) {
-    so_far = @finger else return
+    so_far = @hold else return
     if so_far.id != pointer.id { return }
-    @finger = none
-    if not so_far.is_dragging and (pointer.client_y - so_far.start.y).abs() <= longest_tap {
-      slide_under(pointer)
-    }
+    @hold = none
+    is_tap = not so_far.has_set and (pointer.client_y - so_far.start.y).abs() <= longest_tap
+    if is_tap and (pointer.touch or pointer.pen) { slide_under(pointer) }
   }
 
   <input
@@ -65,18 +77,19 @@ pub view Slider(position: F64, min: F64, max: F64, step: F64 = 1.0, on.slide: F6
     value={position}
     on.mount={@field = element}
     on.input={hear_browser(value)}
-    on.pointerdown={land(event)}
+    on.pointerdown={@hold = Hold { id: event.id, start: in_window(event), last_x: event.client_x }}
     on.pointermove={drag(event)}
     on.pointerup={lift(event)}
-    on.pointercancel={@finger = none}
+    // A pointer also leaves when it scrolls or is interrupted.
+    on.pointerleave={if @hold?.id == event.id { @hold = none }}
     on.touchstart={
       @is_touched = true
 
       // A touch that can't be canceled has landed on a page that's still scrolling.
-      if browser.event_of(event.handle)?.cancelable == false { @finger = none }
+      if browser.event_of(event.handle)?.cancelable == false { @hold = none }
     }
     // A drag never turns into a scroll.
-    on.touchmove={if @finger?.is_dragging == true { event.prevent_default() }}
+    on.touchmove={if @hold?.rightward is not none { event.prevent_default() }}
     on.touchend={
       @is_touched = false
       event.prevent_default()
