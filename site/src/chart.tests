@@ -3,7 +3,7 @@ import ./mirror { Mirror }
 import ./outfit { Height }
 import ./record { Record, Viewpoint }
 import ./scene { Scene }
-import ./visitor { is_frozen, listed_heads, reading, walk_in }
+import ./visitor { is_frozen, listed_heads, reading, walk_in, walk_in_by_touch }
 
 with test_tabs
 
@@ -90,4 +90,33 @@ test "pointing at a peak of the strip rewinds to it" {
   tab.point_at("Rewind", inset + F64(last - 2), 5.0)
   tab.pointer_down()
   expect listed_heads(tab).size == 4
+}
+
+// Presses the middle of one of the strip's pixels, and gives the count.
+fn count_after_pressing(tab: BrowserTab, pixel: Int, by_touch: Bool) -> Int {
+  across = tab.bounding_box(css("#chart")).x - tab.bounding_box("Rewind").x + F64(pixel) + 0.5
+  if by_touch {
+    tab.finger_down("Rewind", across, 15.0)
+    tab.finger_up()
+  } else {
+    tab.point_at("Rewind", across, 15.0)
+    tab.pointer_down()
+    tab.pointer_up()
+  }
+
+  listed_heads(tab).size
+}
+
+test "after a shake, each pixel of the strip gives the heads that it shows, wherever the thumb is" {
+  set_time_limit(300s)
+  (by_touch, goes_back_to_now, quarter) = (each(false, true), each(false, true), each(0..4))
+  tab = if by_touch { walk_in_by_touch(390, 800) } else { walk_in() }
+  tab.click("Shake")
+  wait(20s)
+  stacks = charted(tab, 4)
+  expect stacks.has(4)
+  for pixel in quarter * stacks.size / 4..(quarter + 1) * stacks.size / 4 {
+    if goes_back_to_now { tab.press_in("Rewind", "end") }
+    expect count_after_pressing(tab, pixel, by_touch) == stacks[pixel]
+  }
 }
