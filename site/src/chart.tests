@@ -1,4 +1,4 @@
-import test_tabs { BrowserTab, css, wait }
+import test_tabs { BrowserTab, TestColor, css, wait }
 import ./mirror { Mirror }
 import ./outfit { Height }
 import ./record { Record, Viewpoint }
@@ -118,5 +118,75 @@ test "after a shake, each pixel of the strip gives the heads that it shows, wher
   for pixel in quarter * stacks.size / 4..(quarter + 1) * stacks.size / 4 {
     if goes_back_to_now { tab.press_in("Rewind", "end") }
     expect count_after_pressing(tab, pixel, by_touch) == stacks[pixel]
+  }
+}
+
+fn drag_to(tab: BrowserTab, across: F64) {
+  inset = tab.bounding_box(css("#chart")).x - tab.bounding_box("Rewind").x
+  tab.point_at("Rewind", inset + across, 15.0)
+}
+
+fn chosen_moment(tab: BrowserTab) -> Int { tab.value("Rewind").to_int() else panic("it's whole") }
+
+test "for any record in any window, a drag gives the nearest moment with the heads that show" {
+  set_time_limit(300s)
+  (window_width, shakes, time) = each((1920, 1, 500ms), (1100, 1, 20s), (320, 20, 2s))
+  tab = walk_in()
+  tab.resize(window_width, 720)
+  tab.type("Distance", "2.7")
+  for _ in 0..shakes {
+    tab.click("Shake")
+    wait(time)
+  }
+
+  tab.press_in("Rewind", "end")
+  (newest, length) = (chosen_moment(tab), tab.bounding_box(css("#chart")).width)
+  counts = if shakes == 1 { counts_in_shake(2.7, :medium)[..=newest].list() } else { [] }
+  tab.click("Most heads")
+  stacks = charted(tab, max(listed_heads(tab).size, 4))
+  expect stacks.max() == listed_heads(tab).size
+
+  drag_to(tab, length)
+  tab.pointer_down()
+  for pixel in 0..stacks.size by 2 {
+    drag_to(tab, F64(pixel) + 0.5)
+    expect listed_heads(tab).size == stacks[pixel]
+    place = (F64(pixel) + 0.5) / length * F64(newest)
+    gap = (F64(chosen_moment(tab)) - place).abs()
+    expect gap <= 0.5 + 3.0 / length * F64(newest) + F64(newest) / 180.0
+    expect every i, count in counts { count != stacks[pixel] or (F64(i) - place).abs() > gap - 0.1 }
+  }
+
+  for (across, moment) in [(-1.0, 0), (length + 1.0, newest), (-15.0, 0), (length + 15.0, newest)] {
+    drag_to(tab, across)
+    expect chosen_moment(tab) == moment
+  }
+}
+
+fn colors_at(tab: BrowserTab, pixel: Int) -> List<TestColor> {
+  List.filled_by(27, down => tab.color_at(css("#chart"), F64(pixel) + 0.5, F64(down) + 0.5))
+}
+
+test "just after the figure moves or grows, the strip shows no count that a press doesn't give" {
+  set_time_limit(180s)
+  tab = walk_in()
+  tab.click("Shake")
+  wait(3s)
+  tab.click("Freeze")
+  grows = each(false, true)
+  for i, pixel in [20, 60, 100, 125, 150, 190] {
+    if grows {
+      tab.click(["Pint-sized", "Towering"][i % 2])
+    } else {
+      tab.type("Distance", ["1", "2.7"][i % 2])
+    }
+
+    // The strip may be blank at first, but what it does show mustn't change as it catches up.
+    at_first = colors_at(tab, pixel)
+    count = count_after_pressing(tab, pixel, false)
+    wait(1s)
+    expect at_first.all(color => color.a == 0) or at_first == colors_at(tab, pixel)
+    tab.click("Most heads")
+    expect count == charted(tab, max(listed_heads(tab).size, 4))[pixel]
   }
 }
