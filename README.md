@@ -170,8 +170,18 @@ height.
 
 - Proved: for the distance and the height that it's given, the search finds the newest of the moments
   with the most heads, even if the figure has only just moved or changed its height.
-- Only tested: that the button gives it the figure's distance and height, and that the strip charts
-  those counts, shows every peak and catches up with a change.
+- Only tested: that the button gives it the figure's distance and height.
+
+**The strip never shows a number of heads that pointing there doesn't give.** It has 180 bars, and
+each shows the most heads of the moments around it. A press or a drag goes to the nearest moment with
+just that many, and past an end it goes to the oldest moment or "now". After the figure moves or
+changes its height, the strip is blank until it has been counted again, which a press does at once.
+
+- Proved: given each moment's count, a bar is as high as some moment beside it, and no lower than any
+  that's under it. Each place gives a moment with its bar's count, and no other such moment is nearer.
+- Only tested: measuring how near a moment is, painting the bars, finding the place under a pointer,
+  the ends, and that the strip catches up with a change. After a shake, each of its pixels is pressed
+  and compared with the counter.
 
 **In every outfit, the figure is in one piece, with its shoes on the floor and its hat under the
 ceiling.** The one exception is the gap under the Jeans at Medium, which is asked about above.
@@ -199,7 +209,8 @@ wardrobe and the controls are only tested.
 - On a phone that's held sideways, the whole booth stays on the left, and its six buttons and the
   number of heads are beside it on the first screen. That goes for any window that's from 560 to
   1,099 pixels wide and under 500 high. Rewind comes next, so one that's very low has to scroll to it.
-- The strip is part of Rewind, so pointing at a peak goes there. A finger on it never scrolls.
+- The strip is part of Rewind, and the rail below it goes to the same moments. Back, Forward and the
+  arrow keys reach those in between.
 - The page opens with a poke, unless the device asks for less motion.
 - The outfit is kept in the browser, and its tabs share it. Nothing else is saved, and nothing is
   sent anywhere.
@@ -212,7 +223,7 @@ It's all in site/src, where lengths are in meters unless they're said to be pixe
 |-|-|
 | The two rules | `optics`, `heads`, and `scene`, which follows a ray |
 | The sheet | `surface` (its shape), `sheet` (its motion), `mirror` (hands and syrup), `clamps`, `tricks` |
-| Rewinding | `record`, `tally` (runs as Wasm), `rewind` (the controls), `chart` (the strip) |
+| Rewinding | `record`, `tally` (runs as Wasm), `rewind` (the controls), `bars` and `chart` (the strip) |
 | What the rays find | `room`, `shapes`, `cutout`, `figure`, `headwear`, `outfit` |
 | Drawing | `picture` (runs as Wasm), `detail`, `fan`, `front_paint`, `side_paint`, `pen`, `frame`, `tags` |
 | The page | `funhouse` (its state), `app`, the views that it draws, and what they share: `taps` (`Button`) and `slider` |

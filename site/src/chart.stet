@@ -1,14 +1,13 @@
-// The strip along Rewind, which charts each moment's head count as a stack with a block per head.
+// The strip along Rewind, which charts the moments' head counts as stacks with a block per head.
 import browser
+import ./bars { bar_count, heads_shown }
 import ./funhouse
 import ./pen { Pen }
 
 // These are the canvas's own pixels. It's squeezed to fit, to as little as half of its width.
 const width = 360.0
 const height = 60.0
-
-// A moment may be far less than a pixel wide, so each count spills this far over lower ones.
-const spill = 2.0
+const bar_width = width / F64(bar_count)
 
 // A flat mirror's one head stays low, even when there's nothing higher.
 const least_top = 4
@@ -21,22 +20,20 @@ table block_color(heads: Int) -> Str {
   else => "#ff5c8a"
 }
 
-// The first and the last moment are at the very ends, as they are on the slider.
 fn paint_chart(pen: Pen, counts: [Int]) {
-  pen.clear_rect(0, 0, width, height)
-  step = if counts.size == 1 { 2.0 * width } else { width / F64(counts.size - 1) }
+  stacks = List.filled_by(bar_count, bar => heads_shown(counts, bar))
   top = max(counts.max() else 0, least_top)
   block = height / F64(top)
   for heads in 1..=top {
     pen.fill_style = block_color(heads)
-    for (first, last) in stretches_with(counts, heads) {
-      (left, right) = ((F64(first) - 0.5) * step - spill, (F64(last) + 0.5) * step + spill)
+    for (first, last) in stretches_with(stacks, heads) {
+      (left, right) = (F64(first) * bar_width, F64(last + 1) * bar_width)
       pen.fill_rect(left, height - F64(heads) * block, right - left, 0.85 * block)
     }
   }
 }
 
-// The first and the last moment of each stretch that has at least this many heads.
+// The first and the last bar of each stretch that has at least this many heads.
 fn stretches_with(counts: [Int], heads: Int) -> List<(Int, Int)> {
   var stretches = List<(Int, Int)>()
   var first = 0
@@ -53,12 +50,16 @@ fn stretches_with(counts: [Int], heads: Int) -> List<(Int, Int)> {
 
 pub view Chart() {
   var pen: Pen? = none
-  live counts = funhouse.past.moments.map(moment => moment.head_count)
 
   task paint {
-    restart on @pen, @counts
+    restart on @pen, funhouse.head_counts, funhouse.is_counted
 
-    if @pen is some(pen) { paint_chart(pen, @counts) }
+    if @pen is some(pen) {
+      pen.clear_rect(0, 0, width, height)
+
+      // Counts from where the figure used to stand aren't what pointing would give.
+      if funhouse.is_counted { paint_chart(pen, funhouse.head_counts) }
+    }
   }
 
   <canvas

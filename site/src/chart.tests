@@ -190,3 +190,17 @@ test "just after the figure moves or grows, the strip shows no count that a pres
     expect count == charted(tab, max(listed_heads(tab).size, 4))[pixel]
   }
 }
+
+test "a click on the thumb's bulb, which is below the strip, keeps the moment" {
+  set_time_limit(120s)
+  tab = walk_in()
+  tab.click("Shake")
+  wait(2s)
+  tab.type("Rewind", "52")
+  tab.point_at("Rewind", tab.bounding_box("Rewind").width / 2.0 + 6.0, 36.0)
+  tab.pointer_down()
+  tab.pointer_up()
+  expect reading(tab) == "1.00 s ago"
+  tab.press("right")
+  expect reading(tab) == "0.98 s ago"
+}

@@ -47,6 +47,10 @@ pub live clamps = @shown.clamps
 // From the top of the mirror down, which is how they're numbered.
 pub live heads = @current.heads().reversed()
 
+// Each remembered moment's count, and whether they're all up to date with the figure.
+pub live head_counts = @past.moments.map(moment => moment.head_count)
+pub live is_counted = @past.is_counted_from(@viewpoint)
+
 pub live is_moving = not @glass.is_still and not @is_frozen
 
 // At rest, the whole picture is as fine as the head counter's rays.
@@ -75,10 +79,14 @@ task recount {
   restart on @viewpoint
 
   await sleep(100ms)
-  while not @past.is_counted_from(@viewpoint) {
+  while not @is_counted {
     @past.recount(@viewpoint, 100)
     await sleep(1ms)
   }
+}
+
+pub fn finish_counting() {
+  if not @is_counted { @past.recount(@viewpoint, @past.moments.size) }
 }
 
 // The page opens with a poke, to show what the mirror does. No pointer has this id.

@@ -30,6 +30,8 @@
     linear-gradient(var(--cream) 0 0) center / 2px 100% no-repeat;
   grid-area: track;
   position: relative;
+  /* The strip would otherwise be stretched to whole pixels, away from where it's pointed at. */
+  width: round(down, 100%, 1px);
   height: 44px;
   background: var(--rail), var(--night);
   border-radius: 8px;
