@@ -101,3 +101,11 @@ with walk_in() as tab:
     tab.run("press('Freeze')")
     seen = expect_restart_to_change_nothing(tab)
     assert (seen["is_frozen"], seen["count"], len(seen["pictures"])) == ("true", "3", 48)
+
+# Whatever any canvas shows comes back, each time that it's lost, and it still follows the page.
+with walk_in() as tab:
+    untouched = expect_restart_to_change_nothing(tab)
+    for name in ["Totem pole", "Shake", "Crown", "Bob", "Blue", "Tall", "Martian", "Most heads"]:
+        tab.run(f"press('{name}')")
+    rewound = expect_restart_to_change_nothing(tab)
+    assert all(old != new for old, new in zip(untouched["pictures"], rewound["pictures"]))
