@@ -15,6 +15,7 @@ It's written in Stet, whose pages are experimental, and it has only been tried i
 
     stet run --watch    # serves it at http://127.0.0.1:8080
     stet test           # needs Node 22.15 or later, and Chromium
+    stet test --scripts # also restarts the graphics, which needs Python 3.10 or later
     stet prove
     stet release        # writes the site to site/dist
 
@@ -164,6 +165,10 @@ are all worked out from one copy of the mirror.
 
 - Only tested: each is read back after a rewind.
 
+**When the browser's graphics restart, every picture comes back as it was,** and nothing thaws.
+
+- Only tested: test/graphics_restart.py crashes Chromium's GPU process, and compares every canvas.
+
 **From where the figure stands, no remembered moment has more heads than the one that Most heads
 finds.** Each moment's count is kept, and is worked out again after the figure moves or changes its
 height.
@@ -226,7 +231,7 @@ It's all in site/src, where lengths are in meters unless they're said to be pixe
 | Rewinding | `record`, `tally` (runs as Wasm), `rewind` (the controls), `bars` and `chart` (the strip) |
 | What the rays find | `room`, `shapes`, `cutout`, `figure`, `headwear`, `outfit` |
 | Drawing | `picture` (runs as Wasm), `detail`, `fan`, `front_paint`, `side_paint`, `pen`, `frame`, `tags` |
-| The page | `funhouse` (its state), `app`, the views that it draws, and what they share: `taps` (`Button`) and `slider` |
+| The page | `funhouse` (its state), `app`, the views that it draws, and what they share: `taps` (`Button`), `slider` and `canvas` |
 
 proofs/found keeps the proofs that take a long search. `stet prove` writes it.
 

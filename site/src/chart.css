@@ -1,5 +1,5 @@
 /* It runs between the two places where the middle of the slider's thumb stops. */
-#chart {
+:global(#chart) {
   position: absolute;
   top: 3px;
   left: calc(var(--thumb) / 2);

@@ -1,6 +1,7 @@
 // The strip along Rewind, which charts the moments' head counts as stacks with a block per head.
 import browser
 import ./bars { bar_count, heads_shown }
+import ./canvas { Canvas }
 import ./funhouse
 import ./pen { Pen }
 
@@ -52,7 +53,7 @@ pub view Chart() {
   var pen: Pen? = none
 
   task paint {
-    restart on @pen, funhouse.head_counts, funhouse.is_counted
+    restart on funhouse.head_counts, funhouse.is_counted
 
     if @pen is some(pen) {
       pen.clear_rect(0, 0, width, height)
@@ -62,12 +63,15 @@ pub view Chart() {
     }
   }
 
-  <canvas
+  <Canvas
     id="chart"
     width={width}
     height={height}
     role="img"
     aria-label="A chart of each moment's head count"
-    on.mount={@pen = element.get_context("2d")}
-  ></canvas>
+    on.blank={
+      @pen = value
+      paint.restart()
+    }
+  />
 }

@@ -1,5 +1,6 @@
 // The mirror from the front, where it's touched with a pointer or with the keyboard.
 import browser
+import ./canvas { Canvas }
 import ./clamp_controls { ClampControls }
 import ./counter { HeadTags }
 import ./frame { front }
@@ -59,8 +60,7 @@ pub action take_photo() {
 
 pub view FrontView() {
   task paint {
-    restart on @pen,
-      funhouse.current,
+    restart on funhouse.current,
       funhouse.worn,
       funhouse.picture_rows,
       funhouse.clamps,
@@ -70,14 +70,17 @@ pub view FrontView() {
   }
 
   <div class="booth">
-    <canvas
+    <Canvas
       id="mirror"
       width={front.pixels_wide()}
       height={front.pixels_high()}
       tabindex="0"
       role="application"
       aria-label="The mirror. The arrow keys move your hand, and Space touches it."
-      on.mount={@pen = element.get_context("2d")}
+      on.blank={
+        @pen = value
+        paint.restart()
+      }
       on.pointerdown={if event.button == 0 { hand.touch(event.id, front.point_under(event)) }}
       on.pointermove={hand.slide(event.id, front.point_under(event))}
       on.pointerup={funhouse.lift(event.id)}
@@ -85,7 +88,7 @@ pub view FrontView() {
       on.keydown={press_key(event)}
       on.keyup={if is_touch_key(event) { funhouse.lift(keyboard_hand) }}
       on.blur={funhouse.lift(keyboard_hand)}
-    ></canvas>
+    />
     <div
       class="fingertip"
       style.left="{front.percent_across(@fingertip.x)}%"

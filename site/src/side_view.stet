@@ -1,5 +1,6 @@
 // The room from the side, where the figure is moved and the sheet is bent by hand.
 import browser
+import ./canvas { Canvas }
 import ./clamps { Eyelet, eyelet_y, nearest_eyelet, nearest_setting }
 import ./frame { side }
 import ./funhouse
@@ -66,7 +67,7 @@ pub view SideView() {
   var pen: CanvasRenderingContext2D? = none
 
   task paint {
-    restart on @pen, funhouse.current, funhouse.worn, funhouse.clamps
+    restart on funhouse.current, funhouse.worn, funhouse.clamps
 
     if @pen is some(pen) {
       paint_side(pen, funhouse.current, funhouse.cutout, funhouse.heads)
@@ -76,20 +77,23 @@ pub view SideView() {
 
   <section class="panel">
     <h2>"The rays, from the side"</h2>
-    <canvas
+    <Canvas
       id="side"
       width={side.pixels_wide()}
       height={side.pixels_high()}
       role="img"
       aria-label="Rays from the figure's eye bouncing off the mirror"
-      on.mount={@pen = element.get_context("2d")}
+      on.blank={
+        @pen = value
+        paint.restart()
+      }
       on.pointerdown={if event.button == 0 { grab(event) }}
       on.pointermove={drag(event)}
       on.pointerup={drop(event.id)}
       on.pointercancel={drop(event.id)}
       // A drag never turns into a scroll.
       on.touchmove={if @drags.any((_, so_far) => so_far.has_begun) { event.prevent_default() }}
-    ></canvas>
+    />
     <p class="note">
       "Each bright beam leaves your eye and comes back to your head. Drag the figure, the sheet or a clamp."
     </p>

@@ -10,8 +10,8 @@
 .rack b { margin-right: 0.5em; color: var(--cream); }
 
 .tile { position: relative; min-width: 0; }
-.tile canvas { background: #6b5486; border-radius: 8px; }
-.tile:has(:checked) canvas { background: #5cc4bd; }
+.tile :global(canvas) { background: #6b5486; border-radius: 8px; }
+.tile:has(:checked) :global(canvas) { background: #5cc4bd; }
 
 /* The radio button is a clear pane over its picture. */
 .tile input {

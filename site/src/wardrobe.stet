@@ -1,6 +1,7 @@
 // The panel in which the figure is dressed.
 import browser
 import icons { Icon }
+import ./canvas { Canvas }
 import ./figure { figure }
 import ./funhouse
 import ./outfit { Outfit }
@@ -55,7 +56,7 @@ view Thumbnail(rack: Rack, shown: Outfit) {
   var pen: CanvasRenderingContext2D? = none
 
   task paint {
-    restart on @pen, shown
+    restart on shown
 
     if @pen is some(pen) {
       pen.reset()
@@ -64,10 +65,13 @@ view Thumbnail(rack: Rack, shown: Outfit) {
     }
   }
 
-  <canvas
+  <Canvas
     width={rack.frame().pixels_wide()}
     height={rack.frame().pixels_high()}
     aria-hidden="true"
-    on.mount={@pen = element.get_context("2d")}
-  ></canvas>
+    on.blank={
+      @pen = value
+      paint.restart()
+    }
+  />
 }
