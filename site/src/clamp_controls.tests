@@ -1,7 +1,7 @@
 import test_tabs { BrowserTab, css, wait }
 import ./visitor {
-  is_color, is_inside, is_shoe_in_place, point_at_side, press_mirror, seen_at, seen_from_side,
-  walk_in, walk_in_by_touch,
+  is_color, is_inside, is_shoe_in_place, on_mirror, point_at_side, press_mirror, seen_at,
+  seen_from_side, walk_in, walk_in_by_touch,
 }
 
 with test_tabs
@@ -168,4 +168,33 @@ test "a finger that stops short of the thumb sets the clamp as it lifts" {
   expect depth(tab) == 15
   tab.finger_up()
   expect tab.texts(css(".screw")) == ["flat"]
+}
+
+// This aims at the booth, so it lands on whatever is uppermost there.
+fn poke(tab: BrowserTab, x: F64, y: F64, by_touch: Bool) {
+  (across, down) = on_mirror(tab, x, y)
+  if by_touch {
+    tab.finger_down(css(".booth"), across, down)
+    tab.finger_up()
+  } else {
+    tab.point_at(css(".booth"), across, down)
+    tab.pointer_down()
+    tab.pointer_up()
+  }
+}
+
+test "the left rim beside a ⊕ fastens that clamp, 10 cm in" {
+  set_time_limit(120s)
+  (width, height, y, by_touch) = each(
+    (1280, 800, 1.1, false),
+    (1920, 1080, 1.1, false),
+    (1366, 1024, 1.1, true),
+    (1366, 1024, 1.06, true),
+  )
+  tab = if by_touch { walk_in_by_touch(width, height) } else { walk_in() }
+  tab.resize(width, height)
+  tab.click("Clamp")
+  poke(tab, -0.61, y, by_touch)
+  wait(1s)
+  expect tab.texts(css(".screw")) == ["10 cm in"] and depth(tab) == -10
 }
