@@ -1,4 +1,4 @@
-import test_tabs { BrowserTab, css, wait }
+import test_tabs { BoundingBox, BrowserTab, css, wait }
 import ./visitor {
   is_color, is_inside, is_shoe_in_place, on_mirror, point_at_side, press_mirror, seen_at,
   seen_from_side, walk_in, walk_in_by_touch,
@@ -197,4 +197,43 @@ test "the left rim beside a ⊕ fastens that clamp, 10 cm in" {
   poke(tab, -0.61, y, by_touch)
   wait(1s)
   expect tab.texts(css(".screw")) == ["10 cm in"] and depth(tab) == -10
+}
+
+// How deep each clamp is, from the top down.
+fn depths(tab: BrowserTab) -> List<Text> { tab.texts(css(".eyelet")) }
+
+test "wherever no control is showing, the left edge does just what the right edge does" {
+  set_time_limit(300s)
+  (width, height, by_touch) = each((1920, 1080, false), (1024, 768, true), (390, 800, true))
+  tab = with_one_clamp(width, height, by_touch)
+  is_fastened = each(false, true)
+  if not is_fastened { tab.click("Clamp at 1.1 m") }
+  (booth, before) = (tab.bounding_box(css(".booth")), depths(tab))
+  controls = tab.bounding_boxes(css(".eyelet button, .screw"))
+  var tried = 0
+  for x in [0.48, 0.58, 0.61, 0.65, 0.8] {
+    for y in [1.01, 1.045, 1.06, 1.1, 1.14, 1.155] {
+      (across, down) = on_mirror(tab, -x, y)
+      spot = BoundingBox {
+        x: booth.x + across - 1.0,
+        y: booth.y + down - 1.0,
+        width: 2.0,
+        height: 2.0,
+      }
+
+      if controls.any(control => control.overlaps(spot)) { continue }
+
+      // A second poke undoes the first.
+      poke(tab, x, y, by_touch)
+      on_right = depths(tab)
+      poke(tab, x, y, by_touch)
+      expect depths(tab) == before and (on_right == before) == (x == 0.8)
+      poke(tab, -x, y, by_touch)
+      expect depths(tab) == on_right
+      poke(tab, x, y, by_touch)
+      tried += 1
+    }
+  }
+
+  expect tried >= 3
 }
