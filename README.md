@@ -216,6 +216,7 @@ wardrobe and the controls are only tested.
   1,099 pixels wide and under 500 high. Rewind comes next, so one that's very low has to scroll to it.
 - The strip is part of Rewind, and the rail below it goes to the same moments. Back, Forward and the
   arrow keys reach those in between.
+- With Clamp, the mirror's left edge works just like its right, wherever no control is showing.
 - The page opens with a poke, unless the device asks for less motion.
 - The outfit is kept in the browser, and its tabs share it. Nothing else is saved, and nothing is
   sent anywhere.

@@ -12,7 +12,11 @@
   line-height: 1.1;
   white-space: nowrap;
   translate: 0 -50%;
+  pointer-events: none;
 }
+
+/* Where neither control is showing, a pointer goes through to the mirror. */
+.eyelet button, .screw { pointer-events: auto; }
 
 /* This keeps room for the longest reading, so nothing moves as a clamp is fastened or turned. */
 .eyelet::before {
