@@ -251,3 +251,17 @@ test "at 1280 by 800, the whole wardrobe is on the first screen" {
   screen = BoundingBox { x: 0.0, y: 0.0, width: 1280.0, height: 800.0 }
   expect is_inside(tab.bounding_box(css(".wardrobe")), screen)
 }
+
+test "at Medium the Jeans reach the shoes, in the mirror, the side view and the Legs rack" {
+  set_time_limit(120s)
+  tab = walk_in()
+  tab.click("Jeans")
+  for y in [0.125, 0.135, 0.145, 0.155] {
+    expect is_color(seen_at(tab, 0.11 / 2.0, (y + 1.4) / 2.0), 0x2c4a9e, within: 25)
+    expect is_color(seen_from_side(tab, 1.9 - 0.72 * 0.11, y), 0x2c4a9e, within: 25)
+  }
+
+  // The picture has 96 rows for 0.78 meters, and these go from the knee to the sole.
+  column = pictured(tab, "Legs", 1, 96, across: 0.5 + 0.11 / 0.78)
+  expect column[48..90].all(color => color.a == 255)
+}
