@@ -109,10 +109,21 @@ fn pieces(outfit: Outfit) -> Int {
   count
 }
 
-// README.md asks the owner about that gap.
-test "the figure is in one piece, apart from the shoes that Jeans have always missed at Medium" {
-  outfit = sample_outfit(each(0..5), each(0..5))
-  expect pieces(outfit) == (if outfit.legs == :jeans and outfit.height == :medium { 3 } else { 1 })
+// Any two choices from racks that change the figure's shape meet in one of these 125 outfits.
+test "the figure is in one piece, in every outfit and at every height" {
+  (i, j) = (each(0..5), each(0..5))
+  for k in 0..5 {
+    outfit = Outfit {
+      ..sample_outfit(i, j),
+      hat: Hat.all[(i + k) % 5],
+      hair: Hair.all[(j + k) % 5],
+      face: Face.all[(i + j + k) % 5],
+      top: Top.all[k],
+      pose: Pose.all[(i + j) % 5],
+    }
+
+    expect pieces(outfit) == 1
+  }
 }
 
 test "from the hips up the figure only rides up or down, and its shoes stay as they are" {
