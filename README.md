@@ -19,12 +19,6 @@ It's written in Stet, whose pages are experimental, and it has only been tried i
     stet prove
     stet release        # writes the site to site/dist
 
-## A question for the owner
-
-**May the Jeans be 4 cm longer at Medium?** They've always stopped about a centimeter short of the
-shoes. So in Jeans at Medium, the figure can't both be in one piece and look exactly as it did. It
-keeps its look, gap and all. At the other four heights, the Jeans reach the shoes.
-
 ## Where the brief was open
 
 - **A pair that's still joined** is one place, so it counts as one head, and the total can be even.
@@ -189,13 +183,13 @@ changes its height, the strip is blank until it has been counted again, which a 
   and compared with the counter.
 
 **In every outfit, the figure is in one piece, with its shoes on the floor and its hat under the
-ceiling.** The one exception is the gap under the Jeans at Medium, which is asked about above.
+ceiling.**
 
 - Only tested: the floor and the ceiling, with all 78,125 shapes of outfit. The pieces are counted
-  for each hat with each hair, each top with each pose, and each kind of legs at each height.
+  for 125 of them, in which any two choices meet.
 
-**At Medium, the mirror and the side view look exactly as they did before there were heights, and an
-outfit that was saved back then comes back whole.**
+**At Medium, the figure has the shapes that it had before there were heights, with Jeans that reach
+its shoes, and an outfit that was saved back then comes back whole.**
 
 - Only tested: each item's shapes are compared with a fingerprint of the old ones, and an old outfit
   is read back.

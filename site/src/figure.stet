@@ -34,7 +34,7 @@ fn legs(outfit: Outfit) -> List<Shape> {
   (skin, dye) = (outfit.skin.color, outfit.dye.color)
   match outfit.legs {
     :socks => both_sides([leg(0.66, skin), leg(0.4, white)] + sock_stripes() + shoe() + [shorts()])
-    :jeans => both_sides([trouser_leg(jeans_hem(outfit.height), 0.07, denim)] + shoe())
+    :jeans => both_sides([trouser_leg(ankles, 0.07, denim)] + shoe())
     :tutu => both_sides([leg(0.66, white)] + shoe())
     :boots => both_sides([leg(0.66, skin), shorts(), boot(dye)])
     :baggy => both_sides([oval(0.13, 0.42, 0.135, 0.3, hex(0x8b46e0))] + polka_dots() + shoe())
@@ -46,11 +46,6 @@ fn leg(from_y: F64, color: Color) -> Shape { line([(0.105, from_y), (0.105, 0.1)
 fn trouser_leg(to_y: F64, half_width: F64, color: Color) -> Shape {
   (inside, outside) = (0.11 - half_width, 0.11 + half_width)
   polygon([(0.0, 0.72), (0.18, 0.72), (outside, to_y), (inside, to_y), (0.0, 0.6)], 0.008, color)
-}
-
-// At Medium they stop just short of the shoes, since that figure has to look as it always has.
-fn jeans_hem(height: Height) -> F64 {
-  if height == :medium { 0.16 } else { ankles }
 }
 
 fn shorts() -> Shape { trouser_leg(0.51, 0.09, denim) }

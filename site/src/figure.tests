@@ -44,11 +44,16 @@ const old_fingerprints = [
   "b40fa65235fa811c",
 ]
 
-test "at Medium, everything in the wardrobe has exactly the shapes that it always had" {
+test "at Medium, everything in the wardrobe has the shapes it always had, but for the Jeans' hem" {
   i = each(0..5)
-  drawn = figure(Outfit { ..sample_outfit(i, i), height: :medium }).map(shape => {
+  var drawn = figure(Outfit { ..sample_outfit(i, i), height: :medium }).map(shape => {
     "{shape.path()} {shape.padding} {shape.color.css()} {shape.is_outlined}"
   })
+
+  // The first two shapes are the legs, which ended 4 cm higher.
+  if Legs.all[i] == :jeans {
+    for edit leg in drawn[..2] { leg = leg.replace(" 0.12 ", " 0.16 ") }
+  }
 
   expect codec.hex(sha256.sha256(drawn.join("\n"))[..8]) == old_fingerprints[i]
 }

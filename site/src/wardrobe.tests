@@ -258,7 +258,10 @@ test "at Medium the Jeans reach the shoes, in the mirror, the side view and the 
   tab.click("Jeans")
   for y in [0.125, 0.135, 0.145, 0.155] {
     expect is_color(seen_at(tab, 0.11 / 2.0, (y + 1.4) / 2.0), 0x2c4a9e, within: 25)
-    expect is_color(seen_from_side(tab, 1.9 - 0.72 * 0.11, y), 0x2c4a9e, within: 25)
+
+    // These pixels are coarser, so they keep clear of the shoe's outline. A ray crosses the other
+    // leg.
+    expect is_color(seen_from_side(tab, 1.9 + 0.72 * 0.11, y + 0.005), 0x2c4a9e, within: 25)
   }
 
   // The picture has 96 rows for 0.78 meters, and these go from the knee to the sole.
