@@ -56,6 +56,8 @@ It's written in Stet, whose pages are experimental, and it has only been tried i
   that are at most 0.02 seconds apart. It begins with the sheet as it first hung, and time that's
   spent still or frozen doesn't count. A reload starts afresh. Below four frames a second the sheet
   falls behind the clock, as it always has, and its record does too.
+- **Syrup doesn't lengthen the record.** So in syrup, the last faint ripples can push the best
+  moments, and a trick's earlier clamps, out of it.
 - **Rewind, Back, Forward and Most heads** are disabled until the sheet has moved. Using one freezes
   the mirror, even at an end of the record, where it goes no further.
 - **Only the mirror is turned back.** The outfit, distance, syrup and tool stay. Most heads and the
