@@ -133,11 +133,11 @@ view, only if it sets off sideways, and then it can't scroll. A tap sets a slide
 lifts, unless it only stopped the page from scrolling. A finger on Rewind never scrolls.
 
 - Only tested: six kinds of swipe, from each slider and each other kind of control. Stopping a
-  scroll was only tried by hand, since the tests' page doesn't coast.
+  scroll isn't tested, since the tests' page doesn't coast.
 
 **A clamp's depth only goes the way that its slider is dragged,** and the slider keeps its place and
-length, with nothing over it or its reading. A thumb that's ahead of a drag waits for it. If a finger
-lifts before it has caught up, that counts as a tap there.
+length, with nothing over it or its reading. A thumb that's ahead of a drag waits for it. If a
+finger lifts before it has caught up, that counts as a tap there.
 
 - Only tested: the layout in 15 windows, and drags by mouse and by finger in five.
 
@@ -174,15 +174,17 @@ height.
 - Only tested: that the button gives it the figure's distance and height.
 
 **The strip never shows a number of heads that pointing there doesn't give.** It has 180 bars, and
-each shows the most heads of the moments around it. A press or a drag goes to the nearest moment with
-just that many, and past an end it goes to the oldest moment or "now". After the figure moves or
-changes its height, the strip is blank until it has been counted again, which a press does at once.
+each shows the most heads of the moments around it. A press or a drag goes to the nearest moment
+with just that many, and past an end it goes to the oldest moment or "now". After the figure moves
+or changes its height, the strip is blank until it has been counted again, which a press does at
+once.
 
-- Proved: given each moment's count, a bar is as high as some moment beside it, and no lower than any
-  that's under it. Each place gives a moment with its bar's count, and no other such moment is nearer.
+- Proved: given each moment's count, a bar is just as high as some moment beside it, and no lower
+  than any that's under it. Each place gives a moment with its bar's count, and no other such moment
+  is nearer.
 - Only tested: measuring how near a moment is, painting the bars, finding the place under a pointer,
-  the ends, and that the strip catches up with a change. After a shake, each of its pixels is pressed
-  and compared with the counter.
+  the ends, and that the strip catches up with a change. After a shake, each of its pixels is
+  pressed and compared with the counter.
 
 **In every outfit, the figure is in one piece, with its shoes on the floor and its hat under the
 ceiling.**

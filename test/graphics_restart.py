@@ -86,7 +86,8 @@ def walk_in():
 def expect_restart_to_change_nothing(tab):
     before = tab.run("restored = 0; look()")
     tab.call("Browser.crashGpuProcess")
-    after = tab.run("until(() => restored >= all('canvas').length).then(() => sleep(1000)).then(look)")
+    tab.run("until(() => restored >= all('canvas').length)")
+    after = tab.run("sleep(1000).then(look)")
     changed = [old[0] for old, new in zip(before["pictures"], after["pictures"]) if old != new]
     assert not changed, f"{len(changed)} pictures didn't come back: {sorted(set(changed))}"
     assert after == before, "the page changed"
