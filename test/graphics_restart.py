@@ -8,6 +8,7 @@ HELPERS = """
 var sleep = ms => new Promise(done => setTimeout(done, ms));
 var until = async is_so => { while (!is_so()) await sleep(50); };
 var all = selector => [...document.querySelectorAll(selector)];
+var is_painted = canvas => canvas.toDataURL() != canvas.cloneNode().toDataURL();
 var press = async name => {
   all("button, input").find(it => (it.ariaLabel ?? it.textContent.trim()) == name).click();
   await sleep(500);
@@ -76,7 +77,7 @@ def walk_in():
         try:
             tab = Tab(commands, replies)
             tab.call("Page.navigate", tab.session, url=f"http://127.0.0.1:{server.server_port}/")
-            tab.run(HELPERS + "until(() => all('canvas').length > 0)")
+            tab.run(HELPERS + "until(() => all('canvas')[0] && all('canvas').every(is_painted))")
             yield tab
         finally:
             browser.terminate()
