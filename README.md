@@ -33,7 +33,8 @@ It's written in Stet, whose pages are experimental, and it has only been tried i
 - **A sliver that falls between two rays,** which are 2 mm apart, is neither painted on the center
   line nor counted.
 - **A reload or a trick replaces clamps that were set by hand,** and Surprise replaces the outfit.
-  Rewinding brings back the clamps from before a trick, but not an outfit or a height.
+  Rewinding brings back the clamps that the sheet last moved in before a trick, but not an outfit or
+  a height.
 - **Only a pointer can drag the whole width of the sheet out to 22 cm.** From the keyboard, a clamp
   takes it to 15.
 
@@ -123,7 +124,7 @@ a booth that's 280 pixels high holds 12 before they shrink.
 
 **One tap on a button does its job exactly once, whether or not other fingers are on the mirror.**
 That goes for the wardrobe's choices too, and the other fingers go on holding. A finger that slides
-off a button, scrolls or is interrupted presses nothing.
+off a button, scrolls or is interrupted presses nothing. Two of the known limits are exceptions.
 
 - Only tested: with a finger on the sheet or a clamp in either view, and with fingers that come and
   go in each order.
@@ -207,7 +208,7 @@ wardrobe and the controls are only tested.
 - The thickest syrup slows the sheet ten times, but only about three times while it's being
   handled, so that it still answers.
 - Touching, shaking or clamping a frozen mirror thaws it. Dressing or moving the figure doesn't,
-  and nor does a hand that was already on the sheet or a clamp.
+  and nor does a hand that was already on the sheet or a clamp, but for the first known limit.
 - A hand holds on as it was if the tool is changed, so a clamp's slider stays until it's let go.
 - On a phone that's held sideways, the whole booth stays on the left, and its six buttons and the
   number of heads are beside it on the first screen. That goes for any window that's from 560 to
@@ -218,6 +219,15 @@ wardrobe and the controls are only tested.
 - The page opens with a poke, unless the device asks for less motion.
 - The outfit is kept in the browser, and its tabs share it. Nothing else is saved, and nothing is
   sent anywhere.
+
+## Known limits
+
+- A pointer that's resting in the side view, and hasn't moved, undoes a freeze when it first moves.
+  So does one that landed on a clamp's slider during an earlier freeze.
+- A clamp's setting that's made during a freeze, just before a trick, is in no moment of the record.
+- On a tall tablet, a tap is lost if another finger then lands on the empty part of the page.
+- While a finger is on the mirror, a second that swipes without leaving its button presses it.
+- In high contrast, Rewind has no thumb, and no rack marks its chosen picture.
 
 ## The code
 
