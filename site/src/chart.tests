@@ -3,7 +3,9 @@ import ./mirror { Mirror }
 import ./outfit { Height }
 import ./record { Record, Viewpoint }
 import ./scene { Scene }
-import ./visitor { is_frozen, listed_heads, reading, walk_in, walk_in_by_touch }
+import ./visitor {
+  Pointer, Spot, is_frozen, listed_heads, move_to, poke, reading, walk_in, walk_in_by_touch,
+}
 
 with test_tabs
 
@@ -92,39 +94,33 @@ test "pointing at a peak of the strip rewinds to it" {
   expect listed_heads(tab).size == 4
 }
 
-// Presses the middle of one of the strip's pixels, and gives the count.
-fn count_after_pressing(tab: BrowserTab, pixel: Int, by_touch: Bool) -> Int {
-  across = tab.bounding_box(css("#chart")).x - tab.bounding_box("Rewind").x + F64(pixel) + 0.5
-  if by_touch {
-    tab.finger_down("Rewind", across, 15.0)
-    tab.finger_up()
-  } else {
-    tab.point_at("Rewind", across, 15.0)
-    tab.pointer_down()
-    tab.pointer_up()
-  }
+// The spot on Rewind that's this many pixels along the strip.
+fn on_strip(tab: BrowserTab, along: F64) -> Spot {
+  (tab.bounding_box(css("#chart")).x - tab.bounding_box("Rewind").x + along, 15.0)
+}
 
+// Presses the middle of one of the strip's pixels, and gives the count.
+fn count_after_pressing(tab: BrowserTab, pointer: Pointer, pixel: Int) -> Int {
+  poke(tab, pointer, "Rewind", on_strip(tab, F64(pixel) + 0.5))
   listed_heads(tab).size
 }
 
 test "after a shake, each pixel of the strip gives the heads that it shows, wherever the thumb is" {
   set_time_limit(300s)
-  (by_touch, goes_back_to_now, quarter) = (each(false, true), each(false, true), each(0..4))
-  tab = if by_touch { walk_in_by_touch(390, 800) } else { walk_in() }
+  pointer = each(Pointer.mouse, Pointer.finger)
+  (goes_back_to_now, quarter) = (each(false, true), each(0..4))
+  tab = if pointer == :finger { walk_in_by_touch(390, 800) } else { walk_in() }
   tab.click("Shake")
   wait(20s)
   stacks = charted(tab, 4)
   expect stacks.has(4)
   for pixel in quarter * stacks.size / 4..(quarter + 1) * stacks.size / 4 {
     if goes_back_to_now { tab.press_in("Rewind", "end") }
-    expect count_after_pressing(tab, pixel, by_touch) == stacks[pixel]
+    expect count_after_pressing(tab, pointer, pixel) == stacks[pixel]
   }
 }
 
-fn drag_to(tab: BrowserTab, across: F64) {
-  inset = tab.bounding_box(css("#chart")).x - tab.bounding_box("Rewind").x
-  tab.point_at("Rewind", inset + across, 15.0)
-}
+fn drag_to(tab: BrowserTab, along: F64) { move_to(tab, :mouse, "Rewind", on_strip(tab, along)) }
 
 fn chosen_moment(tab: BrowserTab) -> Int { tab.value("Rewind").to_int() else panic("it's whole") }
 
@@ -183,7 +179,7 @@ test "just after the figure moves or grows, the strip shows no count that a pres
 
     // The strip may be blank at first, but what it does show mustn't change as it catches up.
     at_first = colors_at(tab, pixel)
-    count = count_after_pressing(tab, pixel, false)
+    count = count_after_pressing(tab, :mouse, pixel)
     wait(1s)
     expect at_first.all(color => color.a == 0) or at_first == colors_at(tab, pixel)
     tab.click("Most heads")
@@ -197,9 +193,7 @@ test "a click on the thumb's bulb, which is below the strip, keeps the moment" {
   tab.click("Shake")
   wait(2s)
   tab.type("Rewind", "52")
-  tab.point_at("Rewind", tab.bounding_box("Rewind").width / 2.0 + 6.0, 36.0)
-  tab.pointer_down()
-  tab.pointer_up()
+  poke(tab, :mouse, "Rewind", (tab.bounding_box("Rewind").width / 2.0 + 6.0, 36.0))
   expect reading(tab) == "1.00 s ago"
   tab.press("right")
   expect reading(tab) == "0.98 s ago"

@@ -1,17 +1,15 @@
 import test_tabs { BoundingBox, BrowserTab, css, wait }
 import ./visitor {
-  is_color, is_inside, is_shoe_in_place, on_mirror, point_at_side, press_mirror, seen_at,
-  seen_from_side, walk_in, walk_in_by_touch,
+  Pointer, is_color, is_frozen, is_inside, is_on, is_shoe_in_place, let_go, mirror_canvas, move_to,
+  on_mirror, point_at_side, poke, put_down, screw, screw_at, seen_at, seen_from_side, walk_in,
+  walk_in_by_touch, walk_in_with, with_one_clamp,
 }
 
 with test_tabs
 
 const orange = 0xff8a2b
 
-fn fasten(tab: BrowserTab, y: F64) {
-  press_mirror(tab, 0.2, y)
-  tab.pointer_up()
-}
+fn fasten(tab: BrowserTab, y: F64) { poke(tab, :mouse, mirror_canvas(), on_mirror(tab, 0.2, y)) }
 
 test "a clamp keeps its dent after the hand has gone, until it's taken off" {
   tab = walk_in()
@@ -19,7 +17,7 @@ test "a clamp keeps its dent after the hand has gone, until it's taken off" {
   fasten(tab, 0.93)
   wait(10s)
   expect tab.texts(css(".screw")) == ["10 cm in"]
-  expect tab.attribute("Clamp at 0.9 m", "aria-pressed") == "true"
+  expect is_on(tab, "Clamp at 0.9 m")
   expect is_color(seen_from_side(tab, -0.1, 0.9), orange)
     and is_color(seen_at(tab, 0.59, 0.9), orange)
   expect not is_shoe_in_place(tab)
@@ -34,7 +32,7 @@ test "a clamp's slider moves that clamp alone" {
   tab.click("Clamp")
   tab.click("Clamp at 0.7 m")
   tab.click("Clamp at 1.7 m")
-  tab.type("Clamp at 0.7 m, depth", "13")
+  tab.type(screw_at("0.7"), "13")
   wait(2s)
   expect tab.texts(css(".screw")) == ["10 cm in", "13 cm out"]
   expect is_color(seen_from_side(tab, 0.13, 0.7), orange)
@@ -52,54 +50,34 @@ test "a clamp is dragged in the side view, as far as its screw goes" {
 }
 
 test "a clamp that's frozen in mid-drag can be let go without thawing the mirror" {
-  tab = walk_in()
-  tab.click("Clamp")
-  tab.click("Clamp at 1.1 m")
+  tab = with_one_clamp()
   point_at_side(tab, -0.1, 1.1)
   tab.pointer_down()
   point_at_side(tab, 0.1, 1.1)
   tab.press("f")
   point_at_side(tab, 0.1, 1.11)
   tab.pointer_up()
-  expect tab.attribute("Freeze", "aria-pressed") == "true"
+  expect is_frozen(tab)
 }
-
-const screw = "Clamp at 1.1 m, depth"
 
 fn depth(tab: BrowserTab) -> Int { tab.value(screw).to_int() else panic("a depth is whole") }
 
-fn with_one_clamp(width: Int, height: Int, by_touch: Bool) -> BrowserTab {
-  tab = if by_touch { walk_in_by_touch(width, height) } else { walk_in() }
-  tab.resize(width, height)
-  for control in ["Clamp", "Clamp at 1.1 m"] { tab.click(control) }
-  tab
-}
-
-fn land_at(tab: BrowserTab, along: F64, by_touch: Bool) {
-  if by_touch {
-    tab.finger_down(screw, along, 8.0)
-  } else {
-    tab.point_at(screw, along, 8.0)
-    tab.pointer_down()
-  }
-}
-
-fn move_to(tab: BrowserTab, along: F64, by_touch: Bool) {
-  if by_touch { tab.finger_move(screw, along, 8.0) } else { tab.point_at(screw, along, 8.0) }
-}
-
 test "a clamp's slider that's dragged from end to end keeps its place, and never jumps back" {
   set_time_limit(300s)
-  (width, height, by_touch) =
-    each((1366, 650, false), (390, 800, true), (844, 390, true), (320, 640, true))
-  tab = with_one_clamp(width, height, by_touch)
+  (width, height, pointer) = each(
+    (1366, 650, Pointer.mouse),
+    (390, 800, Pointer.finger),
+    (844, 390, Pointer.finger),
+    (320, 640, Pointer.finger),
+  )
+  tab = with_one_clamp(pointer: pointer, width: width, height: height)
   (box, button) = (tab.bounding_box(screw), tab.bounding_box("Clamp at 1.1 m"))
   end = box.width.to_int_clamped() - 1
-  land_at(tab, 1.0, by_touch)
+  put_down(tab, pointer, screw, (1.0, 8.0))
   for (way, reading) in [(1, "15 cm out"), (-1, "15 cm in")] {
     for pixels in 1..end {
       before = depth(tab)
-      move_to(tab, F64(if way == 1 { 1 + pixels } else { end - pixels }), by_touch)
+      move_to(tab, pointer, screw, (F64(if way == 1 { 1 + pixels } else { end - pixels }), 8.0))
       expect (depth(tab) - before) * way >= 0 and tab.bounding_box(screw) == box
     }
 
@@ -111,22 +89,22 @@ test "a clamp's slider that's dragged from end to end keeps its place, and never
 test "wherever a drag sets off, the depth only goes the way that it does" {
   set_time_limit(180s)
   (width, height) = each((320, 640), (1280, 800))
-  by_touch = each(false, true)
-  tab = with_one_clamp(width, height, by_touch)
+  pointer = each(Pointer.mouse, Pointer.finger)
+  tab = with_one_clamp(pointer: pointer, width: width, height: height)
   length = tab.bounding_box(screw).width
 
   // These are on each half of the thumb, and near each end.
   for start in [length / 2.0 - 6.0, length / 2.0 + 6.0, 2.0, length - 2.0] {
     for way in [1, -1] {
       tab.type(screw, "0")
-      land_at(tab, start, by_touch)
+      put_down(tab, pointer, screw, (start, 8.0))
       for pixels in [1, 2, 5, 10, 11, 20, 100] {
         before = depth(tab)
-        move_to(tab, (start + F64(way * pixels)).clamp(-10.0, 100.0), by_touch)
+        move_to(tab, pointer, screw, ((start + F64(way * pixels)).clamp(-10.0, 100.0), 8.0))
         expect (depth(tab) - before) * way >= 0
       }
 
-      if by_touch { tab.finger_up() } else { tab.pointer_up() }
+      let_go(tab, pointer)
       expect depth(tab) == 15 * way
     }
   }
@@ -161,40 +139,31 @@ test "in any window, each clamp's slider and reading are in the clear, whatever 
 }
 
 test "a finger that stops short of the thumb sets the clamp as it lifts" {
-  tab = with_one_clamp(1280, 800, true)
+  tab = with_one_clamp(pointer: :finger)
   tab.type(screw, "15")
-  land_at(tab, 2.0, true)
-  move_to(tab, tab.bounding_box(screw).width / 2.0, true)
+  put_down(tab, :finger, screw, (2.0, 8.0))
+  move_to(tab, :finger, screw, (tab.bounding_box(screw).width / 2.0, 8.0))
   expect depth(tab) == 15
   tab.finger_up()
   expect tab.texts(css(".screw")) == ["flat"]
 }
 
 // This aims at the booth, so it lands on whatever is uppermost there.
-fn poke(tab: BrowserTab, x: F64, y: F64, by_touch: Bool) {
-  (across, down) = on_mirror(tab, x, y)
-  if by_touch {
-    tab.finger_down(css(".booth"), across, down)
-    tab.finger_up()
-  } else {
-    tab.point_at(css(".booth"), across, down)
-    tab.pointer_down()
-    tab.pointer_up()
-  }
+fn poke_booth(tab: BrowserTab, pointer: Pointer, x: F64, y: F64) {
+  poke(tab, pointer, css(".booth"), on_mirror(tab, x, y))
 }
 
 test "the left rim beside a ⊕ fastens that clamp, 10 cm in" {
   set_time_limit(120s)
-  (width, height, y, by_touch) = each(
-    (1280, 800, 1.1, false),
-    (1920, 1080, 1.1, false),
-    (1366, 1024, 1.1, true),
-    (1366, 1024, 1.06, true),
+  (width, height, y, pointer) = each(
+    (1280, 800, 1.1, Pointer.mouse),
+    (1920, 1080, 1.1, Pointer.mouse),
+    (1366, 1024, 1.1, Pointer.finger),
+    (1366, 1024, 1.06, Pointer.finger),
   )
-  tab = if by_touch { walk_in_by_touch(width, height) } else { walk_in() }
-  tab.resize(width, height)
+  tab = walk_in_with(pointer, width, height)
   tab.click("Clamp")
-  poke(tab, -0.61, y, by_touch)
+  poke_booth(tab, pointer, -0.61, y)
   wait(1s)
   expect tab.texts(css(".screw")) == ["10 cm in"] and depth(tab) == -10
 }
@@ -204,8 +173,9 @@ fn depths(tab: BrowserTab) -> List<Text> { tab.texts(css(".eyelet")) }
 
 test "wherever no control is showing, the left edge does just what the right edge does" {
   set_time_limit(300s)
-  (width, height, by_touch) = each((1920, 1080, false), (1024, 768, true), (390, 800, true))
-  tab = with_one_clamp(width, height, by_touch)
+  (width, height, pointer) =
+    each((1920, 1080, Pointer.mouse), (1024, 768, Pointer.finger), (390, 800, Pointer.finger))
+  tab = with_one_clamp(pointer: pointer, width: width, height: height)
   is_fastened = each(false, true)
   if not is_fastened { tab.click("Clamp at 1.1 m") }
   (booth, before) = (tab.bounding_box(css(".booth")), depths(tab))
@@ -224,13 +194,13 @@ test "wherever no control is showing, the left edge does just what the right edg
       if controls.any(control => control.overlaps(spot)) { continue }
 
       // A second poke undoes the first.
-      poke(tab, x, y, by_touch)
+      poke_booth(tab, pointer, x, y)
       on_right = depths(tab)
-      poke(tab, x, y, by_touch)
+      poke_booth(tab, pointer, x, y)
       expect depths(tab) == before and (on_right == before) == (x == 0.8)
-      poke(tab, -x, y, by_touch)
+      poke_booth(tab, pointer, -x, y)
       expect depths(tab) == on_right
-      poke(tab, x, y, by_touch)
+      poke_booth(tab, pointer, x, y)
       tried += 1
     }
   }

@@ -1,7 +1,7 @@
 import test_tabs { BrowserTab, becomes_true, css, role, wait }
 import ./visitor {
-  is_shoe_in_place, is_wobbling, listed_heads, point_at_mirror, point_at_side, press_mirror,
-  walk_in,
+  is_frozen, is_on, is_shoe_in_place, is_wobbling, listed_heads, point_at_mirror, point_at_side,
+  press_mirror, screw, walk_in, with_one_clamp,
 }
 
 with test_tabs
@@ -59,14 +59,14 @@ test "dressing or moving the figure leaves a frozen mirror frozen" {
   tab.click("Medium")
   tab.type("Distance", "2")
   wait(10s)
-  expect tab.attribute("Freeze", "aria-pressed") == "true" and listed_heads(tab).size == 3
+  expect is_frozen(tab) and listed_heads(tab).size == 3
 }
 
 test "touching, shaking or clamping a frozen mirror thaws it" {
   tab = walk_in()
   tab.click("Clamp")
   tab.click("Freeze")
-  expect tab.attribute("Freeze", "aria-pressed") == "true"
+  expect is_frozen(tab)
   match each("touch", "shake", "clamp") {
     "touch" => {
       tab.click("Pull")
@@ -76,7 +76,7 @@ test "touching, shaking or clamping a frozen mirror thaws it" {
     else => tab.click("Clamp at 1.1 m")
   }
 
-  expect tab.attribute("Freeze", "aria-pressed") == "false" and is_wobbling(tab)
+  expect not is_frozen(tab) and is_wobbling(tab)
 }
 
 type Handle = front_of_sheet | side_of_sheet | clamp | screw
@@ -86,7 +86,7 @@ fn point_along(tab: BrowserTab, handle: Handle, meters: F64) {
     :front_of_sheet => point_at_mirror(tab, meters, 1.5)
     :side_of_sheet => point_at_side(tab, meters, 1.5)
     :clamp => point_at_side(tab, meters, 1.1)
-    :screw => tab.point_at("Clamp at 1.1 m, depth", 25.0 + 300.0 * meters, 10.0)
+    :screw => tab.point_at(screw, 25.0 + 300.0 * meters, 10.0)
   }
 }
 
@@ -99,9 +99,7 @@ fn start_dragging(tab: BrowserTab, handle: Handle) {
 test "whatever is being dragged, a freeze lasts until the mirror is taken hold of afresh" {
   set_time_limit(120s)
   handle = Handle.all[each(0..Handle.all.size)]
-  tab = walk_in()
-  tab.click("Clamp")
-  tab.click("Clamp at 1.1 m")
+  tab = with_one_clamp()
   if handle == :front_of_sheet { tab.click("Press") }
 
   // The first drag ends where it began, and the second doesn't.
@@ -111,21 +109,19 @@ test "whatever is being dragged, a freeze lasts until the mirror is taken hold o
     tab.press("f")
     point_along(tab, handle, end)
     tab.pointer_up()
-    expect tab.attribute("Freeze", "aria-pressed") == "true"
+    expect is_frozen(tab)
   }
 
   start_dragging(tab, handle)
-  expect tab.attribute("Freeze", "aria-pressed") == "false"
+  expect not is_frozen(tab)
 }
 
 test "each key that turns a clamp's screw thaws the mirror" {
-  tab = walk_in()
-  tab.click("Clamp")
-  tab.click("Clamp at 1.1 m")
+  tab = with_one_clamp()
   for _ in 0..2 {
     tab.click("Freeze")
     expect not is_wobbling(tab)
-    tab.press_in("Clamp at 1.1 m, depth", "right")
+    tab.press_in(screw, "right")
     expect is_wobbling(tab)
   }
 }
@@ -136,13 +132,13 @@ test "a trick sets the clamps and the distance, until either is changed" {
   tab.click("Upside down")
   wait(10s)
   expect listed_heads(tab) == ["inverted"] and tab.value("Distance") == "2.7"
-  expect tab.attribute("Upside down", "aria-pressed") == "true"
+  expect is_on(tab, "Upside down")
 
   // The figure is now nearer than the center of the mirror's curve, except for the hem's, which is
   // tighter.
   tab.type("Distance", "1")
   expect listed_heads(tab) == ["upright", "inverted"]
-  expect tab.attribute("Upside down", "aria-pressed") == "false"
+  expect not is_on(tab, "Upside down")
 
   tab.click("Take off the clamps")
   wait(15s)
@@ -154,14 +150,14 @@ test "a trick sets the height to Medium, and shows as chosen only there" {
   tab = walk_in()
   for control in ["Clamp", "Crown", "Pint-sized", "Triplets"] { tab.click(control) }
   expect tab.is_checked("Medium") and tab.is_checked("Crown")
-  expect tab.attribute("Triplets", "aria-pressed") == "true"
+  expect is_on(tab, "Triplets")
   wait(10s)
   expect listed_heads(tab) == ["upright", "inverted", "upright"]
 
-  for (height, is_chosen) in [("Tall", "false"), ("Medium", "true")] {
+  for (height, is_chosen) in [("Tall", false), ("Medium", true)] {
     tab.click(height)
     expect tab.texts(css(".screw")) == ["9 cm in", "11 cm in", "7 cm in"]
-    expect tab.value("Distance") == "1.9" and tab.attribute("Triplets", "aria-pressed") == is_chosen
+    expect tab.value("Distance") == "1.9" and is_on(tab, "Triplets") == is_chosen
   }
 }
 

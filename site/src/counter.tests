@@ -4,7 +4,7 @@ import ./clamps { Clamps, Setting }
 import ./mirror { Mirror }
 import ./scene { Scene }
 import ./visitor {
-  is_color, is_inside, listed_heads, mirror_canvas, on_mirror, press_mirror, walk_in,
+  is_color, is_inside, listed_heads, mirror_canvas, on_mirror, press_mirror, screw_at, walk_in,
 }
 
 with test_tabs
@@ -99,7 +99,7 @@ fn settle_in_clamps(settings: [Setting?], distance: F64) -> BrowserTab {
   for i, height in ["0.5", "0.7", "0.9", "1.1", "1.3", "1.5", "1.7"] {
     setting = settings[i] else continue
     tab.click("Clamp at {height} m")
-    tab.type("Clamp at {height} m, depth", "{setting}")
+    tab.type(screw_at(height), "{setting}")
   }
 
   tab.type("Distance", "{distance}")

@@ -4,8 +4,8 @@ import ./mirror { Mirror }
 import ./outfit { Outfit }
 import ./tricks { Trick }
 import ./visitor {
-  is_color, is_wobbling, listed_heads, mirror_canvas, on_mirror, rewind_to_second, seen_from_side,
-  walk_in,
+  is_color, is_wobbling, listed_heads, mirror_canvas, on_mirror, rewind_to_second, screw_at,
+  seen_from_side, walk_in,
 }
 
 with test_tabs
@@ -128,7 +128,7 @@ fn dress_as_martian_and_clamp(tab: BrowserTab, clamps: [(Str, Str)]) {
   for choice in ["No hat", "Tuft", "Martian", "Clamp"] { tab.click(choice) }
   for (height, depth) in clamps {
     tab.click("Clamp at {height} m")
-    tab.type("Clamp at {height} m, depth", depth)
+    tab.type(screw_at(height), depth)
   }
 }
 

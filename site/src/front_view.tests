@@ -1,7 +1,7 @@
 import test_tabs { wait }
 import ./visitor {
-  is_color, is_shoe_in_place, mirror_canvas, on_mirror, point_at_mirror, press_mirror, seen_at,
-  seen_from_side, walk_in,
+  is_color, is_on, is_shoe_in_place, mirror_canvas, on_mirror, point_at_mirror, press_mirror,
+  seen_at, seen_from_side, walk_in,
 }
 
 with test_tabs
@@ -54,7 +54,7 @@ test "holding Space fastens one clamp, and doesn't take it off again" {
   tab.key_down("space")
   tab.key_repeat("space")
   tab.key_up("space")
-  expect tab.attribute("Clamp at 1.3 m", "aria-pressed") == "true"
+  expect is_on(tab, "Clamp at 1.3 m")
 }
 
 test "a pull brings the sheet out, and stays a pull if the tool is changed meanwhile" {

@@ -1,5 +1,5 @@
 import test_tabs { role }
-import ./visitor { is_wobbling, walk_in }
+import ./visitor { is_on, is_wobbling, walk_in }
 
 with test_tabs
 
@@ -7,7 +7,7 @@ test "the shortcuts pick a tool, shake and freeze" {
   tab = walk_in()
   for (key, tool) in [("3", "Clamp"), ("2", "Pull"), ("1", "Press")] {
     tab.press(key)
-    expect tab.attribute(tool, "aria-pressed") == "true"
+    expect is_on(tab, tool)
   }
 
   tab.press("s")

@@ -1,7 +1,7 @@
 import test_tabs { BrowserTab, css, wait }
 import ./visitor {
-  is_frozen, is_shoe_in_place, is_wobbling, listed_heads, photograph, press_mirror, reading,
-  rewind_fully, rewind_to_second, seconds_ago, walk_in,
+  is_frozen, is_on, is_shoe_in_place, is_wobbling, listed_heads, photograph, poke, press_mirror,
+  reading, rewind_fully, rewind_to_second, screw_at, seconds_ago, walk_in,
 }
 
 with test_tabs
@@ -22,9 +22,7 @@ test "there's nothing to rewind until the sheet has moved, or after a reload" {
   tab = walk_in()
   wait(5s)
   expect reading(tab) == "now" and controls.all(control => tab.is_disabled(control))
-  tab.point_at(css(".track"), 40.0, 10.0)
-  tab.pointer_down()
-  tab.pointer_up()
+  poke(tab, :mouse, css(".track"), (40.0, 10.0))
   expect not is_frozen(tab)
 
   tab.click("Shake")
@@ -74,9 +72,7 @@ test "using any of the controls freezes the mirror, even where it goes nowhere" 
       "key" => tab.press_in("Rewind", "right")
       else => {
         box = tab.bounding_box("Rewind")
-        tab.point_at("Rewind", box.width - 6.0, box.height / 2.0)
-        tab.pointer_down()
-        tab.pointer_up()
+        poke(tab, :mouse, "Rewind", (box.width - 6.0, box.height / 2.0))
       }
     }
 
@@ -137,7 +133,7 @@ test "whatever thaws the mirror plays on from the moment that's shown" {
   expect tab.texts(css(".screw")) == ["10 cm in"]
 
   way = each("Freeze", "Shake", "Press", "Clamp at 1.7 m", "screw", "Triplets")
-  if way == "screw" { tab.press_in("Clamp at 0.7 m, depth", "right") } else { tab.click(way) }
+  if way == "screw" { tab.press_in(screw_at("0.7"), "right") } else { tab.click(way) }
   if way == "Press" { press_mirror(tab, 0.0, 1.2) }
   expect is_wobbling(tab) and reading(tab) == "now" and not warns(tab)
 
@@ -183,7 +179,7 @@ test "rewinding brings back the clamps that a trick wiped out, and not the dista
   expect tab.texts(css(".screw")).reversed() == totem and tab.value("Distance") == "1.3"
   tab.type("Distance", "2.4")
   expect is_frozen(tab) and listed_heads(tab).size == 7
-  expect tab.attribute("Totem pole", "aria-pressed") == "true"
+  expect is_on(tab, "Totem pole")
 
   heads = listed_heads(tab)
   tab.click("Freeze")

@@ -1,7 +1,8 @@
 import test_tabs { BrowserTab, css, wait }
 import ./reference { clamped, ending_seen, places_seen, point_seen }
 import ./visitor {
-  is_color, is_shoe_in_place, on_side, side_canvas, point_at_side, seen_from_side, walk_in,
+  is_color, is_frozen, is_shoe_in_place, on_side, point_at_side, seen_from_side, side_canvas, swipe,
+  walk_in, with_one_clamp,
 }
 
 with test_tabs
@@ -70,23 +71,8 @@ test "a finger that scrolls past a clamp leaves it as it was set" {
 }
 
 // All that the side view can change.
-fn arrangement(tab: BrowserTab) -> (List<Text>, Text, Text?) {
-  (tab.texts(css(".screw")), tab.value("Distance"), tab.attribute("Freeze", "aria-pressed"))
-}
-
-fn frozen_in_one_clamp() -> BrowserTab {
-  tab = walk_in()
-  tab.resize(700, 900)
-  for control in ["Clamp", "Clamp at 1.1 m", "Freeze"] { tab.click(control) }
-  tab
-}
-
-// Each stop is so many pixels to the right of where the finger lands, and so many below.
-fn swipe(tab: BrowserTab, distance: F64, y: F64, stops: [(F64, F64)]) {
-  (across, down) = on_side(tab, distance, y)
-  tab.finger_down(side_canvas(), across, down)
-  for (right, below) in stops { tab.finger_move(side_canvas(), across + right, down + below) }
-  tab.finger_up()
+fn arrangement(tab: BrowserTab) -> (List<Text>, Text, Bool) {
+  (tab.texts(css(".screw")), tab.value("Distance"), is_frozen(tab))
 }
 
 // These are on the clamp, the sheet and the figure.
@@ -94,27 +80,30 @@ const handles = [(0.1, 1.1), (0.1, 1.6), (1.9, 1.1)]
 
 test "a finger that scrolls changes nothing, wherever it lands and however it slants" {
   set_time_limit(120s)
-  tab = frozen_in_one_clamp()
+  tab = with_one_clamp(width: 700, height: 900)
+  tab.click("Freeze")
   before = arrangement(tab)
   (distance, y) = handles[each(0..3)]
   for (right, below) in [(0.0, -90.0), (-30.0, 90.0), (60.0, -90.0), (60.0, 90.0)] {
     for strayed in [0.0, 4.0] {
-      top = tab.bounding_box(side_canvas()).y
-      swipe(tab, distance, y, [(strayed, 0.0), (right, below)])
-      expect tab.bounding_box(side_canvas()).y != top and arrangement(tab) == before
+      stops = [(strayed, 0.0), (right, below)]
+      expect swipe(tab, side_canvas(), on_side(tab, distance, y), stops) != 0.0
+      expect arrangement(tab) == before
     }
   }
 }
 
 // 91 pixels are a little over half a meter.
 test "a finger that sets off sideways drags what it landed on, wherever it goes next" {
-  tab = frozen_in_one_clamp()
+  tab = with_one_clamp(width: 700, height: 900)
+  tab.click("Freeze")
   i = each(0..3)
-  swipe(tab, handles[i].0, handles[i].1, [(30.0, -15.0), (91.0, -120.0)])
-  (screws, distance, is_frozen) = arrangement(tab)
+  start = on_side(tab, handles[i].0, handles[i].1)
+  _ = swipe(tab, side_canvas(), start, [(30.0, -15.0), (91.0, -120.0)])
+  (screws, distance, is_still_frozen) = arrangement(tab)
   expect screws == [if i == 0 { "15 cm out" } else { "10 cm in" }]
   expect distance == (if i == 2 { "2.42" } else { "1.9" })
-  expect is_frozen == (if i == 2 { "true" } else { "false" })
+  expect is_still_frozen == (i == 2)
 }
 
 test "the part that shows an inverted head is lit in the other color" {

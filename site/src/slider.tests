@@ -1,21 +1,13 @@
 import test_tabs { BrowserTab, css, wait }
 import ./visitor {
-  is_frozen, listed_heads, reading, rewind_to_second, side_canvas, walk_in_by_touch,
+  is_frozen, listed_heads, reading, rewind_to_second, screw_at, side_canvas, swipe,
+  walk_in_by_touch,
 }
 
 with test_tabs
 
-const screw = "Clamp at 1.3 m, depth"
-
-// A finger lands so many pixels along a slider. Each stop is so many to the right of there, and so
-// many below. This gives how far the page scrolled.
-fn swipe(tab: BrowserTab, slider: Str, along: F64, stops: [(F64, F64)]) -> F64 {
-  tab.finger_down(slider, along, 10.0)
-  top = tab.bounding_box(css("html")).y
-  for (right, below) in stops { tab.finger_move(slider, along + right, 10.0 + below) }
-  tab.finger_up()
-  top - tab.bounding_box(css("html")).y
-}
+// This is the middle one of Triplets' three clamps.
+const middle_screw = screw_at("1.3")
 
 fn length_of(tab: BrowserTab, slider: Str) -> F64 { tab.bounding_box(slider).width }
 
@@ -27,12 +19,13 @@ test "a swipe up from a clamp's slider scrolls, and loses no moment" {
   tab.tap("Most heads")
   tab.scroll_by(css(".booth"), 0.0, -2000.0)
   before = reading(tab)
-  expect swipe(tab, screw, length_of(tab, screw) - 4.0, [(0.0, -100.0)]) > 50.0
+  near_end = (length_of(tab, middle_screw) - 4.0, 10.0)
+  expect swipe(tab, middle_screw, near_end, [(0.0, -100.0)]) > 50.0
   expect is_frozen(tab) and reading(tab) == before and before != "now"
   expect tab.texts(css(".screw")) == ["9 cm in", "11 cm in", "7 cm in"]
 
   tab.scroll_by(css(".booth"), 0.0, -2000.0)
-  expect swipe(tab, "Rewind", 100.0, [(length_of(tab, "Rewind") - 100.0, 0.0)]) == 0.0
+  expect swipe(tab, "Rewind", (100.0, 10.0), [(length_of(tab, "Rewind") - 100.0, 0.0)]) == 0.0
   expect reading(tab) == "now" and listed_heads(tab).size == 3
 }
 
@@ -41,13 +34,14 @@ test "a swipe up from Distance or Syrup only scrolls, and a tap or a sideways dr
   tab = walk_in_by_touch(390, 800)
   tab.scroll_by(css(".booth"), 0.0, 500.0)
   for slider in ["Distance", "Syrup"] {
-    expect swipe(tab, slider, length_of(tab, slider) - 12.0, [(0.0, -100.0)]) > 50.0
+    expect swipe(tab, slider, (length_of(tab, slider) - 12.0, 10.0), [(0.0, -100.0)]) > 50.0
     expect tab.texts(css("#distance, #syrup")) == ["1.90 m", "none"]
   }
 
   end = length_of(tab, "Distance") - 2.0
-  expect swipe(tab, "Distance", end, []) == 0.0 and tab.texts(css("#distance")) == ["2.70 m"]
-  expect swipe(tab, "Distance", end, [(-end, 0.0)]) == 0.0
+  expect swipe(tab, "Distance", (end, 10.0), []) == 0.0
+  expect tab.texts(css("#distance")) == ["2.70 m"]
+  expect swipe(tab, "Distance", (end, 10.0), [(-end, 0.0)]) == 0.0
   expect tab.texts(css("#distance")) == ["1.00 m"]
 }
 
@@ -63,7 +57,16 @@ const swipes: List<List<(F64, F64)>> = [
 ]
 
 // Every slider is here, with one of each other kind of control.
-const controls = [screw, "Distance", "Syrup", "Rewind", "Clamp at 1.3 m", "Shake", "Crown", "side"]
+const controls = [
+  middle_screw,
+  "Distance",
+  "Syrup",
+  "Rewind",
+  "Clamp at 1.3 m",
+  "Shake",
+  "Crown",
+  "side",
+]
 
 test "from any control, a finger that scrolls the page changes nothing else" {
   set_time_limit(180s)
@@ -80,7 +83,7 @@ test "from any control, a finger that scrolls the page changes nothing else" {
     tab.scroll_by("Rewind", 0.0, -5000.0)
     tab.scroll_by(css("h1"), 0.0, max(100.0, tab.bounding_box(target).y - 700.0))
     before = tab.screen()
-    has_scrolled = swipe(tab, target, 0.65 * length_of(tab, target), stops) != 0.0
+    has_scrolled = swipe(tab, target, (0.65 * length_of(tab, target), 10.0), stops) != 0.0
     expect not has_scrolled or tab.screen() == before
     if control == "Rewind" or stops[0].0.abs() != 10.0 {
       expect has_scrolled == (control != "Rewind")
@@ -113,9 +116,9 @@ test "with company, a tap sets a slider, and a swipe up or an interrupted tap do
   tab = walk_in_by_touch(1280, 800)
   tab.finger_down(css("#mirror"), 250.0, 250.0, finger: 2)
   end = length_of(tab, "Distance") - 2.0
-  _ = swipe(tab, "Distance", end, [(0.0, -100.0)])
+  _ = swipe(tab, "Distance", (end, 10.0), [(0.0, -100.0)])
   expect tab.value("Distance") == "1.9"
-  _ = swipe(tab, "Distance", end, [])
+  _ = swipe(tab, "Distance", (end, 10.0), [])
   expect tab.texts(css("#distance")) == ["2.70 m"]
   tab.finger_down("Distance", 2.0, 10.0)
   tab.cancel_touch()

@@ -1,7 +1,8 @@
 import test_tabs { BrowserTab, css, role, wait }
 import ./visitor {
-  is_color, listed_heads, mirror_canvas, on_mirror, on_side, photograph, reading, seconds_ago,
-  seen_from_side, side_canvas, walk_in_by_touch,
+  is_color, is_frozen, is_on, listed_heads, mirror_canvas, on_mirror, on_side, photograph, put_down,
+  reading, screw, seconds_ago, seen_from_side, side_canvas, wait_for_photos, walk_in_by_touch,
+  with_one_clamp,
 }
 
 with test_tabs
@@ -10,8 +11,7 @@ const three_heads: List<Text> = ["upright", "inverted", "upright"]
 
 // Finger 1 holds the mirror, and finger 2 works the buttons.
 fn hold_sheet(tab: BrowserTab) {
-  (across, down) = on_mirror(tab, 0.0, 1.2)
-  tab.finger_down(mirror_canvas(), across, down)
+  put_down(tab, :finger, mirror_canvas(), on_mirror(tab, 0.0, 1.2))
 }
 
 fn land_on(tab: BrowserTab, button: Str) {
@@ -24,8 +24,6 @@ fn tap(tab: BrowserTab, button: Str) {
   tab.finger_up(finger: 2)
 }
 
-fn is_on(tab: BrowserTab, button: Str) -> Bool { tab.attribute(button, "aria-pressed") == "true" }
-
 fn holding_three_heads() -> BrowserTab {
   tab = walk_in_by_touch(390, 800)
   hold_sheet(tab)
@@ -33,14 +31,9 @@ fn holding_three_heads() -> BrowserTab {
   tab
 }
 
-// A photo is encoded in real time, which one long wait would skip. The short waits after it give
-// one too many its chance to arrive.
+// The short waits at the end give one too many its chance to arrive.
 fn expect_photos(tab: BrowserTab, count: Int) {
-  for _ in 0..500 {
-    if tab.downloads().size >= count { break }
-    wait(1ms)
-  }
-
+  wait_for_photos(tab, count)
   for _ in 0..30 { wait(1ms) }
 
   expect tab.downloads().size == count
@@ -52,7 +45,7 @@ test "a second finger freezes the dent that the first is holding" {
   tap(tab, "Freeze")
   tab.finger_up()
   wait(1m)
-  expect is_on(tab, "Freeze") and listed_heads(tab) == three_heads
+  expect is_frozen(tab) and listed_heads(tab) == three_heads
 }
 
 test "a second finger photographs the dent that the first is holding" {
@@ -60,7 +53,7 @@ test "a second finger photographs the dent that the first is holding" {
   tab = holding_three_heads()
   tap(tab, "Photo")
   expect_photos(tab, 1)
-  expect not is_on(tab, "Freeze") and listed_heads(tab) == three_heads
+  expect not is_frozen(tab) and listed_heads(tab) == three_heads
 }
 
 test "a second finger slides off Freeze and taps Pull, and the first goes on pressing" {
@@ -69,7 +62,7 @@ test "a second finger slides off Freeze and taps Pull, and the first goes on pre
   land_on(tab, "Freeze")
   tab.finger_move("Freeze", 20.0, 90.0, finger: 2)
   tab.finger_up(finger: 2)
-  expect not is_on(tab, "Freeze")
+  expect not is_frozen(tab)
   tap(tab, "Pull")
   wait(3s)
   expect is_on(tab, "Pull") and listed_heads(tab) == three_heads
@@ -80,24 +73,14 @@ test "a lone finger freezes, thaws and saves one photo" {
   set_time_limit(120s)
   tab = walk_in_by_touch(390, 800)
   tap(tab, "Freeze")
-  expect is_on(tab, "Freeze")
+  expect is_frozen(tab)
   tap(tab, "Freeze")
-  expect not is_on(tab, "Freeze")
+  expect not is_frozen(tab)
   tap(tab, "Photo")
   expect_photos(tab, 1)
 }
 
 type Handle = front_of_sheet | side_of_sheet | clamp | screw
-
-const screw = "Clamp at 1.1 m, depth"
-
-// Every control is in view on this screen.
-fn walk_in_with_one_clamp() -> BrowserTab {
-  tab = walk_in_by_touch(1280, 900)
-  tab.click("Clamp")
-  tab.click("Clamp at 1.1 m")
-  tab
-}
 
 fn spot_along(tab: BrowserTab, handle: Handle, meters: F64) -> (Text, (F64, F64)) {
   match handle {
@@ -114,7 +97,8 @@ fn slide_along(tab: BrowserTab, handle: Handle, meters: F64) {
 }
 
 fn rest_on(handle: Handle) -> BrowserTab {
-  tab = walk_in_with_one_clamp()
+  // Every control is in view on this screen.
+  tab = with_one_clamp(pointer: :finger, height: 900)
   if handle != :screw { tab.click("Press") }
   (target, (across, down)) = spot_along(tab, handle, -0.1)
 
@@ -151,7 +135,7 @@ test "whatever one finger holds, another's taps each act once, and the first hol
   tap(tab, "Photo")
   expect_photos(tab, 1)
   tap(tab, "Shake")
-  expect not is_on(tab, "Freeze")
+  expect not is_frozen(tab)
 
   slide_along(tab, handle, -0.2)
   if handle is :clamp | :screw {
@@ -223,7 +207,7 @@ test "a tap acts once, however another finger's coming and going falls around it
   // tap.
   (across, down) = on_mirror(tab, 0.85, 1.0)
   for order in ["(<>)", "(<)>", "<(>)", "<()>", "()<>", "<>()"] {
-    was_frozen = is_on(tab, "Freeze")
+    was_frozen = is_frozen(tab)
     for step in order.chars {
       match step {
         '(' => tab.finger_down(mirror_canvas(), across, down)
@@ -233,7 +217,7 @@ test "a tap acts once, however another finger's coming and going falls around it
       }
     }
 
-    expect is_on(tab, "Freeze") != was_frozen
+    expect is_frozen(tab) != was_frozen
   }
 }
 
@@ -265,7 +249,7 @@ test "a finger that slides off, scrolls or is interrupted presses nothing, and s
   }
 
   tap(tab, "Freeze")
-  expect is_on(tab, "Freeze")
+  expect is_frozen(tab)
 }
 
 test "a second finger that wavers on a button still presses it" {
@@ -273,7 +257,7 @@ test "a second finger that wavers on a button still presses it" {
   tab.finger_down(css(".freeze svg"), 8.0, 8.0, finger: 2)
   tab.finger_move(css(".freeze svg"), 22.0, 10.0, finger: 2)
   tab.finger_up(finger: 2)
-  expect is_on(tab, "Freeze")
+  expect is_frozen(tab)
 }
 
 test "taps, clicks and keys each act once, in any order" {
@@ -287,7 +271,7 @@ test "taps, clicks and keys each act once, in any order" {
       else => tab.press_in("Freeze", "enter")
     }
 
-    expect is_on(tab, "Freeze") == (i % 2 == 0)
+    expect is_frozen(tab) == (i % 2 == 0)
   }
 }
 
@@ -297,7 +281,7 @@ test "a mouse that's dragged off a button presses nothing" {
   tab.pointer_down()
   tab.point_at("Freeze", 20.0, 90.0)
   tab.pointer_up()
-  expect not is_on(tab, "Freeze")
+  expect not is_frozen(tab)
 }
 
 test "a second finger can't press a button that's disabled" {
@@ -309,7 +293,7 @@ test "a second finger can't press a button that's disabled" {
   heading = css("header:has(:disabled)")
   tab.finger_down(heading, tab.bounding_box(heading).width - 40.0, 12.0, finger: 2)
   tab.finger_up(finger: 2)
-  expect is_on(tab, "Freeze")
+  expect is_frozen(tab)
 }
 
 test "a freeze outlasts the next move of a finger that was already holding" {
@@ -321,15 +305,15 @@ test "a freeze outlasts the next move of a finger that was already holding" {
   tap(tab, "Freeze")
   slide_along(tab, handle, 0.1)
   tab.finger_up()
-  expect is_on(tab, "Freeze")
+  expect is_frozen(tab)
 }
 
 test "a finger that takes hold of a slider after a freeze thaws the mirror" {
-  tab = walk_in_with_one_clamp()
+  tab = with_one_clamp(pointer: :finger, height: 900)
   tap(tab, "Freeze")
   tab.finger_down(screw, 20.0, 10.0)
   slide_along(tab, :screw, 0.1)
-  expect not is_on(tab, "Freeze")
+  expect not is_frozen(tab)
 }
 
 test "each press of Photo saves one, however soon it follows the last" {
@@ -349,14 +333,14 @@ test "a second finger steps back, and the first slides and lifts without changin
   hold_sheet(tab)
   wait(each(0s, 500ms))
   tap(tab, "Back")
-  expect is_on(tab, "Freeze") and reading(tab) == "0.01 s ago"
+  expect is_frozen(tab) and reading(tab) == "0.01 s ago"
   picture = photograph(tab)
 
   slide_along(tab, :front_of_sheet, 0.0)
   wait(1s)
   tab.finger_up()
   wait(1s)
-  expect is_on(tab, "Freeze") and reading(tab) == "0.01 s ago" and photograph(tab) == picture
+  expect is_frozen(tab) and reading(tab) == "0.01 s ago" and photograph(tab) == picture
 }
 
 test "whatever a finger is on during a rewind, it changes nothing until the thaw, and then holds" {
@@ -380,7 +364,7 @@ test "whatever a finger is on during a rewind, it changes nothing until the thaw
     picture = photograph(tab)
     slide_along(tab, handle, meters)
     wait(1s)
-    expect is_on(tab, "Freeze") and reading(tab) == age and photograph(tab) == picture
+    expect is_frozen(tab) and reading(tab) == age and photograph(tab) == picture
     expect tab.value(screw) == setting and tab.texts(css(".screw")) == label
   }
 
@@ -404,7 +388,7 @@ test "a second finger finds the most heads, and each of its steps is one moment"
   tap(tab, "Most heads")
 
   // The dent's first ripples have more heads than the dent does.
-  expect is_on(tab, "Freeze") and seconds_ago(tab) > 3.0 and listed_heads(tab).size == 5
+  expect is_frozen(tab) and seconds_ago(tab) > 3.0 and listed_heads(tab).size == 5
 }
 
 test "a finger drags Rewind, whether or not another is on the mirror" {
@@ -413,7 +397,7 @@ test "a finger drags Rewind, whether or not another is on the mirror" {
   if each(true, false) { tab.finger_up() }
   width = tab.bounding_box("Rewind").width
   tab.finger_down("Rewind", width - 8.0, 10.0, finger: 2)
-  expect is_on(tab, "Freeze")
+  expect is_frozen(tab)
   tab.finger_move("Rewind", width / 2.0, 10.0, finger: 2)
   expect seconds_ago(tab).is_near(2.0, 0.05)
   tab.finger_move("Rewind", 1.0, 10.0, finger: 2)

@@ -18,6 +18,15 @@ pub fn walk_in_by_touch(width: Int, height: Int) -> BrowserTab {
   tab
 }
 
+pub type Pointer = mouse | finger
+
+pub fn walk_in_with(pointer: Pointer, width: Int, height: Int) -> BrowserTab {
+  if pointer == :finger { return walk_in_by_touch(width, height) }
+  tab = walk_in()
+  tab.resize(width, height)
+  tab
+}
+
 // Four frames a second is the least at which the mirror keeps up with the clock. A visitor who asks
 // for less motion finds it hanging flat.
 fn enter(tab: BrowserTab, likes_motion: Bool) {
@@ -26,7 +35,65 @@ fn enter(tab: BrowserTab, likes_motion: Bool) {
   tab.visit("/")
 }
 
-pub fn on_mirror(tab: BrowserTab, x: F64, y: F64) -> (F64, F64) {
+// The slider of the clamp at this height.
+pub fn screw_at(meters: Str) -> Text { "Clamp at {meters} m, depth" }
+
+pub const screw = screw_at("1.1")
+
+// It's the one that `screw` turns. This leaves Clamp as the tool.
+pub fn with_one_clamp(
+  pointer: Pointer = :mouse,
+  width: Int = 1280,
+  height: Int = 800,
+) -> BrowserTab {
+  tab = walk_in_with(pointer, width, height)
+  for control in ["Clamp", "Clamp at 1.1 m"] { tab.click(control) }
+  tab
+}
+
+// A spot is so many pixels across its target, and so many down.
+pub type Spot = (F64, F64)
+
+pub fn put_down(tab: BrowserTab, pointer: Pointer, target: Str, spot: Spot) {
+  match pointer {
+    :mouse => {
+      tab.point_at(target, spot.0, spot.1)
+      tab.pointer_down()
+    }
+    :finger => tab.finger_down(target, spot.0, spot.1)
+  }
+}
+
+pub fn move_to(tab: BrowserTab, pointer: Pointer, target: Str, spot: Spot) {
+  match pointer {
+    :mouse => tab.point_at(target, spot.0, spot.1)
+    :finger => tab.finger_move(target, spot.0, spot.1)
+  }
+}
+
+pub fn let_go(tab: BrowserTab, pointer: Pointer) {
+  match pointer {
+    :mouse => tab.pointer_up()
+    :finger => tab.finger_up()
+  }
+}
+
+pub fn poke(tab: BrowserTab, pointer: Pointer, target: Str, spot: Spot) {
+  put_down(tab, pointer, target, spot)
+  let_go(tab, pointer)
+}
+
+// Each stop is so many pixels to the right of where the finger lands, and so many below. This gives
+// how far the page scrolled.
+pub fn swipe(tab: BrowserTab, target: Str, from: Spot, stops: [(F64, F64)]) -> F64 {
+  put_down(tab, :finger, target, from)
+  top = tab.bounding_box(css("html")).y
+  for (right, below) in stops { tab.finger_move(target, from.0 + right, from.1 + below) }
+  tab.finger_up()
+  top - tab.bounding_box(css("html")).y
+}
+
+pub fn on_mirror(tab: BrowserTab, x: F64, y: F64) -> Spot {
   scale = tab.bounding_box(mirror_canvas()).width / 1.84
   ((x + 0.92) * scale, (2.2 - y) * scale)
 }
@@ -37,8 +104,7 @@ pub fn point_at_mirror(tab: BrowserTab, x: F64, y: F64) {
 }
 
 pub fn press_mirror(tab: BrowserTab, x: F64, y: F64) {
-  point_at_mirror(tab, x, y)
-  tab.pointer_down()
+  put_down(tab, :mouse, mirror_canvas(), on_mirror(tab, x, y))
 }
 
 pub fn seen_at(tab: BrowserTab, x: F64, y: F64) -> TestColor {
@@ -64,7 +130,7 @@ pub fn listed_heads(tab: BrowserTab) -> List<Text> {
 
 pub fn side_canvas() -> Text { css("#side") }
 
-pub fn on_side(tab: BrowserTab, distance: F64, y: F64) -> (F64, F64) {
+pub fn on_side(tab: BrowserTab, distance: F64, y: F64) -> Spot {
   scale = tab.bounding_box(side_canvas()).width / 3.73
   ((distance + 0.5) * scale, (2.53 - y) * scale)
 }
@@ -88,7 +154,14 @@ pub fn is_inside(inner: BoundingBox, outer: BoundingBox) -> Bool {
     and inner.y + inner.height <= outer.y + outer.height
 }
 
-pub fn is_frozen(tab: BrowserTab) -> Bool { tab.attribute("Freeze", "aria-pressed") == "true" }
+// Whether a button that stays down is down. It has to say so either way.
+pub fn is_on(tab: BrowserTab, button: Str) -> Bool {
+  pressed = tab.attribute(button, "aria-pressed")
+  expect pressed == "true" or pressed == "false"
+  pressed == "true"
+}
+
+pub fn is_frozen(tab: BrowserTab) -> Bool { is_on(tab, "Freeze") }
 
 // What Rewind reads, which has to be what a screen reader is told too.
 pub fn reading(tab: BrowserTab) -> Text {
@@ -115,14 +188,18 @@ pub fn rewind_to_second(tab: BrowserTab, after_oldest: F64) {
   expect (oldest - seconds_ago(tab)).is_near(after_oldest, 0.021)
 }
 
-// Every pixel of the booth. It's encoded in real time, which one long wait would skip.
+// A photo is encoded in real time, which one long wait would skip.
+pub fn wait_for_photos(tab: BrowserTab, count: Int) {
+  for _ in 0..500 {
+    if tab.downloads().size >= count { break }
+    wait(1ms)
+  }
+}
+
+// Every pixel of the booth.
 pub fn photograph(tab: BrowserTab) -> List<u8> {
   before = tab.downloads().size
   tab.click("Photo")
-  for _ in 0..500 {
-    if tab.downloads().size > before { break }
-    wait(1ms)
-  }
-
+  wait_for_photos(tab, before + 1)
   tab.downloads()[before].body
 }
