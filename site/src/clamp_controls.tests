@@ -1,4 +1,5 @@
 import test_tabs { BoundingBox, BrowserTab, css, wait }
+import ./handles { holding, tap }
 import ./visitor {
   Pointer, is_color, is_frozen, is_inside, is_on, is_shoe_in_place, let_go, mirror_canvas, move_to,
   on_mirror, point_at_side, poke, put_down, screw, screw_at, seen_at, seen_from_side, walk_in,
@@ -206,4 +207,21 @@ test "wherever no control is showing, the left edge does just what the right edg
   }
 
   expect tried >= 3
+}
+
+test "a slider outlasts its tool only for as long as it's held" {
+  set_time_limit(120s)
+  tab = holding(:screw)
+  tap(tab, "Press")
+  expect tab.count(css(".eyelet")) == 1
+  match each("lifted", "interrupted", "taken off") {
+    "lifted" => tab.finger_up()
+    "interrupted" => tab.cancel_touch()
+    else => {
+      tap(tab, "Take off the clamps")
+      tap(tab, "Triplets")
+    }
+  }
+
+  expect tab.count(css(".eyelet")) == 0
 }

@@ -1,20 +1,7 @@
 import test_tabs { BrowserTab, becomes_true, css, role, wait }
-import ./visitor {
-  is_frozen, is_on, is_shoe_in_place, is_wobbling, listed_heads, point_at_mirror, point_at_side,
-  press_mirror, screw, walk_in, with_one_clamp,
-}
+import ./visitor { is_on, is_shoe_in_place, is_wobbling, listed_heads, walk_in }
 
 with test_tabs
-
-fn freeze_three_heads(tab: BrowserTab) {
-  press_mirror(tab, 0.0, 1.2)
-  wait(6s)
-  tab.press_in("Freeze", "enter")
-
-  // No hand is steady enough to let go without moving.
-  point_at_mirror(tab, 0.01, 1.21)
-  tab.pointer_up()
-}
 
 test "a shake makes extra heads, and dies away" {
   set_time_limit(120s)
@@ -33,97 +20,6 @@ test "in syrup the mirror is still rippling when it would have stopped in air" {
   tab.click("Shake")
   wait(25s)
   expect is_wobbling(tab) and becomes_true(10s, () => listed_heads(tab).size > 1)
-}
-
-test "a frozen mirror keeps its shape, and still reflects the figure as it moves" {
-  tab = walk_in()
-  freeze_three_heads(tab)
-  wait(1m)
-  expect listed_heads(tab) == ["upright", "inverted", "upright"]
-  expect tab.has_text(css(".hint"), "Frozen")
-  tab.type("Distance", "1")
-  expect listed_heads(tab).size < 3
-
-  tab.click("Freeze")
-  wait(10s)
-  expect listed_heads(tab) == ["upright"]
-}
-
-test "dressing or moving the figure leaves a frozen mirror frozen" {
-  tab = walk_in()
-  freeze_three_heads(tab)
-  tab.click("Top hat")
-  tab.click("Surprise")
-
-  // A surprise picks a height too, and the number of heads depends on that.
-  tab.click("Medium")
-  tab.type("Distance", "2")
-  wait(10s)
-  expect is_frozen(tab) and listed_heads(tab).size == 3
-}
-
-test "touching, shaking or clamping a frozen mirror thaws it" {
-  tab = walk_in()
-  tab.click("Clamp")
-  tab.click("Freeze")
-  expect is_frozen(tab)
-  match each("touch", "shake", "clamp") {
-    "touch" => {
-      tab.click("Pull")
-      press_mirror(tab, 0.0, 1.0)
-    }
-    "shake" => tab.click("Shake")
-    else => tab.click("Clamp at 1.1 m")
-  }
-
-  expect not is_frozen(tab) and is_wobbling(tab)
-}
-
-type Handle = front_of_sheet | side_of_sheet | clamp | screw
-
-fn point_along(tab: BrowserTab, handle: Handle, meters: F64) {
-  match handle {
-    :front_of_sheet => point_at_mirror(tab, meters, 1.5)
-    :side_of_sheet => point_at_side(tab, meters, 1.5)
-    :clamp => point_at_side(tab, meters, 1.1)
-    :screw => tab.point_at(screw, 25.0 + 300.0 * meters, 10.0)
-  }
-}
-
-fn start_dragging(tab: BrowserTab, handle: Handle) {
-  point_along(tab, handle, 0.0)
-  tab.pointer_down()
-  point_along(tab, handle, 0.1)
-}
-
-test "whatever is being dragged, a freeze lasts until the mirror is taken hold of afresh" {
-  set_time_limit(120s)
-  handle = Handle.all[each(0..Handle.all.size)]
-  tab = with_one_clamp()
-  if handle == :front_of_sheet { tab.click("Press") }
-
-  // The first drag ends where it began, and the second doesn't.
-  for end in [0.0, 0.13] {
-    start_dragging(tab, handle)
-    expect is_wobbling(tab)
-    tab.press("f")
-    point_along(tab, handle, end)
-    tab.pointer_up()
-    expect is_frozen(tab)
-  }
-
-  start_dragging(tab, handle)
-  expect not is_frozen(tab)
-}
-
-test "each key that turns a clamp's screw thaws the mirror" {
-  tab = with_one_clamp()
-  for _ in 0..2 {
-    tab.click("Freeze")
-    expect not is_wobbling(tab)
-    tab.press_in(screw, "right")
-    expect is_wobbling(tab)
-  }
 }
 
 test "a trick sets the clamps and the distance, until either is changed" {

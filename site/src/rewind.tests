@@ -1,4 +1,5 @@
 import test_tabs { BrowserTab, css, wait }
+import ./handles { holding_three_heads, tap }
 import ./visitor {
   is_frozen, is_on, is_shoe_in_place, is_wobbling, listed_heads, photograph, poke, press_mirror,
   reading, rewind_fully, rewind_to_second, screw_at, seconds_ago, walk_in,
@@ -260,4 +261,29 @@ test "after three shakes the record is 30 seconds long, and the last shake wins 
   expect 29.98 <= rewind_fully(tab) <= 30.0
   tab.click("Most heads")
   expect listed_heads(tab).size == 4 and seconds_ago(tab) < 15.0
+}
+
+test "a second finger finds the most heads, and each of its steps is one moment" {
+  set_time_limit(120s)
+  tab = holding_three_heads()
+  for button in ["Back", "Back", "Back", "Forward"] { tap(tab, button) }
+  expect reading(tab) == "0.03 s ago"
+  tap(tab, "Most heads")
+
+  // The dent's first ripples have more heads than the dent does.
+  expect is_frozen(tab) and seconds_ago(tab) > 3.0 and listed_heads(tab).size == 5
+}
+
+test "a finger drags Rewind, whether or not another is on the mirror" {
+  set_time_limit(120s)
+  tab = holding_three_heads()
+  if each(true, false) { tab.finger_up() }
+  width = tab.bounding_box("Rewind").width
+  tab.finger_down("Rewind", width - 8.0, 10.0, finger: 2)
+  expect is_frozen(tab)
+  tab.finger_move("Rewind", width / 2.0, 10.0, finger: 2)
+  expect seconds_ago(tab).is_near(2.0, 0.05)
+  tab.finger_move("Rewind", 1.0, 10.0, finger: 2)
+  tab.finger_up(finger: 2)
+  expect reading(tab) == "4.00 s ago" and listed_heads(tab) == ["upright"]
 }

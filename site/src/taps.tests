@@ -1,35 +1,13 @@
 import test_tabs { BrowserTab, css, role, wait }
+import ./handles { each_handle, hold_sheet, holding, holding_three_heads, land_on, move_along, tap }
 import ./visitor {
-  is_color, is_frozen, is_on, listed_heads, mirror_canvas, on_mirror, on_side, photograph, put_down,
-  reading, screw, seconds_ago, seen_from_side, side_canvas, wait_for_photos, walk_in_by_touch,
-  with_one_clamp,
+  is_color, is_frozen, is_on, listed_heads, mirror_canvas, on_mirror, seen_from_side,
+  wait_for_photos, walk_in_by_touch,
 }
 
 with test_tabs
 
 const three_heads: List<Text> = ["upright", "inverted", "upright"]
-
-// Finger 1 holds the mirror, and finger 2 works the buttons.
-fn hold_sheet(tab: BrowserTab) {
-  put_down(tab, :finger, mirror_canvas(), on_mirror(tab, 0.0, 1.2))
-}
-
-fn land_on(tab: BrowserTab, button: Str) {
-  box = tab.bounding_box(button)
-  tab.finger_down(button, box.width / 2.0, box.height / 2.0, finger: 2)
-}
-
-fn tap(tab: BrowserTab, button: Str) {
-  land_on(tab, button)
-  tab.finger_up(finger: 2)
-}
-
-fn holding_three_heads() -> BrowserTab {
-  tab = walk_in_by_touch(390, 800)
-  hold_sheet(tab)
-  wait(4s)
-  tab
-}
 
 // The short waits at the end give one too many its chance to arrive.
 fn expect_photos(tab: BrowserTab, count: Int) {
@@ -80,44 +58,9 @@ test "a lone finger freezes, thaws and saves one photo" {
   expect_photos(tab, 1)
 }
 
-type Handle = front_of_sheet | side_of_sheet | clamp | screw
-
-fn spot_along(tab: BrowserTab, handle: Handle, meters: F64) -> (Text, (F64, F64)) {
-  match handle {
-    :front_of_sheet => (mirror_canvas(), on_mirror(tab, 0.0, 0.8 + meters))
-    :side_of_sheet => (side_canvas(), on_side(tab, meters, 0.6))
-    :clamp => (side_canvas(), on_side(tab, meters, 1.1))
-    :screw => (screw, (50.0 + 300.0 * meters, 10.0))
-  }
-}
-
-fn slide_along(tab: BrowserTab, handle: Handle, meters: F64) {
-  (target, (across, down)) = spot_along(tab, handle, meters)
-  tab.finger_move(target, across, down)
-}
-
-fn rest_on(handle: Handle) -> BrowserTab {
-  // Every control is in view on this screen.
-  tab = with_one_clamp(pointer: :finger, height: 900)
-  if handle != :screw { tab.click("Press") }
-  (target, (across, down)) = spot_along(tab, handle, -0.1)
-
-  // A first touch brings a slider's thumb there, so that the second doesn't move it.
-  tab.finger_down(target, across, down)
-  tab.finger_up()
-  tab.finger_down(target, across, down)
-  tab
-}
-
-fn holding(handle: Handle) -> BrowserTab {
-  tab = rest_on(handle)
-  slide_along(tab, handle, 0.2)
-  tab
-}
-
 test "whatever one finger holds, another's taps each act once, and the first holds on" {
   set_time_limit(180s)
-  handle = Handle.all[each(0..Handle.all.size)]
+  handle = each_handle()
   tab = holding(handle)
   for tool in ["Pull", "Press", "Clamp"] {
     tap(tab, tool)
@@ -137,7 +80,7 @@ test "whatever one finger holds, another's taps each act once, and the first hol
   tap(tab, "Shake")
   expect not is_frozen(tab)
 
-  slide_along(tab, handle, -0.2)
+  move_along(tab, :finger, handle, -0.2)
   if handle is :clamp | :screw {
     expect tab.texts(css(".screw")) == ["15 cm in"]
   } else {
@@ -149,7 +92,7 @@ test "whatever one finger holds, another's taps each act once, and the first hol
 
 test "whatever one finger holds, another sets up each trick and takes off the clamps" {
   set_time_limit(120s)
-  tab = holding(Handle.all[each(0..Handle.all.size)])
+  tab = holding(each_handle())
   for trick in tab.texts(css(".tricks button")) {
     tap(tab, trick)
     expect is_on(tab, trick)
@@ -157,23 +100,6 @@ test "whatever one finger holds, another sets up each trick and takes off the cl
 
   tap(tab, "Take off the clamps")
   expect tab.is_disabled("Take off the clamps")
-}
-
-test "a slider outlasts its tool only for as long as it's held" {
-  set_time_limit(120s)
-  tab = holding(:screw)
-  tap(tab, "Press")
-  expect tab.count(css(".eyelet")) == 1
-  match each("lifted", "interrupted", "taken off") {
-    "lifted" => tab.finger_up()
-    "interrupted" => tab.cancel_touch()
-    else => {
-      tap(tab, "Take off the clamps")
-      tap(tab, "Triplets")
-    }
-  }
-
-  expect tab.count(css(".eyelet")) == 0
 }
 
 test "a second finger dresses the figure, and opens and closes the explanation" {
@@ -296,26 +222,6 @@ test "a second finger can't press a button that's disabled" {
   expect is_frozen(tab)
 }
 
-test "a freeze outlasts the next move of a finger that was already holding" {
-  set_time_limit(120s)
-  handle = Handle.all[each(0..Handle.all.size)]
-
-  // In the side view, a finger only takes hold by moving.
-  tab = if handle is :side_of_sheet | :clamp { holding(handle) } else { rest_on(handle) }
-  tap(tab, "Freeze")
-  slide_along(tab, handle, 0.1)
-  tab.finger_up()
-  expect is_frozen(tab)
-}
-
-test "a finger that takes hold of a slider after a freeze thaws the mirror" {
-  tab = with_one_clamp(pointer: :finger, height: 900)
-  tap(tab, "Freeze")
-  tab.finger_down(screw, 20.0, 10.0)
-  slide_along(tab, :screw, 0.1)
-  expect not is_frozen(tab)
-}
-
 test "each press of Photo saves one, however soon it follows the last" {
   set_time_limit(120s)
   tab = walk_in_by_touch(390, 800)
@@ -323,84 +229,4 @@ test "each press of Photo saves one, however soon it follows the last" {
   for _ in 0..2 { tab.tap("Photo") }
 
   expect_photos(tab, 4)
-}
-
-test "a second finger steps back, and the first slides and lifts without changing anything" {
-  set_time_limit(120s)
-  tab = walk_in_by_touch(390, 800)
-  tap(tab, "Shake")
-  wait(20s)
-  hold_sheet(tab)
-  wait(each(0s, 500ms))
-  tap(tab, "Back")
-  expect is_frozen(tab) and reading(tab) == "0.01 s ago"
-  picture = photograph(tab)
-
-  slide_along(tab, :front_of_sheet, 0.0)
-  wait(1s)
-  tab.finger_up()
-  wait(1s)
-  expect is_frozen(tab) and reading(tab) == "0.01 s ago" and photograph(tab) == picture
-}
-
-test "whatever a finger is on during a rewind, it changes nothing until the thaw, and then holds" {
-  set_time_limit(180s)
-  handle = Handle.all[each(0..Handle.all.size)]
-  tab = rest_on(handle)
-  wait(1s)
-  tab.press("3")
-
-  // The finger hasn't moved yet, and the one on the slider comes down on a frozen mirror.
-  if handle == :screw {
-    tab.finger_up()
-    tap(tab, "Freeze")
-    (target, (across, down)) = spot_along(tab, handle, -0.1)
-    tab.finger_down(target, across, down)
-  }
-
-  (setting, label) = (tab.value(screw), tab.texts(css(".screw")))
-  for (button, age, meters) in [("Back", "0.01 s ago", 0.2), ("Forward", "now", 0.1)] {
-    tap(tab, button)
-    picture = photograph(tab)
-    slide_along(tab, handle, meters)
-    wait(1s)
-    expect is_frozen(tab) and reading(tab) == age and photograph(tab) == picture
-    expect tab.value(screw) == setting and tab.texts(css(".screw")) == label
-  }
-
-  for button in ["Back", "Freeze"] { tap(tab, button) }
-  if handle is :clamp | :screw {
-    expect tab.value(screw) == setting
-    slide_along(tab, handle, 0.2)
-    expect tab.texts(css(".screw")) == ["15 cm out"]
-  } else {
-    wait(4s)
-    (depth, y) = if handle == :front_of_sheet { (-0.14, 0.9) } else { (0.1, 0.6) }
-    expect is_color(seen_from_side(tab, depth, y), 0xdfe6f5)
-  }
-}
-
-test "a second finger finds the most heads, and each of its steps is one moment" {
-  set_time_limit(120s)
-  tab = holding_three_heads()
-  for button in ["Back", "Back", "Back", "Forward"] { tap(tab, button) }
-  expect reading(tab) == "0.03 s ago"
-  tap(tab, "Most heads")
-
-  // The dent's first ripples have more heads than the dent does.
-  expect is_frozen(tab) and seconds_ago(tab) > 3.0 and listed_heads(tab).size == 5
-}
-
-test "a finger drags Rewind, whether or not another is on the mirror" {
-  set_time_limit(120s)
-  tab = holding_three_heads()
-  if each(true, false) { tab.finger_up() }
-  width = tab.bounding_box("Rewind").width
-  tab.finger_down("Rewind", width - 8.0, 10.0, finger: 2)
-  expect is_frozen(tab)
-  tab.finger_move("Rewind", width / 2.0, 10.0, finger: 2)
-  expect seconds_ago(tab).is_near(2.0, 0.05)
-  tab.finger_move("Rewind", 1.0, 10.0, finger: 2)
-  tab.finger_up(finger: 2)
-  expect reading(tab) == "4.00 s ago" and listed_heads(tab) == ["upright"]
 }
