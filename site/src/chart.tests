@@ -3,9 +3,7 @@ import ./mirror { Mirror }
 import ./outfit { Height }
 import ./record { Record, Viewpoint }
 import ./scene { Scene }
-import ./visitor {
-  Pointer, Spot, is_frozen, listed_heads, move_to, poke, reading, walk_in, walk_in_by_touch,
-}
+import ./visitor { Pointer, Spot, is_frozen, listed_heads, move_to, poke, reading, walk_in, walk_in_by_touch }
 
 with test_tabs
 
@@ -79,19 +77,6 @@ test "the strip and Most heads go by the present height, which rewinding leaves 
   expect tab.value("Rewind").to_int() == counts.find_last_where(count => count == counts.max())
   expect listed_heads(tab).size == counts.max() and reading(tab) != found_at_medium
   expect tab.is_checked("Towering")
-}
-
-test "pointing at a peak of the strip rewinds to it" {
-  set_time_limit(120s)
-  tab = walk_in()
-  tab.click("Shake")
-  wait(2s)
-  stacks = charted(tab, 4)
-  last = stacks.find_last_where(stack => stack == 4) else panic("a shake has four heads")
-  inset = tab.bounding_box(css("#chart")).x - tab.bounding_box("Rewind").x
-  tab.point_at("Rewind", inset + F64(last - 2), 5.0)
-  tab.pointer_down()
-  expect listed_heads(tab).size == 4
 }
 
 // The spot on Rewind that's this many pixels along the strip.

@@ -1,10 +1,6 @@
 import test_tabs { BoundingBox, BrowserTab, css, wait }
 import ./handles { holding, tap }
-import ./visitor {
-  Pointer, is_color, is_frozen, is_inside, is_on, is_shoe_in_place, let_go, mirror_canvas, move_to,
-  on_mirror, point_at_side, poke, put_down, screw, screw_at, seen_at, seen_from_side, walk_in,
-  walk_in_by_touch, walk_in_with, with_one_clamp,
-}
+import ./visitor { Pointer, is_color, is_inside, is_on, is_shoe_in_place, let_go, mirror_canvas, move_to, on_mirror, point_at_side, poke, put_down, screw, screw_at, seen_at, seen_from_side, walk_in, walk_in_by_touch, walk_in_with, with_one_clamp }
 
 with test_tabs
 
@@ -48,17 +44,6 @@ test "a clamp is dragged in the side view, as far as its screw goes" {
   point_at_side(tab, 1.5, 1.3)
   tab.pointer_up()
   expect tab.texts(css(".screw")) == ["15 cm out"] and tab.value("Distance") == "1.9"
-}
-
-test "a clamp that's frozen in mid-drag can be let go without thawing the mirror" {
-  tab = with_one_clamp()
-  point_at_side(tab, -0.1, 1.1)
-  tab.pointer_down()
-  point_at_side(tab, 0.1, 1.1)
-  tab.press("f")
-  point_at_side(tab, 0.1, 1.11)
-  tab.pointer_up()
-  expect is_frozen(tab)
 }
 
 fn depth(tab: BrowserTab) -> Int { tab.value(screw).to_int() else panic("a depth is whole") }

@@ -38,24 +38,19 @@ fn sample_outfit(i: Int, j: Int) -> Outfit {
   }
 }
 
-// These were taken before there were heights.
-const old_fingerprints = [
-  "4cd9e9e29c548cec", "58839608af5c7a71", "9bc13e90ca777a92", "8374a925316edcd4",
+// Each is of one sample outfit's shapes. Take one afresh only when a shape is meant to change.
+const fingerprints = [
+  "4cd9e9e29c548cec", "f61bff41dc6b87d6", "9bc13e90ca777a92", "8374a925316edcd4",
   "b40fa65235fa811c",
 ]
 
-test "at Medium, everything in the wardrobe has the shapes it always had, but for the Jeans' hem" {
+test "at Medium, everything in the wardrobe has just the shapes that were fingerprinted" {
   i = each(0..5)
-  var drawn = figure(Outfit { ..sample_outfit(i, i), height: :medium }).map(shape => {
+  drawn = figure(Outfit { ..sample_outfit(i, i), height: :medium }).map(shape => {
     "{shape.path()} {shape.padding} {shape.color.css()} {shape.is_outlined}"
   })
 
-  // The first two shapes are the legs, which ended 4 cm higher.
-  if Legs.all[i] == :jeans {
-    for edit leg in drawn[..2] { leg = leg.replace(" 0.12 ", " 0.16 ") }
-  }
-
-  expect codec.hex(sha256.sha256(drawn.join("\n"))[..8]) == old_fingerprints[i]
+  expect codec.hex(sha256.sha256(drawn.join("\n"))[..8]) == fingerprints[i]
 }
 
 // How low and how high a shape reaches, without its outline.

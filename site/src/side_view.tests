@@ -48,42 +48,20 @@ test "the sheet is bent by dragging it from the side" {
   expect not is_shoe_in_place(tab) and tab.value("Distance") == "1.9"
 }
 
-test "a finger that scrolls over the side view leaves the figure where it is" {
-  tab = walk_in()
-  tab.resize(390, 1000)
-  (across, down) = on_side(tab, each(1.0, 2.2), 1.5)
-  tab.finger_down(side_canvas(), across, down)
-  tab.finger_move(side_canvas(), across, down - 120.0)
-  tab.finger_up()
-  expect tab.value("Distance") == "1.9"
-}
-
-test "a finger that scrolls past a clamp leaves it as it was set" {
-  tab = walk_in()
-  tab.resize(390, 1000)
-  tab.click("Clamp")
-  tab.click("Clamp at 1.1 m")
-  (across, down) = on_side(tab, 0.3, 1.1)
-  tab.finger_down(side_canvas(), across, down)
-  tab.finger_move(side_canvas(), across, down - 120.0)
-  tab.finger_up()
-  expect tab.texts(css(".screw")) == ["10 cm in"]
-}
-
 // All that the side view can change.
 fn arrangement(tab: BrowserTab) -> (List<Text>, Text, Bool) {
   (tab.texts(css(".screw")), tab.value("Distance"), is_frozen(tab))
 }
 
-// These are on the clamp, the sheet and the figure.
-const handles = [(0.1, 1.1), (0.1, 1.6), (1.9, 1.1)]
+// These are on the clamp, the sheet, the figure, the figure's edge and nothing.
+const landings = [(0.1, 1.1), (0.1, 1.6), (1.9, 1.1), (2.2, 1.5), (1.0, 1.5)]
 
 test "a finger that scrolls changes nothing, wherever it lands and however it slants" {
   set_time_limit(120s)
   tab = with_one_clamp(width: 700, height: 900)
   tab.click("Freeze")
   before = arrangement(tab)
-  (distance, y) = handles[each(0..3)]
+  (distance, y) = landings[each(0..landings.size)]
   for (right, below) in [(0.0, -90.0), (-30.0, 90.0), (60.0, -90.0), (60.0, 90.0)] {
     for strayed in [0.0, 4.0] {
       stops = [(strayed, 0.0), (right, below)]
@@ -98,7 +76,7 @@ test "a finger that sets off sideways drags what it landed on, wherever it goes 
   tab = with_one_clamp(width: 700, height: 900)
   tab.click("Freeze")
   i = each(0..3)
-  start = on_side(tab, handles[i].0, handles[i].1)
+  start = on_side(tab, landings[i].0, landings[i].1)
   _ = swipe(tab, side_canvas(), start, [(30.0, -15.0), (91.0, -120.0)])
   (screws, distance, is_still_frozen) = arrangement(tab)
   expect screws == [if i == 0 { "15 cm out" } else { "10 cm in" }]
