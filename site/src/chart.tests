@@ -3,7 +3,9 @@ import ./mirror { Mirror }
 import ./outfit { Height }
 import ./record { Record, Viewpoint }
 import ./scene { Scene }
-import ./visitor { Pointer, Spot, is_frozen, listed_heads, move_to, poke, reading, walk_in, walk_in_by_touch }
+import ./visitor {
+  Pointer, Spot, is_frozen, listed_heads, move_to, poke, reading, walk_in, walk_in_by_touch,
+}
 
 with test_tabs
 

@@ -1,6 +1,10 @@
 import test_tabs { BoundingBox, BrowserTab, css, wait }
 import ./handles { holding, tap }
-import ./visitor { Pointer, is_color, is_inside, is_on, is_shoe_in_place, let_go, mirror_canvas, move_to, on_mirror, point_at_side, poke, put_down, screw, screw_at, seen_at, seen_from_side, walk_in, walk_in_by_touch, walk_in_with, with_one_clamp }
+import ./visitor {
+  Pointer, is_color, is_inside, is_on, is_shoe_in_place, let_go, mirror_canvas, move_to, on_mirror,
+  on_new_thumb, point_at_side, poke, put_down, screw, screw_at, seen_at, seen_from_side, walk_in,
+  walk_in_by_touch, walk_in_with, with_one_clamp,
+}
 
 with test_tabs
 
@@ -209,4 +213,17 @@ test "a slider outlasts its tool only for as long as it's held" {
   }
 
   expect tab.count(css(".eyelet")) == 0
+}
+
+test "a slider that has outlasted its tool follows the mouse anywhere, and keeps its setting" {
+  tab = with_one_clamp()
+  put_down(tab, :mouse, screw, on_new_thumb(tab))
+  tab.press("1")
+  expect tab.count(css(".eyelet button")) == 1 and tab.texts(css(".screw")) == ["10 cm in"]
+  tab.point_at(screw, 400.0, 200.0)
+  expect tab.texts(css(".screw")) == ["15 cm out"]
+  tab.pointer_up()
+  expect tab.count(css(".eyelet")) == 0
+  tab.press("3")
+  expect tab.texts(css(".screw")) == ["15 cm out"]
 }

@@ -22,6 +22,20 @@ test "in syrup the mirror is still rippling when it would have stopped in air" {
   expect is_wobbling(tab) and becomes_true(10s, () => listed_heads(tab).size > 1)
 }
 
+test "Syrup names its thickness, and doesn't move the sheet" {
+  tab = walk_in()
+  for (thickness, name) in [
+    (0, "none"), (1, "maple"), (33, "maple"), (34, "honey"), (66, "honey"), (67, "molasses"),
+    (100, "molasses"),
+  ] {
+    tab.type("Syrup", "{thickness}")
+    expect tab.texts(css("#syrup")) == [name]
+  }
+
+  wait(1s)
+  expect tab.is_disabled("Back")
+}
+
 test "a trick sets the clamps and the distance, until either is changed" {
   tab = walk_in()
   expect tab.is_disabled("Take off the clamps")

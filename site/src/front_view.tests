@@ -1,7 +1,7 @@
-import test_tabs { wait }
+import test_tabs { css, wait }
 import ./visitor {
-  is_color, is_on, is_shoe_in_place, mirror_canvas, on_mirror, point_at_mirror, press_mirror,
-  seen_at, seen_from_side, walk_in,
+  is_color, is_on, is_shoe_in_place, look_away, mirror_canvas, on_mirror, point_at_mirror,
+  press_mirror, seen_at, seen_from_side, walk_in,
 }
 
 with test_tabs
@@ -57,6 +57,26 @@ test "holding Space fastens one clamp, and doesn't take it off again" {
   expect is_on(tab, "Clamp at 1.3 m")
 }
 
+test "the keyboard's hand stops at each end of the sheet, and ignores an arrow with Ctrl" {
+  tab = walk_in()
+  tab.click("Clamp")
+  tab.focus(mirror_canvas())
+  for (presses, clamp) in [
+    ([("down", 12)].list(), "Clamp at 0.5 m"),
+    ([("ctrl+up", 4), ("up", 3)].list(), "Clamp at 0.7 m"),
+    ([("up", 20)].list(), "Clamp at 1.7 m"),
+  ] {
+    for (key, times) in presses {
+      for _ in 0..times { tab.press(key) }
+    }
+
+    tab.press("enter")
+    expect is_on(tab, clamp)
+  }
+
+  expect tab.texts(css(".screw")) == ["10 cm in", "10 cm in", "10 cm in"]
+}
+
 test "a pull brings the sheet out, and stays a pull if the tool is changed meanwhile" {
   tab = walk_in()
   tab.click("Pull")
@@ -87,8 +107,7 @@ test "leaving the tab lets go of the mirror" {
   tab = walk_in()
   press_mirror(tab, 0.0, 1.0)
   wait(3s)
-  tab.hide()
-  tab.show()
+  look_away(tab)
   point_at_mirror(tab, 0.0, 1.1)
   wait(15s)
   expect is_shoe_in_place(tab)

@@ -1,4 +1,4 @@
-import test_tabs { role }
+import test_tabs { css, role }
 import ./visitor { is_on, is_wobbling, walk_in }
 
 with test_tabs
@@ -16,6 +16,19 @@ test "the shortcuts pick a tool, shake and freeze" {
   tab.key_repeat("f")
   tab.key_up("f")
   expect not is_wobbling(tab)
+}
+
+test "the hint follows the tool, and then the freeze" {
+  tab = walk_in()
+  for (key, hint) in [
+    ("1", "Poke the mirror, or hold it down and slide."),
+    ("2", "Pluck the mirror, or hold it out and slide."),
+    ("3", "Tap to fasten a clamp, and again to take it off."),
+    ("f", "Frozen mid-wobble. Touch the mirror to thaw it."),
+  ] {
+    tab.press(key)
+    expect tab.texts(css(".hint")) == [hint]
+  }
 }
 
 test "the explanation opens and closes" {

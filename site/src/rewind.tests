@@ -82,6 +82,14 @@ test "using any of the controls freezes the mirror, even where it goes nowhere" 
   }
 }
 
+test "Page Up freezes the mirror at now, and Page Down goes back" {
+  tab = shaken(1s)
+  tab.press_in("Rewind", "pageup")
+  expect is_frozen(tab) and reading(tab) == "now"
+  tab.press("pagedown")
+  expect seconds_ago(tab) > 0.0
+}
+
 test "the mouse drags Rewind from one end to the other" {
   tab = shaken(2s)
   width = tab.bounding_box("Rewind").width

@@ -1,8 +1,8 @@
 import test_tabs { BrowserTab, css, wait }
 import ./reference { clamped, ending_seen, places_seen, point_seen }
 import ./visitor {
-  is_color, is_frozen, is_shoe_in_place, on_side, point_at_side, seen_from_side, side_canvas, swipe,
-  walk_in, with_one_clamp,
+  is_color, is_frozen, is_shoe_in_place, look_away, on_side, point_at_side, put_down,
+  seen_from_side, side_canvas, swipe, walk_in, with_one_clamp,
 }
 
 with test_tabs
@@ -23,6 +23,15 @@ test "the figure is dragged about the room, but not into the mirror or the wall"
   point_at_side(tab, 1.5, 1.0)
   expect tab.texts(css("#distance")) == ["2.70 m"]
   expect is_shoe_in_place(tab)
+}
+
+test "leaving the window lets go of the figure" {
+  tab = walk_in()
+  put_down(tab, :mouse, side_canvas(), on_side(tab, 1.9, 1.0))
+  point_at_side(tab, 2.3, 1.0)
+  look_away(tab)
+  point_at_side(tab, 1.2, 1.0)
+  expect tab.texts(css("#distance")) == ["2.30 m"]
 }
 
 test "the slider moves the figure too" {

@@ -4,8 +4,9 @@ import ./handles {
   Handle, each_handle, hold_sheet, holding, land_along, move_along, ready_to_hold, resting_on, tap,
 }
 import ./visitor {
-  is_color, is_frozen, is_wobbling, listed_heads, photograph, point_at_mirror, press_mirror,
-  reading, screw, seen_from_side, walk_in, walk_in_by_touch, with_one_clamp,
+  is_color, is_frozen, is_wobbling, listed_heads, look_away, mirror_canvas, on_new_thumb,
+  photograph, point_at_mirror, press_mirror, put_down, reading, rewind_fully, screw, seen_from_side,
+  walk_in, walk_in_by_touch, with_one_clamp,
 }
 
 with test_tabs
@@ -116,6 +117,67 @@ test "a finger that takes hold of a slider after a freeze thaws the mirror" {
   land_along(tab, :finger, :screw, -0.1)
   move_along(tab, :finger, :screw, 0.1)
   expect not is_frozen(tab)
+}
+
+// What happens in the side view is a known limit.
+test "a resting mouse keeps a freeze when it turns a slider, and undoes one in the side view" {
+  is_on_slider = each(true, false)
+  tab = with_one_clamp()
+  tab.click("Shake")
+  if is_on_slider {
+    put_down(tab, :mouse, screw, on_new_thumb(tab))
+  } else {
+    land_along(tab, :mouse, :clamp, -0.1)
+  }
+
+  tab.press("f")
+  move_along(tab, :mouse, if is_on_slider { :screw } else { :clamp }, 0.2)
+  tab.pointer_up()
+  expect tab.texts(css(".screw")) == ["15 cm out"] and is_frozen(tab) == is_on_slider
+}
+
+// This is a known limit.
+test "a mouse that landed on a slider during one freeze undoes the next" {
+  tab = with_one_clamp()
+  tab.click("Freeze")
+  put_down(tab, :mouse, screw, on_new_thumb(tab))
+  for _ in 0..2 { tab.press("f") }
+  expect is_frozen(tab)
+  move_along(tab, :mouse, :screw, 0.2)
+  expect not is_frozen(tab)
+}
+
+test "Enter doesn't thaw the mirror while Space is holding it" {
+  tab = walk_in()
+  tab.focus(mirror_canvas())
+  tab.key_down("space")
+  for key in ["f", "enter"] { tab.press(key) }
+  expect is_frozen(tab)
+  tab.key_up("space")
+  tab.press("enter")
+  expect not is_frozen(tab)
+}
+
+test "leaving the window lets go of a clamp in the side view, but not of its slider" {
+  handle = each(Handle.clamp, Handle.screw)
+  tab = with_one_clamp()
+  start_dragging(tab, handle)
+  tab.press("f")
+  before = tab.value(screw)
+  look_away(tab)
+  move_along(tab, :mouse, handle, -0.2)
+  expect is_frozen(tab) and tab.value(screw) == (if handle == :screw { "-15" } else { before })
+}
+
+test "a slider that a rewind takes from under a finger isn't held when it comes back" {
+  set_time_limit(120s)
+  tab = holding(:screw)
+  wait(1s)
+  tab.press("1")
+  expect tab.count(css(".eyelet")) == 1
+  _ = rewind_fully(tab)
+  tab.press("end")
+  expect tab.count(css(".eyelet")) == 0
 }
 
 test "a second finger steps back, and the first slides and lifts without changing anything" {

@@ -51,6 +51,11 @@ pub fn with_one_clamp(
   tab
 }
 
+// Where its thumb is while the clamp is 10 cm in, as a new one is.
+pub fn on_new_thumb(tab: BrowserTab) -> Spot {
+  (8.0 + (tab.bounding_box(screw).width - 16.0) / 6.0, 10.0)
+}
+
 // A spot is so many pixels across its target, and so many down.
 pub type Spot = (F64, F64)
 
@@ -143,6 +148,12 @@ pub fn point_at_side(tab: BrowserTab, distance: F64, y: F64) {
 pub fn seen_from_side(tab: BrowserTab, distance: F64, y: F64) -> TestColor {
   (across, down) = on_side(tab, distance, y)
   tab.color_at(side_canvas(), across, down)
+}
+
+// The window loses the focus, and gets it back.
+pub fn look_away(tab: BrowserTab) {
+  tab.hide()
+  tab.show()
 }
 
 pub fn is_wobbling(tab: BrowserTab) -> Bool { tab.attribute(css(".total"), "aria-busy") == "true" }
