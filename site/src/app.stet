@@ -16,6 +16,16 @@ const config = site.Config { base: "./", wasm: ["site/src/picture", "site/src/ta
 // The outfit is all that's saved.
 claim never uses Storage.set except [funhouse.wear]
 
+// A button or a key that's let go in another window is never reported. A clamp's slider stays held,
+// since it's the browser that drags it.
+task let_go_on_leaving {
+  loop {
+    await Window.wait_for(["blur"])
+    side_view.drop_everything()
+    funhouse.release_every_grip()
+  }
+}
+
 view Page() {
   <main class="dark" on.keydown={obey_shortcut(event)} on.pointerdown={taps.note_company(event)}>
     <header>

@@ -2,7 +2,7 @@
 import icons { Icon }
 import ./clamps { Eyelet, Setting, eyelet_count, eyelet_y, max_setting }
 import ./frame { front }
-import ./funhouse
+import ./funhouse { Hand }
 import ./hand
 import ./slider { Slider }
 import ./taps { Button }
@@ -15,37 +15,11 @@ pub view ClampControls() {
 
 view ClampControl(eyelet: Eyelet, setting: Setting?) {
   live name = "Clamp at {eyelet_y(eyelet).to_fixed(1)} m"
-  var is_held = false
-  var is_turning = false
+  live on_slider = Hand.on_slider(eyelet)
+  live is_held = funhouse.is_down(@on_slider)
 
-  fn turn(to: Setting) {
-    funhouse.adjust_clamp(eyelet, to, @is_turning)
-    @is_turning = @is_held
-  }
-
-  // Only a freeze from before the hand came down is thawed by its first turn.
-  fn take_hold() {
-    @is_held = true
-    @is_turning = not funhouse.is_frozen
-  }
-
-  // Nor is a rewind from after it came down.
-  task rest_through_rewind {
-    restart on funhouse.rewinds
-
-    if @is_held { @is_turning = true }
-  }
-
-  fn let_go() {
-    @is_held = false
-    @is_turning = false
-  }
-
-  // A slider that's taken from under a finger never hears it lift.
-  task let_go_on_removal {
-    run while setting is none
-
-    let_go()
+  fn turn(to: F64) {
+    funhouse.turn_clamp(@on_slider, eyelet, to.to_int() else panic("a slider's value is finite"))
   }
 
   // As with a hand on the sheet, one on a slider holds on if the tool is changed.
@@ -69,10 +43,10 @@ view ClampControl(eyelet: Eyelet, setting: Setting?) {
           max={F64(max_setting)}
           position={F64(centimeters)}
           never_jumps_back={true}
-          on.slide={turn(value.to_int() else panic("a slider's value is finite"))}
-          on.pointerdown={take_hold()}
-          on.pointerup={let_go()}
-          on.pointerleave={let_go()}
+          on.slide={turn(value)}
+          on.pointerdown={funhouse.land(@on_slider)}
+          on.pointerup={funhouse.lift(@on_slider)}
+          on.pointerleave={funhouse.lift(@on_slider)}
         />
       </div>
     }

@@ -83,14 +83,14 @@ pub view FrontView() {
       }
       on.pointerdown={if event.button == 0 { hand.touch(event.id, front.point_under(event)) }}
       on.pointermove={hand.slide(event.id, front.point_under(event))}
-      on.pointerup={funhouse.lift(event.id)}
-      on.pointercancel={funhouse.lift(event.id)}
+      on.pointerup={funhouse.release_grip(event.id)}
+      on.pointercancel={funhouse.release_grip(event.id)}
       // A browser follows a tap with a click, which could land on the slider that the tap brought
       // up.
       on.touchend={if hand.tool == :clamp { event.prevent_default() }}
       on.keydown={press_key(event)}
-      on.keyup={if is_touch_key(event) { funhouse.lift(keyboard_hand) }}
-      on.blur={funhouse.lift(keyboard_hand)}
+      on.keyup={if is_touch_key(event) { funhouse.release_grip(keyboard_hand) }}
+      on.blur={funhouse.release_grip(keyboard_hand)}
     />
     <div
       class="fingertip"

@@ -31,8 +31,12 @@ pub var has_moved = false
 // The moment that the visitor has rewound to, from then until the thaw. It may be the newest.
 var chosen: Int? = none
 
-// If this has changed since a pointer landed, that pointer was down during a rewind.
-pub var rewinds = 0
+// These hands may be down for a while before they do anything. A clamp's slider counts as one,
+// whichever pointers are on it.
+pub type Hand = in_side_view(id: Int) | on_slider(Eyelet)
+
+// Each of them that's down is here.
+var has_taken_hold = Map<Hand, Bool>()
 
 var detail = Detail()
 
@@ -94,9 +98,9 @@ const greeting_hand = -200
 
 task greet {
   if Window.matches_media("(prefers-reduced-motion: reduce)") { return }
-  hold(greeting_hand, palm(Point { x: 0.0, y: 1.2 }, -poke_depth))
+  grip_from_front(greeting_hand, palm(Point { x: 0.0, y: 1.2 }, -poke_depth))
   await sleep(1500ms)
-  lift(greeting_hand)
+  release_grip(greeting_hand)
 }
 
 // The picks go on over the newest saved outfit, which may be another tab's.
@@ -114,51 +118,36 @@ pub fn set_height(height: Height) {
 
 pub fn set_syrup(thickness: Syrup) { @syrup = thickness }
 
-pub fn toggle_freeze() {
-  if @is_frozen { thaw() } else { @is_frozen = true }
+pub fn stand_at(wanted: F64) { @distance = wanted.round_to(2).clamp(nearest, furthest) }
+
+// A step past either end stops there.
+pub fn rewind_to(wanted: Int) {
+  @chosen = wanted.clamp(0, @past.newest())
+  @is_frozen = true
+
+  // No hand that's down during a rewind thaws the mirror, even one that has yet to move.
+  for hand in @has_taken_hold.keys() { @has_taken_hold[hand] = true }
 }
 
+pub fn step(moments: Int) { rewind_to(@moment + moments) }
+pub fn find_most_heads() { rewind_to(@past.most_heads(@viewpoint)) }
+
+// All that thaws the mirror is from here on. Freeze, a shake and a new set of clamps always do. A
+// hand does only as it takes hold, so that a dent can be frozen and then let go.
 fn thaw() {
   if @is_rewound { @past.play_on(edit @glass, @moment) }
   @chosen = none
   @is_frozen = false
 }
 
-// A step past either end stops there.
-pub fn rewind_to(wanted: Int) {
-  @chosen = wanted.clamp(0, @past.newest())
-  @is_frozen = true
-  @rewinds += 1
-}
-
-pub fn step(moments: Int) { rewind_to(@moment + moments) }
-pub fn find_most_heads() { rewind_to(@past.most_heads(@viewpoint)) }
-
-pub fn grip_of(id: Int) -> Grip? { @glass.grip_of(id) }
-
-// Doing anything new to a frozen mirror thaws it. A hand that was already on it doesn't, so that a
-// press can be frozen and then let go.
-pub fn hold(id: Int, grip: Grip, was_down: Bool = false) {
-  if not was_down and @glass.grip_of(id) is none { thaw() }
-  @glass.hold(id, grip)
+pub fn toggle_freeze() {
+  if @is_frozen { thaw() } else { @is_frozen = true }
 }
 
 pub fn shake() {
   thaw()
   @glass.shake()
 }
-
-pub fn lift(id: Int) { @glass.lift(id) }
-
-// A button or a key that's let go in another window is never reported.
-task let_go_on_leaving {
-  loop {
-    await Window.wait_for(["blur"])
-    for id in @glass.hands.map(hand => hand.id) { lift(id) }
-  }
-}
-
-pub fn stand_at(wanted: F64) { @distance = wanted.round_to(2).clamp(nearest, furthest) }
 
 pub fn set_clamps(wanted: Clamps) {
   thaw()
@@ -167,9 +156,53 @@ pub fn set_clamps(wanted: Clamps) {
 
 pub fn toggle_clamp(eyelet: Eyelet) { set_clamps(@clamps.toggled(eyelet)) }
 
-// As with a hand on the sheet, one that was already on the clamp doesn't thaw the mirror, or
-// change a moment that has been rewound to.
-pub fn adjust_clamp(eyelet: Eyelet, setting: Setting, was_held: Bool) {
-  if not was_held { thaw() }
+pub fn land(hand: Hand) {
+  @has_taken_hold[hand] = match hand {
+    // It may turn out to be a scroll, so it takes hold by its first move, and undoes any freeze.
+    :in_side_view(_) => false
+    // It takes hold as it lands, unless the mirror is frozen. Then it does so by its first turn.
+    :on_slider(_) => not @is_frozen
+  }
+}
+
+pub fn is_down(hand: Hand) -> Bool { @has_taken_hold.has(hand) }
+pub fn lift(hand: Hand) { @has_taken_hold.swap_remove(hand) }
+
+// A key turns a slider with no hand down, so it thaws the mirror every time.
+fn take_hold(hand: Hand) {
+  if @has_taken_hold.get(hand) != true { thaw() }
+  if is_down(hand) { @has_taken_hold[hand] = true }
+}
+
+// A hand on the front takes hold as it lands, so its grip is all that there is to keep.
+pub fn grip_from_front(id: Int, grip: Grip) {
+  if grip_of(id) is none { thaw() }
+  @glass.hold(id, grip)
+}
+
+pub fn grip_from_side(id: Int, grip: Grip) {
+  if grip_of(id) is none { take_hold(:in_side_view(id)) }
+  @glass.hold(id, grip)
+}
+
+pub fn grip_of(id: Int) -> Grip? { @glass.grip_of(id) }
+pub fn release_grip(id: Int) { @glass.lift(id) }
+
+pub fn release_every_grip() {
+  for id in @glass.hands.map(hand => hand.id) { release_grip(id) }
+}
+
+// A moment that has been rewound to is never changed.
+pub fn turn_clamp(hand: Hand, eyelet: Eyelet, setting: Setting) {
+  take_hold(hand)
   if @chosen is none { @glass.set_clamps(@glass.clamps.adjusted(eyelet, setting)) }
+}
+
+// A slider that's taken from under a finger never hears it lift.
+task lift_from_missing_sliders {
+  restart on @clamps
+
+  for eyelet, setting in @clamps.settings {
+    if setting is none { lift(:on_slider(eyelet)) }
+  }
 }

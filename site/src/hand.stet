@@ -24,14 +24,14 @@ fn is_on_mirror(at: Point) -> Bool {
 pub fn touch(id: Int, at: Point) {
   if not is_on_mirror(at) { return }
   match @tool {
-    :press => funhouse.hold(id, palm(at, -poke_depth))
-    :pull => funhouse.hold(id, palm(at, poke_depth))
+    :press => funhouse.grip_from_front(id, palm(at, -poke_depth))
+    :pull => funhouse.grip_from_front(id, palm(at, poke_depth))
     :clamp => funhouse.toggle_clamp(nearest_eyelet(at.y))
   }
 }
 
 pub fn slide(id: Int, to: Point) {
-  if funhouse.grip_of(id) is some(grip) { funhouse.hold(id, palm(to, grip.depth)) }
+  if funhouse.grip_of(id) is some(grip) { funhouse.grip_from_front(id, palm(to, grip.depth)) }
 }
 
 pub view Tools() {

@@ -9,15 +9,13 @@ import ./scene { furthest, nearest }
 import ./side_paint { paint_side, paint_side_clamps }
 import ./slider { Slider }
 import ./surface
-import ./taps { in_window, may_be_scrolling }
+import ./taps { Stroke }
 import ./vector { Point }
 
 // `offset` is how far from its middle the figure was picked up.
 type Held = figure(offset: F64) | sheet(y: F64) | clamp(Eyelet)
 
-// `start` is where in the window the pointer came down, in pixels, and `rewinds` is how many there
-// had been by then.
-data Drag { held: Held, start: Point, rewinds: Int, has_begun: Bool = false }
+data Drag { held: Held, stroke: Stroke }
 
 // What each pointer is dragging.
 var drags = Map<Int, Drag>()
@@ -34,33 +32,30 @@ fn held_at(at: Point) -> Held? {
 
 fn grab(pointer: PointerEvent) {
   held = held_at(side.point_under(pointer)) else return
-  @drags[pointer.id] = Drag { held, start: in_window(pointer), rewinds: funhouse.rewinds }
+  @drags[pointer.id] = Drag { held, stroke: Stroke(pointer) }
+  funhouse.land(:in_side_view(pointer.id))
 }
 
 fn drag(pointer: PointerEvent) {
   (id, to) = (pointer.id, side.point_under(pointer))
-  so_far = @drags.get(id) else return
-  if not so_far.has_begun and may_be_scrolling(pointer, so_far.start) { return }
-  @drags[id] = Drag { ..so_far, has_begun: true }
-  was_down = so_far.has_begun or so_far.rewinds != funhouse.rewinds
+  edit so_far = @drags.get(id) else return
+  so_far.stroke.follow(pointer)
+  if not so_far.stroke.is_dragging { return }
   match so_far.held {
     :figure(offset) => funhouse.stand_at(to.x - offset)
-    :sheet(y) => funhouse.hold(id, both_hands(y, to.x), was_down: was_down)
-    :clamp(eyelet) => funhouse.adjust_clamp(eyelet, nearest_setting(to.x), was_down)
+    :sheet(y) => funhouse.grip_from_side(id, both_hands(y, to.x))
+    :clamp(eyelet) => funhouse.turn_clamp(:in_side_view(id), eyelet, nearest_setting(to.x))
   }
 }
 
 fn drop(id: Int) {
   @drags.swap_remove(id)
-  funhouse.lift(id)
+  funhouse.lift(:in_side_view(id))
+  funhouse.release_grip(id)
 }
 
-// A button that's let go in another window is never reported.
-task drop_on_leaving {
-  loop {
-    await Window.wait_for(["blur"])
-    @drags = Map()
-  }
+pub fn drop_everything() {
+  for id in @drags.keys() { drop(id) }
 }
 
 pub view SideView() {
@@ -92,7 +87,9 @@ pub view SideView() {
       on.pointerup={drop(event.id)}
       on.pointercancel={drop(event.id)}
       // A drag never turns into a scroll.
-      on.touchmove={if @drags.any((_, so_far) => so_far.has_begun) { event.prevent_default() }}
+      on.touchmove={
+        if @drags.any((_, so_far) => so_far.stroke.is_dragging) { event.prevent_default() }
+      }
     />
     <p class="note">
       "Each bright beam leaves your eye and comes back to your head. Drag the figure, the sheet or a clamp."

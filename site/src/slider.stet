@@ -1,16 +1,15 @@
 // The browser's own slider jumps to a finger as it lands, before it's known to be scrolling. So
 // this one leaves only the mouse and the keys to the browser, and follows fingers itself.
 import browser
-import ./taps { in_window, may_be_scrolling }
-import ./vector { Point }
+import ./taps { Stroke }
 
 // These are in pixels. A finger that has gone further up or down than a tap can is sliding off.
 const thumb_width = 16.0
 const longest_tap = 15.0
 
-// A pointer that's down on a slider. `start` is where in the window it came down, and `last_x` is
-// how far across it has got. Once it's dragging, `rightward` is the size of its latest move.
-data Hold { id: Int, start: Point, last_x: F64, rightward: F64? = none, has_set: Bool = false }
+// A pointer that's down on a slider. `last_x` is how far across the window it has dragged to, and
+// `rightward` is the size of its latest move.
+data Hold { id: Int, stroke: Stroke, last_x: F64, rightward: F64 = 0.0, has_set: Bool = false }
 
 // Every slider that the page can be scrolled from is one of these. With `never_jumps_back`, a thumb
 // that's ahead of a drag waits for it to catch up.
@@ -31,10 +30,8 @@ pub view Slider(
 
   fn slide(to: F64) {
     if edit @hold is some(hold) {
-      if never_jumps_back and hold.rightward is some(moved) and (to - position) * moved <= 0.0 {
-        return
-      }
-
+      is_thumb_ahead = hold.stroke.is_dragging and (to - position) * hold.rightward <= 0.0
+      if never_jumps_back and is_thumb_ahead { return }
       hold.has_set = true
     }
 
@@ -53,10 +50,12 @@ pub view Slider(
   }
 
   fn drag(pointer: PointerEvent) {
-    so_far = @hold else return
+    edit so_far = @hold else return
     if so_far.id != pointer.id { return }
-    if so_far.rightward is none and may_be_scrolling(pointer, so_far.start) { return }
-    @hold = Hold { ..so_far, last_x: pointer.client_x, rightward: pointer.client_x - so_far.last_x }
+    so_far.stroke.follow(pointer)
+    if not so_far.stroke.is_dragging { return }
+    so_far.rightward = pointer.client_x - so_far.last_x
+    so_far.last_x = pointer.client_x
     if pointer.touch or pointer.pen { slide_under(pointer) }
   }
 
@@ -65,7 +64,7 @@ pub view Slider(
     so_far = @hold else return
     if so_far.id != pointer.id { return }
     @hold = none
-    is_tap = not so_far.has_set and (pointer.client_y - so_far.start.y).abs() <= longest_tap
+    is_tap = not so_far.has_set and (pointer.client_y - so_far.stroke.start.y).abs() <= longest_tap
     if is_tap and (pointer.touch or pointer.pen) { slide_under(pointer) }
   }
 
@@ -77,7 +76,7 @@ pub view Slider(
     value={position}
     on.mount={@field = element}
     on.input={hear_browser(value)}
-    on.pointerdown={@hold = Hold { id: event.id, start: in_window(event), last_x: event.client_x }}
+    on.pointerdown={@hold = Hold { id: event.id, stroke: Stroke(event), last_x: event.client_x }}
     on.pointermove={drag(event)}
     on.pointerup={lift(event)}
     // A pointer also leaves when it scrolls or is interrupted.
@@ -89,7 +88,7 @@ pub view Slider(
       if browser.event_of(event.handle)?.cancelable == false { @hold = none }
     }
     // A drag never turns into a scroll.
-    on.touchmove={if @hold?.rightward is not none { event.prevent_default() }}
+    on.touchmove={if @hold?.stroke.is_dragging == true { event.prevent_default() }}
     on.touchend={
       @is_touched = false
       event.prevent_default()

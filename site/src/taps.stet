@@ -29,16 +29,21 @@ pub fn leave(pointer: PointerEvent) { @has_had_company.swap_remove(pointer.id) }
 
 pub fn is_unclicked_tap(lifted: PointerEvent) -> Bool { @has_had_company.get(lifted.id) == true }
 
-pub fn in_window(pointer: PointerEvent) -> Point {
-  Point { x: pointer.client_x, y: pointer.client_y }
-}
+// A pointer that's down on something that's dragged sideways. `start` is where in the window it
+// came down, in pixels.
+pub type Stroke { pub readonly start: Point, pub readonly is_dragging: Bool = false }
+
+pub fn Stroke.new(landed: PointerEvent) -> Stroke { Stroke { start: in_window(landed) } }
 
 // The browser reports the first moves of a scroll too, so a finger or a pen drags nothing until
-// it's clearly going sideways.
-pub fn may_be_scrolling(pointer: PointerEvent, start: Point) -> Bool {
-  moved = in_window(pointer) - start
-  (pointer.touch or pointer.pen) and moved.x.abs() <= max(stray, moved.y.abs())
+// it's clearly going sideways. From then on it drags wherever it goes.
+pub fn Stroke.follow(edit self, pointer: PointerEvent) {
+  moved = in_window(pointer) - @start
+  may_be_scrolling = (pointer.touch or pointer.pen) and moved.x.abs() <= max(stray, moved.y.abs())
+  if not may_be_scrolling { @is_dragging = true }
 }
+
+fn in_window(pointer: PointerEvent) -> Point { Point { x: pointer.client_x, y: pointer.client_y } }
 
 fn native(pointer: PointerEvent) -> browser.PointerEvent {
   browser.event_of(pointer.handle)?.as<browser.PointerEvent>()
