@@ -129,6 +129,9 @@ pub fn rewind_to(wanted: Int) {
   for hand in @has_taken_hold.keys() { @has_taken_hold[hand] = true }
 }
 
+// Unlike Freeze, this counts as a rewind, to the moment that's shown.
+pub fn stop_here() { rewind_to(@moment) }
+
 pub fn step(moments: Int) { rewind_to(@moment + moments) }
 pub fn find_most_heads() { rewind_to(@past.most_heads(@viewpoint)) }
 

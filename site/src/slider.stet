@@ -1,15 +1,20 @@
 // The browser's own slider jumps to a finger as it lands, before it's known to be scrolling. So
 // this one leaves only the mouse and the keys to the browser, and follows fingers itself.
 import browser
+import ./range { Range, thumb_width, travel }
 import ./taps { Stroke }
 
-// These are in pixels. A finger that has gone further up or down than a tap can is sliding off.
-const thumb_width = 16.0
+// In pixels. A finger that has gone further up or down than a tap can is sliding off.
 const longest_tap = 15.0
 
-// A pointer that's down on a slider. `last_x` is how far across the window it has dragged to, and
-// `rightward` is the size of its latest move.
-data Hold { id: Int, stroke: Stroke, last_x: F64, rightward: F64 = 0.0, has_set: Bool = false }
+// What a pointer has done since it landed. `last_x` is how far across the window it has dragged to,
+// and `rightward` is the size of its latest move.
+data Gesture {
+  stroke: Stroke = Stroke {},
+  last_x: F64 = 0.0,
+  rightward: F64 = 0.0,
+  has_set: Bool = false,
+}
 
 // Every slider that the page can be scrolled from is one of these. With `never_jumps_back`, a thumb
 // that's ahead of a drag waits for it to catch up.
@@ -22,77 +27,63 @@ pub view Slider(
   on.slide: F64,
   ...input,
 ) {
-  var field: HTMLInputElement? = none
-  var hold: Hold? = none
+  var holder: Int? = none
+  var gesture = Gesture {}
+  live is_dragged = @holder is not none and @gesture.stroke.is_dragging
 
   // The browser goes on moving its thumb until the touch ends, even once the page is scrolling.
   var is_touched = false
 
   fn slide(to: F64) {
-    if edit @hold is some(hold) {
-      is_thumb_ahead = hold.stroke.is_dragging and (to - position) * hold.rightward <= 0.0
-      if never_jumps_back and is_thumb_ahead { return }
-      hold.has_set = true
-    }
-
+    if never_jumps_back and @is_dragged and (to - position) * @gesture.rightward <= 0.0 { return }
+    @gesture.has_set = true
     if (to - position).abs() >= step / 2.0 { on.slide(to) }
   }
 
   fn slide_under(finger: PointerEvent) {
-    along = ((finger.x - thumb_width / 2.0) / (finger.width - thumb_width)).clamp(0.0, 1.0)
+    along = ((finger.x - thumb_width / 2.0) / travel(finger)).clamp(0.0, 1.0)
     slide(min + (along * (max - min) / step).round() * step)
   }
 
-  // The thumb is put back, and then goes wherever `position` does, which may be nowhere.
-  fn hear_browser(to: F64) {
-    if @field is some(field) { field.value_as_number = position }
-    if not @is_touched { slide(to) }
+  fn land(pointer: PointerEvent) {
+    @holder = pointer.id
+    @gesture = Gesture { stroke: Stroke(pointer), last_x: pointer.client_x }
   }
 
   fn drag(pointer: PointerEvent) {
-    edit so_far = @hold else return
-    if so_far.id != pointer.id { return }
-    so_far.stroke.follow(pointer)
-    if not so_far.stroke.is_dragging { return }
-    so_far.rightward = pointer.client_x - so_far.last_x
-    so_far.last_x = pointer.client_x
+    @gesture.stroke.follow(pointer)
+    if not @is_dragged { return }
+    @gesture.rightward = pointer.client_x - @gesture.last_x
+    @gesture.last_x = pointer.client_x
     if pointer.touch or pointer.pen { slide_under(pointer) }
   }
 
   // A drag that never caught up with the thumb counts as a tap where it ends.
   fn lift(pointer: PointerEvent) {
-    so_far = @hold else return
-    if so_far.id != pointer.id { return }
-    @hold = none
-    is_tap = not so_far.has_set and (pointer.client_y - so_far.stroke.start.y).abs() <= longest_tap
+    strayed = (pointer.client_y - @gesture.stroke.start.y).abs()
+    is_tap = not @gesture.has_set and strayed <= longest_tap
     if is_tap and (pointer.touch or pointer.pen) { slide_under(pointer) }
   }
 
-  <input
-    type="range"
+  <Range
+    position={position}
     min={min}
     max={max}
     step={step}
-    value={position}
-    on.mount={@field = element}
-    on.input={hear_browser(value)}
-    on.pointerdown={@hold = Hold { id: event.id, stroke: Stroke(event), last_x: event.client_x }}
-    on.pointermove={drag(event)}
-    on.pointerup={lift(event)}
-    // A pointer also leaves when it scrolls or is interrupted.
-    on.pointerleave={if @hold?.id == event.id { @hold = none }}
+    holder={edit @holder}
+    on.suggest={if not @is_touched { slide(value) }}
+    on.land={land(value)}
+    on.drag={drag(value)}
+    on.lift={lift(value)}
     on.touchstart={
       @is_touched = true
 
       // A touch that can't be canceled has landed on a page that's still scrolling.
-      if browser.event_of(event.handle)?.cancelable == false { @hold = none }
+      if browser.event_of(event.handle)?.cancelable == false { @holder = none }
     }
     // A drag never turns into a scroll.
-    on.touchmove={if @hold?.stroke.is_dragging == true { event.prevent_default() }}
-    on.touchend={
-      @is_touched = false
-      event.prevent_default()
-    }
+    on.touchmove={if @is_dragged { event.prevent_default() }}
+    on.touchend={@is_touched = false}
     on.touchcancel={@is_touched = false}
     ...
   />

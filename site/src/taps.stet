@@ -31,7 +31,7 @@ pub fn is_unclicked_tap(lifted: PointerEvent) -> Bool { @has_had_company.get(lif
 
 // A pointer that's down on something that's dragged sideways. `start` is where in the window it
 // came down, in pixels.
-pub type Stroke { pub readonly start: Point, pub readonly is_dragging: Bool = false }
+pub data Stroke { start: Point = Point { x: 0.0, y: 0.0 }, is_dragging: Bool = false }
 
 pub fn Stroke.new(landed: PointerEvent) -> Stroke { Stroke { start: in_window(landed) } }
 
