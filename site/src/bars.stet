@@ -5,9 +5,23 @@
 pub const bar_count = 180
 pub type Bar = Int where 0 <= it < bar_count
 
-// How far along the strip a pointer is, in hundredths of a bar.
-pub const place_count = 100 * bar_count
+// How far along the strip a pointer is, in steps that are much finer than a bar.
+const places_per_bar = 100
+pub const place_count = places_per_bar * bar_count
 pub type Place = Int where 0 <= it < place_count
+
+fn bar_at(place: Place) -> Bar {
+  claim result * place_count <= place * bar_count < (result + 1) * place_count
+
+  place / places_per_bar
+}
+
+// A bar's middle is (bar + 1/2) / bar_count of the way along the strip, and so that share of the
+// way to the newest moment. This rounds it to the nearest moment by adding a half, and doubles both
+// sides of the division to keep to whole numbers. A bar that's past an end gives that end's moment.
+fn moment_at_middle(bar: Int, newest: Size) -> Int {
+  (((2 * bar + 1) * newest + bar_count) / (2 * bar_count)).clamp(0, newest)
+}
 
 // A moment may be far less than a pixel wide, so a bar shows the most heads that there are from the
 // middle of the bar before it to the middle of the next.
@@ -19,21 +33,19 @@ pub fn heads_shown(counts: [Int], bar: Bar) -> Int {
   claim any i, count in counts { count == result and is_beside(i, counts.size - 1, bar) }
 
   newest = counts.size - 1
-  middle = (2 * bar + 1) * newest + bar_count
-  first = max(middle - 2 * newest, 0) / (2 * bar_count)
-  last = min((middle + 2 * newest) / (2 * bar_count), newest)
+  (first, last) = (moment_at_middle(bar - 1, newest), moment_at_middle(bar + 1, newest))
   counts[first..=last].max() else panic("there's a moment nearest to each bar")
 }
 
 // The nearest moment that has just as many heads as the strip shows at this place.
 pub fn moment_at(counts: [Int], place: Place) -> Int {
   require not counts.is_empty()
-  claim 0 <= result < counts.size and counts[result] == heads_shown(counts, place / 100)
+  claim 0 <= result < counts.size and counts[result] == heads_shown(counts, bar_at(place))
   claim every i, count in counts {
     count != counts[result] or gap(result, counts.size - 1, place) <= gap(i, counts.size - 1, place)
   }
 
-  shown = heads_shown(counts, place / 100)
+  shown = heads_shown(counts, bar_at(place))
   var best = counts.find(shown) else panic("a bar shows some moment's count")
   for i, count in counts {
     if count == shown and gap(i, counts.size - 1, place) < gap(best, counts.size - 1, place) {
