@@ -2,13 +2,25 @@
 import browser
 import ./pen { Pen }
 
-// Every canvas on the page is one of these. `on.blank` gives its pen whenever it needs painting
-// from scratch, which is at first and after each restart.
-pub view Canvas(on.blank: Pen, ...canvas) {
+// Every canvas on the page is one of these. `shows` is all that its picture depends on, and
+// `on.paint` runs at first, whenever that changes, and after each restart. A caller that has to
+// paint at other times too passes a var for `pen`.
+pub view Canvas<T: Copy + Equal + Owned>(
+  shows: T,
+  edit pen: Pen? = none,
+  on.paint: Pen,
+  ...canvas,
+) {
+  task paint {
+    restart on shows
+
+    if @pen is some(pen) { on.paint(pen) }
+  }
+
   fn watch(canvas: HTMLCanvasElement) {
-    pen = canvas.get_context("2d") else return
-    canvas.on_contextrestored(_ => on.blank(pen))
-    on.blank(pen)
+    @pen = canvas.get_context("2d")
+    canvas.on_contextrestored(_ => paint.restart())
+    paint.restart()
   }
 
   <canvas on.mount={watch(element)} ...></canvas>

@@ -49,29 +49,21 @@ fn stretches_with(counts: [Int], heads: Int) -> List<(Int, Int)> {
   stretches
 }
 
+fn paint(pen: Pen) {
+  pen.clear_rect(0, 0, width, height)
+
+  // Counts from where the figure used to stand aren't what pointing would give.
+  if funhouse.is_counted { paint_chart(pen, funhouse.head_counts) }
+}
+
 pub view Chart() {
-  var pen: Pen? = none
-
-  task paint {
-    restart on funhouse.head_counts, funhouse.is_counted
-
-    if @pen is some(pen) {
-      pen.clear_rect(0, 0, width, height)
-
-      // Counts from where the figure used to stand aren't what pointing would give.
-      if funhouse.is_counted { paint_chart(pen, funhouse.head_counts) }
-    }
-  }
-
   <Canvas
     id="chart"
     width={width}
     height={height}
     role="img"
     aria-label="A chart of each moment's head count"
-    on.blank={
-      @pen = value
-      paint.restart()
-    }
+    shows={(funhouse.head_counts, funhouse.is_counted)}
+    on.paint={paint(value)}
   />
 }

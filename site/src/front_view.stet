@@ -8,6 +8,7 @@ import ./front_paint { paint_front, paint_front_clamps, paint_syrup }
 import ./funhouse
 import ./hand
 import ./mirror { nearest_on_sheet }
+import ./pen { Pen }
 import ./scene { center_ray_count }
 import ./vector { Point }
 
@@ -39,35 +40,27 @@ fn press_key(event: KeyEvent) {
   }
 }
 
-var pen: CanvasRenderingContext2D? = none
-
-fn paint_booth(rows: Int) {
-  ready = @pen else return
-  paint_front(ready, funhouse.current, funhouse.cutout, rows)
-  paint_syrup(ready, funhouse.current.surface, funhouse.syrup)
-  paint_front_clamps(ready, funhouse.current.surface, funhouse.clamps)
+fn paint_booth(pen: Pen, rows: Int) {
+  paint_front(pen, funhouse.current, funhouse.cutout, rows)
+  paint_syrup(pen, funhouse.current.surface, funhouse.syrup)
+  paint_front_clamps(pen, funhouse.current.surface, funhouse.clamps)
 }
+
+var photo_pen: Pen? = none
 
 // A photo is traced in full detail, even if the mirror is moving.
 pub action take_photo() {
   overlap if running
 
-  paint_booth(center_ray_count)
-  canvas = @pen?.canvas else return
-  photo = await canvas.blob("image/png") else return
+  pen = @photo_pen else return
+  paint_booth(pen, center_ray_count)
+  photo = await pen.canvas.blob("image/png") else return
   Files.download(File([photo], "funhouse-mirror.png", type: "image/png"))
 }
 
 pub view FrontView() {
-  task paint {
-    restart on funhouse.current,
-      funhouse.worn,
-      funhouse.picture_rows,
-      funhouse.clamps,
-      funhouse.syrup
-
-    paint_booth(funhouse.picture_rows)
-  }
+  live shown =
+    (funhouse.current, funhouse.worn, funhouse.picture_rows, funhouse.clamps, funhouse.syrup)
 
   <div class="booth">
     <Canvas
@@ -77,10 +70,9 @@ pub view FrontView() {
       tabindex="0"
       role="application"
       aria-label="The mirror. The arrow keys move your hand, and Space touches it."
-      on.blank={
-        @pen = value
-        paint.restart()
-      }
+      shows={@shown}
+      pen={edit @photo_pen}
+      on.paint={paint_booth(value, funhouse.picture_rows)}
       on.pointerdown={if event.button == 0 { hand.touch(event.id, front.point_under(event)) }}
       on.pointermove={hand.slide(event.id, front.point_under(event))}
       on.pointerup={funhouse.release_grip(event.id)}

@@ -5,6 +5,7 @@ import ./clamps { Eyelet, eyelet_y, nearest_eyelet, nearest_setting }
 import ./frame { side }
 import ./funhouse
 import ./mirror { both_hands }
+import ./pen { Pen }
 import ./scene { furthest, nearest }
 import ./side_paint { paint_side, paint_side_clamps }
 import ./slider { Slider }
@@ -58,18 +59,12 @@ pub fn drop_everything() {
   for id in @drags.keys() { drop(id) }
 }
 
+fn paint(pen: Pen) {
+  paint_side(pen, funhouse.current, funhouse.cutout, funhouse.heads)
+  paint_side_clamps(pen, funhouse.current.surface, funhouse.clamps)
+}
+
 pub view SideView() {
-  var pen: CanvasRenderingContext2D? = none
-
-  task paint {
-    restart on funhouse.current, funhouse.worn, funhouse.clamps
-
-    if @pen is some(pen) {
-      paint_side(pen, funhouse.current, funhouse.cutout, funhouse.heads)
-      paint_side_clamps(pen, funhouse.current.surface, funhouse.clamps)
-    }
-  }
-
   <section class="panel">
     <h2>"The rays, from the side"</h2>
     <Canvas
@@ -78,10 +73,8 @@ pub view SideView() {
       height={side.pixels_high()}
       role="img"
       aria-label="Rays from the figure's eye bouncing off the mirror"
-      on.blank={
-        @pen = value
-        paint.restart()
-      }
+      shows={(funhouse.current, funhouse.worn, funhouse.clamps)}
+      on.paint={paint(value)}
       on.pointerdown={if event.button == 0 { grab(event) }}
       on.pointermove={drag(event)}
       on.pointerup={drop(event.id)}

@@ -5,7 +5,7 @@ import ./canvas { Canvas }
 import ./figure { figure }
 import ./funhouse
 import ./outfit { Outfit }
-import ./pen { draw_shape, set_frame }
+import ./pen { Pen, draw_shape, set_frame }
 import ./racks { Pick, Rack, random_picks }
 import ./taps { Button }
 
@@ -53,25 +53,17 @@ view Choices(rack: Rack) {
 }
 
 view Thumbnail(rack: Rack, shown: Outfit) {
-  var pen: CanvasRenderingContext2D? = none
-
-  task paint {
-    restart on shown
-
-    if @pen is some(pen) {
-      pen.reset()
-      set_frame(pen, rack.frame())
-      for shape in figure(shown) { draw_shape(pen, shape) }
-    }
+  fn paint(pen: Pen) {
+    pen.reset()
+    set_frame(pen, rack.frame())
+    for shape in figure(shown) { draw_shape(pen, shape) }
   }
 
   <Canvas
     width={rack.frame().pixels_wide()}
     height={rack.frame().pixels_high()}
     aria-hidden="true"
-    on.blank={
-      @pen = value
-      paint.restart()
-    }
+    shows={shown}
+    on.paint={paint(value)}
   />
 }
