@@ -2,6 +2,9 @@
 import browser
 import ./clamps { Clamps }
 import ./cutout { Cutout }
+import ./fittings {
+  clamp_orange, dark_gold, edge_heights, gold, outline, pure_white, silver, steel,
+}
 import ./frame { front }
 import ./mirror { Syrup }
 import ./pen { Pen, draw_line, fill_box, fill_circle, fill_polygon, set_frame }
@@ -10,10 +13,7 @@ import ./scene { Scene, center_ray_count }
 import ./surface { Surface }
 import ./vector { Point, Vector }
 
-pub const clamp_color = "#ff8a2b"
 const amber = "#e8920c"
-const gold = "#f6c453"
-const dark_gold = "#8a5a1c"
 const rod_y = surface.top + 0.055
 
 pub fn paint_front(pen: Pen, scene: Scene, figure: Cutout, rows: Int) {
@@ -29,7 +29,7 @@ pub fn paint_front(pen: Pen, scene: Scene, figure: Cutout, rows: Int) {
 
 // The sheet's outline as it's drawn, up the right side and down the left.
 fn rim_of(shape: Surface) -> List<Vector> {
-  right = List.filled_by(65, i => edge_at(shape, surface.bottom + F64(i) / 64.0 * surface.height))
+  right = edge_heights.map(y => edge_at(shape, y))
   right + right.reversed().map(at => Vector { ..at, x: -at.x }) + [right[0]]
 }
 
@@ -74,9 +74,9 @@ fn paint_pixels(pen: Pen, pixels: [u8], columns: Int, rows: Int) {
 }
 
 fn paint_rim(pen: Pen, rim: [Point]) {
-  draw_line(pen, rim, 2.0 * surface.rim_overlap, "#2b1230")
-  draw_line(pen, rim, 0.02, "#b9c6de")
-  draw_line(pen, rim, 0.007, "#ffffff")
+  draw_line(pen, rim, 2.0 * surface.rim_overlap, outline)
+  draw_line(pen, rim, 0.02, steel)
+  draw_line(pen, rim, 0.007, pure_white)
 }
 
 fn paint_rod(pen: Pen) {
@@ -91,8 +91,8 @@ fn paint_rod(pen: Pen) {
   for i in -2..=2 {
     x = F64(i) * 0.27
     hook = [Point { x, y: rod_y + 0.016 }, Point { x, y: surface.top }]
-    draw_line(pen, hook, 0.026, "#2b1230")
-    draw_line(pen, hook, 0.015, "#dfe6f5")
+    draw_line(pen, hook, 0.026, outline)
+    draw_line(pen, hook, 0.015, silver)
   }
 }
 
@@ -114,11 +114,11 @@ pub fn paint_front_clamps(pen: Pen, shape: Surface, clamps: Clamps) {
       edge = edge_at(shape, y).x
       arm = [Point { x: side * front.right, y }, Point { x: side * edge, y }]
       jaw = [Point { x: side * (edge + 0.05), y }, Point { x: side * (edge - 0.015), y }]
-      draw_line(pen, arm, 0.026, "#2b1230")
-      draw_line(pen, arm, 0.012, "#b9c6de")
-      draw_line(pen, jaw, 0.075, "#2b1230")
-      draw_line(pen, jaw, 0.058, clamp_color)
-      fill_circle(pen, jaw[0], 0.014, "#2b1230")
+      draw_line(pen, arm, 0.026, outline)
+      draw_line(pen, arm, 0.012, steel)
+      draw_line(pen, jaw, 0.075, outline)
+      draw_line(pen, jaw, 0.058, clamp_orange)
+      fill_circle(pen, jaw[0], 0.014, outline)
     }
   }
 }

@@ -3,8 +3,10 @@ import browser
 import ./clamps { Clamps }
 import ./cutout { Cutout }
 import ./fan { Bounce, beam, fan }
+import ./fittings {
+  clamp_orange, dark_gold, edge_heights, gold, outline, pure_white, silver, steel,
+}
 import ./frame { side }
-import ./front_paint { clamp_color }
 import ./heads { Facing, Head }
 import ./pen { Pen, draw_line, draw_shape, fill_box, fill_circle, fill_polygon, set_frame }
 import ./room { Wall }
@@ -60,9 +62,9 @@ fn paint_figure(pen: Pen, figure: Cutout, distance: F64) {
 
 // After its bounce, a ray has the color of what it finds.
 fn paint_ray(pen: Pen, ray: Bounce) {
-  color = ray.wall.map(wall => wall.light.css()) else "#f6c453"
+  color = ray.wall.map(wall => wall.light.css()) else gold
   pen.global_alpha = 0.14
-  draw_line(pen, [ray.eye, ray.on_mirror], 0.011, "#ffffff")
+  draw_line(pen, [ray.eye, ray.on_mirror], 0.011, pure_white)
   pen.global_alpha = 0.6
   draw_line(pen, [ray.on_mirror, ray.end], 0.011, color)
   pen.global_alpha = 1
@@ -86,19 +88,18 @@ fn paint_beam(pen: Pen, rays: [Bounce], color: Str) {
 }
 
 fn paint_sheet(pen: Pen, shape: Surface) {
-  heights = List.filled_by(65, i => surface.bottom + F64(i) / 64.0 * surface.height)
-  profile = heights.map(y => Point { x: shape.depth_at(0.0, y), y })
+  profile = edge_heights.map(y => Point { x: shape.depth_at(0.0, y), y })
   rod = Point { x: 0.0, y: surface.top + 0.03 }
-  draw_line(pen, [Point { ..rod, x: room.front }, rod], 0.025, "#8a5a1c")
-  draw_line(pen, profile, 0.036, "#dfe6f5")
-  fill_circle(pen, rod, 0.045, "#f6c453")
+  draw_line(pen, [Point { ..rod, x: room.front }, rod], 0.025, dark_gold)
+  draw_line(pen, profile, 0.036, silver)
+  fill_circle(pen, rod, 0.045, gold)
 }
 
 pub fn paint_side_clamps(pen: Pen, shape: Surface, clamps: Clamps) {
   for y in clamps.heights() {
     jaw = Point { x: shape.depth_at(0.0, y), y }
-    draw_line(pen, [Point { x: room.front, y }, jaw], 0.022, "#b9c6de")
-    fill_circle(pen, jaw, 0.052, "#2b1230")
-    fill_circle(pen, jaw, 0.04, clamp_color)
+    draw_line(pen, [Point { x: room.front, y }, jaw], 0.022, steel)
+    fill_circle(pen, jaw, 0.052, outline)
+    fill_circle(pen, jaw, 0.04, clamp_orange)
   }
 }
