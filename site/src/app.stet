@@ -1,10 +1,10 @@
 // The page's layout. The state is in funhouse.stet, and the rules start at scene.stet.
 import site
-import ./controls { Actions, SyrupSlider, Tricks }
+import ./controls { SyrupSlider, Toolbar, Tricks }
 import ./counter { Counter }
 import ./front_view { FrontView }
 import ./funhouse
-import ./hand { Hint, Tools }
+import ./hand { Hint }
 import ./help { Help, obey_shortcut }
 import ./rewind { RewindControls }
 import ./side_view { SideView }
@@ -35,8 +35,8 @@ view Page() {
     </header>
     <section class="stage" aria-label="The booth">
       <FrontView/>
-      <div class="toolbar"><Tools/><Actions/></div>
-      <div class="rewinder"><RewindControls/></div>
+      <Toolbar/>
+      <RewindControls/>
       <Hint/>
     </section>
     <div class="science">

@@ -3,8 +3,9 @@ import icons { Icon }
 import ./clamps { Clamps }
 import ./front_view
 import ./funhouse
+import ./hand { Tools }
 import ./mirror { Syrup }
-import ./slider { Slider }
+import ./slider { LabeledSlider }
 import ./taps { Button }
 import ./tricks { Trick }
 
@@ -15,27 +16,28 @@ table consistency(syrup: Syrup) -> Str {
   else    => "molasses"
 }
 
-pub view Actions() {
-  <Button class="primary" on.press={funhouse.shake()}><Icon name={icons.waves}/>"Shake"</Button>
-  <Button class="freeze" aria-pressed={funhouse.is_frozen} on.press={funhouse.toggle_freeze()}>
-    <Icon name={icons.snowflake}/>
-    "Freeze"
-  </Button>
-  <Button on.press={front_view.take_photo()}><Icon name={icons.camera}/>"Photo"</Button>
+pub view Toolbar() {
+  <div class="toolbar">
+    <Tools/>
+    <Button class="primary" on.press={funhouse.shake()}><Icon name={icons.waves}/>"Shake"</Button>
+    <Button class="freeze" aria-pressed={funhouse.is_frozen} on.press={funhouse.toggle_freeze()}>
+      <Icon name={icons.snowflake}/>
+      "Freeze"
+    </Button>
+    <Button on.press={front_view.take_photo()}><Icon name={icons.camera}/>"Photo"</Button>
+  </div>
 }
 
 pub view SyrupSlider() {
-  <div class="slider">
-    <label for="syrup-slider">"Syrup"</label>
-    <Slider
-      id="syrup-slider"
-      min={0.0}
-      max={100.0}
-      position={F64(funhouse.syrup)}
-      on.slide={funhouse.set_syrup(value.to_int() else panic("a slider's value is finite"))}
-    />
-    <span id="syrup">{consistency(funhouse.syrup)}</span>
-  </div>
+  <LabeledSlider
+    name="syrup"
+    label="Syrup"
+    reading={consistency(funhouse.syrup)}
+    min={0.0}
+    max={100.0}
+    position={F64(funhouse.syrup)}
+    on.slide={funhouse.set_syrup(value.to_int() else panic("a slider's value is finite"))}
+  />
 }
 
 pub view Tricks() {

@@ -1,3 +1,5 @@
+.rewinder { container-type: inline-size; }
+
 /* It's a little marquee, with the dotted gold edge of the head counter. */
 .rewind {
   display: grid;

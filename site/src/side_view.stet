@@ -8,7 +8,7 @@ import ./mirror { both_hands }
 import ./pen { Pen }
 import ./scene { furthest, nearest }
 import ./side_paint { paint_side, paint_side_clamps }
-import ./slider { Slider }
+import ./slider { LabeledSlider }
 import ./surface
 import ./taps { Stroke }
 import ./vector { Point }
@@ -87,17 +87,15 @@ pub view SideView() {
     <p class="note">
       "Each bright beam leaves your eye and comes back to your head. Drag the figure, the sheet or a clamp."
     </p>
-    <div class="slider">
-      <label for="distance-slider">"Distance"</label>
-      <Slider
-        id="distance-slider"
-        min={nearest}
-        max={furthest}
-        step={0.01}
-        position={funhouse.distance}
-        on.slide={funhouse.stand_at(value)}
-      />
-      <span id="distance">"{funhouse.distance.to_fixed(2)} m"</span>
-    </div>
+    <LabeledSlider
+      name="distance"
+      label="Distance"
+      reading="{funhouse.distance.to_fixed(2)} m"
+      min={nearest}
+      max={furthest}
+      step={0.01}
+      position={funhouse.distance}
+      on.slide={funhouse.stand_at(value)}
+    />
   </section>
 }

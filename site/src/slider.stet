@@ -66,6 +66,7 @@ pub view Slider(
   }
 
   <Range
+    class="range"
     position={position}
     min={min}
     max={max}
@@ -87,4 +88,29 @@ pub view Slider(
     on.touchcancel={@is_touched = false}
     ...
   />
+}
+
+// A slider between its label and its reading. `name` is the reading's id.
+pub view LabeledSlider(
+  name: Literal,
+  label: Str,
+  reading: Str,
+  position: F64,
+  min: F64,
+  max: F64,
+  step: F64 = 1.0,
+  on.slide: F64,
+) {
+  <div class="slider">
+    <label for="{name}-slider">{label}</label>
+    <Slider
+      id="{name}-slider"
+      position={position}
+      min={min}
+      max={max}
+      step={step}
+      on.slide={on.slide(value)}
+    />
+    <span id={name}>{reading}</span>
+  </div>
 }
