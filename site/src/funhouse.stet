@@ -31,11 +31,11 @@ pub var has_moved = false
 // The moment that the visitor has rewound to, from then until the thaw. It may be the newest.
 var chosen: Int? = none
 
-// These hands may be down for a while before they do anything. A clamp's slider counts as one,
-// whichever pointers are on it.
+// A hand that may be down for a while before it does anything, unlike one on the front. A clamp's
+// slider counts as one hand, whichever pointers are on it.
 pub type Hand = in_side_view(id: Int) | on_slider(Eyelet)
 
-// Each of them that's down is here.
+// A hand is here from when it lands until it lifts.
 var has_taken_hold = Map<Hand, Bool>()
 
 var detail = Detail()
