@@ -1,224 +1,224 @@
 # The Floppy Funhouse Mirror
 
-Poke a hanging sheet of mirror, and watch your cartoon reflection stretch, split, turn upside down
-and slowly pull itself together.
+This web page is a toy that shows how a bent mirror works. You poke a hanging sheet of mirror, and
+watch your cartoon reflection stretch, split, turn upside down and slowly pull itself together. A
+side view shows the rays, and a counter says how many heads you have and which way up each one is.
 
-- **Press, pull or clamp** the mirror with a mouse or several fingers, or **shake** it. From the
-  keyboard, Tab to the mirror, move with the arrow keys and hold Space.
-- **Dress up** the figure, choose its **height**, and drag it nearer or further in the side view,
-  which shows the rays. The sheet and its clamps can be dragged there too.
-- Add **syrup** to make the ripples crawl, **freeze** a good moment and save a **photo**, or start
-  from one of the **tricks**.
-- **Rewind** to a moment that you missed, or to the one with the **most heads**, and play on from it.
+## Run it
 
-It's written in Stet, whose pages are experimental, and it has only been tried in Chromium.
+The page is written in Stet, whose pages are experimental, and it has only been tried in Chromium.
+You need `stet`, and Node 22.15 or later. From this folder, run:
 
-    stet run --watch    # serves it at http://127.0.0.1:8080
-    stet test           # needs Node 22.15 or later, and Chromium
-    stet test --scripts # also restarts the graphics, which needs Python 3.10 or later
-    stet prove
-    stet release        # writes the site to site/dist
+    stet run --watch
 
-## Where the brief was open
+1. Open http://127.0.0.1:8080. The page pokes the mirror once, unless your device asks for less
+   motion. When the ripples have died away, the counter reads **1 head**.
+2. Press **Triplets**, and let the sheet settle. The counter reads **3 heads**, and lists them as
+   "1 ▲ upright", "2 ▼ inverted" and "3 ▲ upright".
+3. Press **Upside down**, and let it settle again. There's now **1 head**, which is "1 ▼ inverted".
+4. Press **Take off the clamps**. The sheet swings back, and your head ends up "1 ▲ upright".
 
-- **A pair that's still joined** is one place, so it counts as one head, and the total can be even.
-  It's marked "folded", and labeled by the way that most of its rays run. A tie counts as upright.
-- **The head** is the oval of the face, from chin to crown, with whatever is worn over it. Ears, and
-  hair or a hat outside that oval, don't count.
-- **A head that's thrown to one side** of the center line is seen but not counted.
-- **A head that's wholly under the rim** isn't seen, so it isn't counted. One that peeps out is.
-- **Each ray bounces once.** However sharply the sheet is bent, it never reflects or hides itself,
-  and it doesn't show hands or clamps. On a sharp zigzag, some rays pass through a fold, in the side
-  view too, and the picture shows the room beyond it.
-- **A sliver that falls between two rays,** which are 2 mm apart, is neither painted on the center
-  line nor counted.
-- **A reload or a trick replaces clamps that were set by hand,** and Surprise replaces the outfit.
-  Rewinding brings back the clamps that the sheet last moved in before a trick, but not an outfit or
-  a height.
-- **Only a pointer can drag the whole width of the sheet out to 22 cm.** From the keyboard, a clamp
-  takes it to 15.
+You can also press, pull, clamp or shake the mirror yourself, with a mouse or with several fingers.
+You can dress the figure, move it, slow the ripples with syrup, freeze a good moment, rewind to one
+that you missed, and save a photo. From the keyboard, Tab to the mirror, move with the arrow keys
+and hold Space.
 
-## Height
+These commands check the page and build it. The tests need Chromium, and take over ten minutes.
 
-- **Only the legs change length.** They're 40 or 20 cm shorter than at Medium, or 15 or 30 cm longer.
-  What's worn on them stretches with them, apart from the shoes and a boot's foot. A tutu stretches
-  half as much, and polka dots stay round.
-- **The eye and the head ride with the hips,** so the rays start, and the heads are counted, at the
-  chosen height. In a flat mirror, the rim cuts off the tip of a Towering figure's tallest hats.
-- **The height is part of the outfit.** It starts at Medium, as does an outfit that was saved without
-  one, and Surprise picks it too. Choosing it neither thaws the mirror nor changes the distance.
-- **A trick sets the height to Medium,** in every tab, and shows as chosen only at Medium.
-- **The Height rack's pictures** show the whole figure at one scale. Those of the other racks always
-  show it at Medium.
+    stet prove           # proves the claims
+    stet test            # runs the tests
+    stet test --scripts  # also runs the scripts in test/, which need Python 3.10 or later
+    stet release         # writes the site to site/dist
 
-## Rewinding
+## Its rules, and how they're checked
 
-- **The record** is the last 30 seconds of the sheet's motion, by the visitor's clock, in moments
-  that are at most 0.02 seconds apart. It begins with the sheet as it first hung, and time that's
-  spent still or frozen doesn't count. A reload starts afresh. Below four frames a second the sheet
-  falls behind the clock, as it always has, and its record does too.
-- **Syrup doesn't lengthen the record.** So in syrup, the last faint ripples can push the best
-  moments, and a trick's earlier clamps, out of it.
-- **Rewind, Back, Forward and Most heads** are disabled until the sheet has moved. Using one freezes
-  the mirror, even at an end of the record, where it goes no further.
-- **Only the mirror is turned back.** The outfit, distance, syrup and tool stay. Most heads and the
-  strip count from where the figure stands now, at its present height, and of moments that tie, Most
-  heads takes the newest.
-- **Looking loses nothing.** While the mirror stays frozen no moment changes, and "now" brings back
-  what was there.
-- **Whatever thaws the mirror plays on** from the moment that's shown, with its speed, its clamps and
-  the rest of its shake. The later moments are dropped, as the hint warns.
-- **A hand from back then doesn't come back.** One that's down during a rewind neither thaws the
-  mirror nor changes what's shown. If it's still down at the thaw, it holds the sheet from then on,
-  or turns its clamp when it next moves.
+A rule that's proved holds for every input, and one that's only tested holds in the cases that were
+tried. The proofs cover how a ray bounces, how heads are counted and labeled, and the arithmetic of
+the tags, the record and the strip. The sheet's motion, the painting, the wardrobe and the controls
+are only tested, as is anything below that isn't said to be proved.
 
-## The rules that it keeps
+### The reflection
 
 **Everything seen in the mirror comes from a ray reflected at its current slope.** Each pixel has a
 ray from the figure's eye to a point of the sheet, and shows what that ray hits after its bounce.
 
-- Proved: a ray bounces at the point of the sheet that it looks at, off the slope that the
-  sheet gives for that point, and leaves at the angle at which it came in, to within rounding.
-- Proved: that covers every ray that the picture, the side view and the counter ask for, on any
-  sheet whose nodes are within 35 cm of rest, from any distance between 1 and 2.7 m. However hard
-  the sheet is driven, its nodes stop at 35 cm, and it never reaches the figure.
-- Proved: from Pint-sized to Towering, the eye is 1, 1.2, 1.4, 1.55 or 1.7 m up, and the oval that
-  the counter looks for is centered on it.
-- Checked at run time: that a depth or a distance is a number and not NaN, and that a picture has at
-  least 160 rows.
-- Only tested: that the slope is how fast the depth changes, that the page draws the sheet's present
-  shape from the chosen height, that the face is drawn on that oval, that a bounced ray finds the
-  right part of the figure or the room, and that its color gets to the right pixel. The tests use
-  mirrors that were worked out by hand. On bent ones, they compare the figure, the room's squares
-  and the side view's rays with a separate, plain ray tracer, which is in reference.tests.
+Each ray bounces once. So the sheet never reflects or hides itself, and it doesn't show hands or
+clamps. On a sharp zigzag, some rays pass through a fold, in the side view too, and the picture
+shows the room beyond it.
+
+- **It's proved** that a ray bounces at the point of the sheet that it looks at, off the slope that
+  the sheet gives for that point, and leaves at the angle at which it came in, to within rounding.
+  That covers every ray that the picture, the side view and the counter ask for, from any distance
+  between 1 and 2.7 m. However hard the sheet is driven, the nodes that shape it stop 35 cm from
+  rest, and it never reaches the figure.
+- **It's checked at run time** that a depth or a distance isn't NaN, and that a picture has at least
+  160 rows.
+- **It's only tested** that the slope is how fast the depth changes, that the page draws the sheet's
+  present shape from the chosen height, that a bounced ray finds the right part of the figure or the
+  room, and that its color gets to the right pixel. The tests use mirrors that were worked out by
+  hand, and compare bent ones with a separate, plain ray tracer in reference.tests.
+
+### The heads
 
 **The head counter equals the separate places along the center line where the head is seen, and
 each is labeled upright or inverted from its rays.** The line is sampled by 800 rays, 2 mm apart,
-and the rim hides eight at each end. They're the picture's own center column. While the mirror
-moves, the picture is coarser, apart from a narrow strip down that line.
+which are the picture's own center column. While the mirror moves, the picture is coarser, apart
+from a narrow strip down that line.
+
+The head is the oval of the face, from chin to crown, with whatever is worn over it. Ears, and hair
+or a hat outside that oval, don't count. A head that's thrown to one side of the line is seen but
+not counted, and a sliver that falls between two rays is neither painted on the line nor counted.
+The rim hides eight rays at each end, so a head counts only once it peeps out from under it.
 
 A ray that finds the head has a twin, which meets the mirror a micrometer higher. The ray sees the
-head inverted if its twin lands lower, so even a head that's one ray thin has a way up.
+head inverted if its twin lands lower, so even a head that's one ray thin has a way up. A pair
+that's still joined is one place, so the total can be even. It's marked "folded", and labeled by the
+way that most of its rays run, with a tie counting as upright.
 
-- Proved: there's one head for each unbroken run of the center line's own rays that are clear of the
-  rim and land on the face's oval. None is left out or counted twice.
-- Proved: a head is labeled inverted just when more of its rays see it inverted than upright. Unless
-  it's marked as folded, every one of its rays sees it the way that it's labeled.
-- Only tested: where a bounced ray or its twin lands, which both of those proofs take as given. On
-  zigzags of clamps and on sheets in mid-wobble, the heads and labels are compared with what rays
-  eight times as fine find.
-- Only tested: that the counter, the tags, the side view and the picture agree. The finished canvas
-  is read back ray by ray, at rest and in mid-wobble, to see that the rim hides just the rays that
-  aren't counted, and that nothing else is painted over the line.
+- **It's proved** that there's exactly one head for each unbroken run of the center line's rays that
+  are clear of the rim and land on the face's oval. A head is labeled inverted just when more of its
+  rays see it inverted than upright, and unless it's marked as folded, they all agree. From
+  Pint-sized to Towering, the eye is 1, 1.2, 1.4, 1.55 or 1.7 m up, and the oval is centered on it.
+- **It's only tested** that a ray and its twin land in the right places, which those proofs take as
+  given, and that the face is drawn on that oval. On zigzags and in mid-wobble, the heads and labels
+  are compared with what rays eight times as fine find. The finished canvas is read back ray by ray,
+  to see that the rim hides just the rays that aren't counted, and that nothing else covers the
+  line.
 
 **Every head that's counted has one tag that can be read, with the same number and way up as in the
 counter's list.** The tags are all on the right, away from the clamps' controls. Crowded ones spread
 up and down, and each one's thread bends to the height of its own head. At the usual size of text,
 a booth that's 280 pixels high holds 12 before they shrink.
 
-- Proved: given the heights of the booth and of a tag, each head gets one place, which is inside the
-  booth and wholly below the one before. Tags shrink only if they can't all fit, and no more than
-  they have to.
-- Only tested: measuring those heights, drawing each tag in its place and clear of the controls, its
-  words, its thread, and that it's level with its head when none is crowded.
+- **It's proved** that, given the heights of the booth and of a tag, each head gets one place, which
+  is inside the booth and wholly below the one before. Tags shrink only if they can't all fit, and
+  no more than they have to.
+- **It's only tested** that those heights are measured rightly, and that each tag is drawn in its
+  place with its words and its thread, level with its head when none is crowded.
 
-**One tap on a button does its job exactly once, whether or not other fingers are on the mirror.**
-That goes for the wardrobe's choices too, and the other fingers go on holding. A finger that slides
-off a button, scrolls or is interrupted presses nothing. Two of the known limits are exceptions.
+### Hands, clamps and syrup
 
-- Only tested: with a finger on the sheet or a clamp in either view, and with fingers that come and
-  go in each order.
+A pointer can drag the sheet and its clamps in the side view too. That takes the whole width of the
+sheet out to 22 cm, while a clamp, which the keyboard can also turn, takes it to 15. With Clamp
+chosen, the mirror's left edge works just like its right, wherever no control is showing. A trick
+replaces any clamps that were set by hand.
+
+A hand holds on as it was if the tool is changed, so a clamp's slider stays until it's let go. The
+thickest syrup slows the sheet ten times, but only about three times while it's being handled, so
+that it still answers.
+
+### Freezing and thawing
+
+Freeze stops the mirror, and so does using Rewind, Back, Forward or Most heads, even at an end of
+the record. **It thaws when you press Freeze again, shake it, change its clamps or take hold of it
+afresh.** Dressing the figure, moving it and changing its height all leave it frozen.
+
+A hand that was already on the sheet or a clamp doesn't thaw the mirror, apart from the first of the
+known limits. One that's down during a rewind doesn't change what's shown either. If it's still down
+at the thaw, it holds the sheet from then on, or turns its clamp when it next moves.
+
+A thaw plays on from the moment that's shown, with its speed, its clamps and the rest of its shake,
+but without the hands from back then. The later moments are dropped, as the hint warns. Until the
+thaw no moment changes, and "now" brings back what was there.
+
+- **It's proved** that playing on keeps just the moments up to the chosen one, and gives the mirror
+  that moment's shape, speed, clamps and shake.
+- **It's only tested** that the right things thaw the mirror, that nothing else plays on, that the
+  sheet then moves again, and that each hand does as it should meanwhile.
+
+### Rewinding
+
+The record is the last 30 seconds of the sheet's motion, by the visitor's clock. It begins with the
+sheet as it first hung, and its controls are disabled until the sheet has moved. Time that's spent
+still or frozen doesn't count, and below four frames a second the sheet and its record fall behind
+the clock. Syrup doesn't lengthen the record, so its last faint ripples can push out the best
+moments, and the clamps from before a trick.
+
+Only the mirror is turned back. So the clamps that it moved in before a trick come back, while the
+outfit, height, distance, syrup and tool stay as they are. The picture, the side view, the counter,
+the tags and the photo are worked out from one copy of the mirror, and all show the same moment.
+
+**A rewound moment is exactly a shape that the sheet really had, and is the same at each return.**
+Each one is a whole copy of the mirror. They're at most 0.02 seconds apart, however long a frame is,
+and a copy isn't kept if its neighbors are that close without it.
+
+- **It's proved** that whenever the sheet moves on, the newest moment is the mirror as it then is.
+  By the record's own clock, moments are at most 0.02 seconds apart and span at most 30. Adding one
+  alters none that are kept, and drops the oldest only if more than 29.98 seconds are left. Counting
+  heads alters none.
+- **It's only tested** that a moving sheet changes the record only by adding the shapes that it goes
+  through, that the record's clock is the visitor's, that the controls choose the right moment, and
+  that every view shows it.
+
+**From where the figure stands now, at its present height, no remembered moment has more heads than
+the one that Most heads finds.** Of moments that tie, it takes the newest.
+
+- **It's proved** that the search finds that moment for the distance and the height that it's given,
+  even if they have only just changed.
+- **It's only tested** that the button gives it the figure's distance and height.
+
+**The strip along Rewind never shows a number of heads that pointing there doesn't give.** It has
+180 bars, and each shows the most heads of the moments around it. A press or a drag, on the strip or
+on the rail below it, goes to the nearest moment with just that many. Past an end it goes to the
+oldest moment or "now", and Back, Forward and the arrow keys reach the moments in between. After the
+figure moves or changes its height, the strip is blank until it has been counted again, which a
+press does at once.
+
+- **It's proved** that, given each moment's count, a bar is just as high as some moment beside it,
+  and no lower than any that's under it. Each place gives a moment with its bar's count, and no
+  other such moment is nearer.
+- **It's only tested** that nearness is measured rightly, that the bars are painted as they should
+  be, that the place under a pointer and the ends are found, and that the strip catches up with a
+  change. After a shake, each of its pixels is pressed and compared with the counter.
+
+### The figure
+
+**In every outfit, the figure is in one piece, with its shoes on the floor and its hat under the
+ceiling.** In a flat mirror, though, the rim cuts off the tip of a Towering figure's tallest hats.
+
+Height changes only the legs, which are 40 or 20 cm shorter than at Medium, or 15 or 30 cm longer.
+The eye and the head ride with the hips. What's worn on the legs stretches with them, apart from the
+shoes and a boot's foot. A tutu stretches half as much, and polka dots stay round. The Height rack's
+pictures show the whole figure at one scale, and the other racks always show it at Medium.
+
+The height is part of the outfit. It starts at Medium, and choosing it doesn't change the distance.
+Surprise replaces the outfit, height included, but leaves the skin. A trick sets the height to
+Medium, and shows as chosen only there.
+
+**The outfit is all that's saved, and nothing is sent anywhere.** It's kept in the browser, whose
+tabs share it, and one that was saved without a height comes back whole, at Medium. A reload starts
+everything else afresh, including the clamps and the record.
+
+- **The compiler checks** that only the function that puts on clothes writes to the browser's
+  storage, and that the page has no HTTP call or link.
+- **The rest is only tested.** The floor and the ceiling are checked for all 78,125 shapes of
+  outfit, and the pieces are counted for 125, in which any two choices meet. At Medium, each item's
+  shapes are compared with a fingerprint, and the Jeans are seen to reach the shoes.
+
+### Controls and screens
+
+All of these rules are only tested, with touch emulated in Chromium.
+
+**One tap on a button does its job exactly once, whether or not other fingers are on the mirror,**
+apart from two of the known limits. That goes for the wardrobe's choices too, and the other fingers
+go on holding. A finger that slides off a button, scrolls the page or is interrupted presses
+nothing.
 
 **A finger that scrolls the page changes nothing else.** It drags a slider, or something in the side
-view, only if it sets off sideways, and then it can't scroll. A tap sets a slider as the finger
-lifts, unless it only stopped the page from scrolling. A finger on Rewind never scrolls.
-
-- Only tested: six kinds of swipe, from each slider and each other kind of control. Stopping a
-  scroll isn't tested, since the tests' page doesn't coast.
+view, only if it sets off sideways, and then it can't scroll. A finger on Rewind never scrolls. A
+tap sets a slider as the finger lifts, unless it only stopped the page from scrolling. That last
+case has no test, since the tests' page doesn't coast.
 
 **A clamp's depth only goes the way that its slider is dragged,** and the slider keeps its place and
 length, with nothing over it or its reading. A thumb that's ahead of a drag waits for it. If a
 finger lifts before it has caught up, that counts as a tap there.
 
-- Only tested: the layout in 15 windows, and drags by mouse and by finger in five.
-
-**A rewound moment is exactly a shape that the sheet really had, and is the same at each return.**
-Each one is a whole copy of the mirror. The sheet moves at most 0.02 seconds between copies, however
-long a frame is. A copy isn't kept if its neighbors are that close without it, as on a fast screen.
-
-- Proved: whenever the sheet moves on, the newest moment is the mirror as it then is. By the record's
-  own clock, moments are at most 0.02 seconds apart and span at most 30.
-- Proved: adding a moment alters none that are kept, and drops the oldest only if more than 29.98
-  seconds are left. Counting heads alters none.
-- Proved: playing on keeps just the moments up to the chosen one, and gives the mirror that moment's
-  shape, speed, clamps and shake.
-- Only tested: that a moving sheet changes the record only by adding the shapes that it goes through,
-  that the record's clock is the visitor's, and that the controls choose the right moment.
-- Only tested: that nothing but a thaw plays on, that the sheet then moves again, that the hands on
-  it are just those that are down now, and what a hand does during a rewind.
-
-**The picture, the side view, the counter, the tags and the photo all show the same moment.** They
-are all worked out from one copy of the mirror.
-
-- Only tested: each is read back after a rewind.
+**On a phone that's held sideways, the whole booth stays on the left,** and its six buttons and the
+number of heads are beside it on the first screen. That goes for any window that's from 560 to 1,099
+pixels wide and under 500 high. Rewind comes next, so a very low window has to scroll to it.
 
 **When the browser's graphics restart, every picture comes back as it was,** and nothing thaws.
-
-- Only tested: test/graphics_restart.py crashes Chromium's GPU process, and compares every canvas.
-
-**From where the figure stands, no remembered moment has more heads than the one that Most heads
-finds.** Each moment's count is kept, and is worked out again after the figure moves or changes its
-height.
-
-- Proved: for the distance and the height that it's given, the search finds the newest of the moments
-  with the most heads, even if the figure has only just moved or changed its height.
-- Only tested: that the button gives it the figure's distance and height.
-
-**The strip never shows a number of heads that pointing there doesn't give.** It has 180 bars, and
-each shows the most heads of the moments around it. A press or a drag goes to the nearest moment
-with just that many, and past an end it goes to the oldest moment or "now". After the figure moves
-or changes its height, the strip is blank until it has been counted again, which a press does at
-once.
-
-- Proved: given each moment's count, a bar is just as high as some moment beside it, and no lower
-  than any that's under it. Each place gives a moment with its bar's count, and no other such moment
-  is nearer.
-- Only tested: measuring how near a moment is, painting the bars, finding the place under a pointer,
-  the ends, and that the strip catches up with a change. After a shake, each of its pixels is
-  pressed and compared with the counter.
-
-**In every outfit, the figure is in one piece, with its shoes on the floor and its hat under the
-ceiling.**
-
-- Only tested: the floor and the ceiling, with all 78,125 shapes of outfit. The pieces are counted
-  for 125 of them, in which any two choices meet.
-
-**At Medium, the figure has the shapes that it had before there were heights, with Jeans that reach
-its shoes, and an outfit that was saved back then comes back whole.**
-
-- Only tested: each item's shapes are compared with a fingerprint of the old ones, and an old outfit
-  is read back.
-
-The compiler checks that only the function that puts on clothes writes to the browser's storage, and
-that the page has no HTTP call or link. The rest of the sheet's motion, the clamps, the syrup, the
-wardrobe and the controls are only tested.
-
-## Other things that you may notice
-
-- The thickest syrup slows the sheet ten times, but only about three times while it's being
-  handled, so that it still answers.
-- Touching, shaking or clamping a frozen mirror thaws it. Dressing or moving the figure doesn't,
-  and nor does a hand that was already on the sheet or a clamp, but for the first known limit.
-- A hand holds on as it was if the tool is changed, so a clamp's slider stays until it's let go.
-- On a phone that's held sideways, the whole booth stays on the left, and its six buttons and the
-  number of heads are beside it on the first screen. That goes for any window that's from 560 to
-  1,099 pixels wide and under 500 high. Rewind comes next, so one that's very low has to scroll to it.
-- The strip is part of Rewind, and the rail below it goes to the same moments. Back, Forward and the
-  arrow keys reach those in between.
-- With Clamp, the mirror's left edge works just like its right, wherever no control is showing.
-- The page opens with a poke, unless the device asks for less motion.
-- The outfit is kept in the browser, and its tabs share it. Nothing else is saved, and nothing is
-  sent anywhere.
+test/graphics_restart.py crashes Chromium's GPU process to check that.
 
 ## Known limits
 
@@ -231,18 +231,23 @@ wardrobe and the controls are only tested.
 
 ## The code
 
-It's all in site/src, where lengths are in meters unless they're said to be pixels.
+It's all in site/src, where lengths are in meters unless they're said to be pixels. A view's styles
+are in the .css file beside it, and site/style.css has the colors and the page's layout.
 
 | Part | Files |
 |-|-|
-| The two rules | `optics`, `heads`, and `scene`, which follows a ray |
+| Rays and heads | `optics`, `heads`, and `scene`, which follows a ray |
 | The sheet | `surface` (its shape), `sheet` (its motion), `mirror` (hands and syrup), `clamps`, `tricks` |
-| Rewinding | `record`, `tally` (runs as Wasm), `rewind` (the controls), `bars` and `chart` (the strip) |
+| Rewinding | `record`, `tally` (runs as Wasm), `rewind` and `rewind_slider` (the controls), `bars` and `chart` (the strip) |
 | What the rays find | `room`, `shapes`, `cutout`, `figure`, `headwear`, `outfit` |
-| Drawing | `picture` (runs as Wasm), `detail`, `fan`, `front_paint`, `side_paint`, `pen`, `frame`, `tags` |
-| The page | `funhouse` (its state), `app`, the views that it draws, and what they share: `taps` (`Button`), `slider` and `canvas` |
+| Drawing | `picture` (runs as Wasm), `detail`, `fan`, `front_paint`, `side_paint`, `fittings`, `pen`, `frame`, `tags` |
+| The page | `funhouse` (its state, and all that thaws the mirror), `app`, and the views that it draws |
+| What the views share | `taps` (`Button` and `Stroke`), `range`, `slider` and `canvas` |
 
-proofs/found keeps the proofs that take a long search. `stet prove` writes it.
+A file's tests are in the .tests file beside it, and thawing.tests has those of freezes and thaws.
+The page tests share visitor.tests and handles.tests. Those, reference.tests and the spec functions
+have their own numbers on purpose, so that a mistake in the page's can't hide. `stet prove` keeps
+the proofs that take a long search in proofs/found.
 
 The page uses Stet's look, icons, dialog and shortcuts. It leaves four parts that might have fit.
 extra/gestures merges fingers into one pan or pinch, and here each finger makes its own dent. Tabs

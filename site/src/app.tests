@@ -13,6 +13,24 @@ test "the page opens with a poke, and lets go by itself" {
   expect is_shoe_in_place(tab)
 }
 
+fn expect_to_settle_on(tab: BrowserTab, heads: [Text]) {
+  wait(20s)
+  expect not is_wobbling(tab) and listed_heads(tab).size == heads.size
+  expect tab.texts(css("#heads li")) == heads
+}
+
+test "README.md's example gives the heads that it says" {
+  set_time_limit(120s)
+  tab = walk_in(likes_motion: true)
+  expect_to_settle_on(tab, ["1 ▲ upright"])
+  tab.click("Triplets")
+  expect_to_settle_on(tab, ["1 ▲ upright", "2 ▼ inverted", "3 ▲ upright"])
+  tab.click("Upside down")
+  expect_to_settle_on(tab, ["1 ▼ inverted"])
+  tab.click("Take off the clamps")
+  expect_to_settle_on(tab, ["1 ▲ upright"])
+}
+
 test "the page keeps still for someone who asks for less motion" {
   tab = walk_in()
   wait(1s)
