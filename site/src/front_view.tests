@@ -61,19 +61,18 @@ test "the keyboard's hand stops at each end of the sheet, and ignores an arrow w
   tab = walk_in()
   tab.click("Clamp")
   tab.focus(mirror_canvas())
-  for (presses, clamp) in [
-    ([("down", 12)].list(), "Clamp at 0.5 m"),
-    ([("ctrl+up", 4), ("up", 3)].list(), "Clamp at 0.7 m"),
-    ([("up", 20)].list(), "Clamp at 1.7 m"),
-  ] {
-    for (key, times) in presses {
-      for _ in 0..times { tab.press(key) }
-    }
+  for _ in 0..12 { tab.press("down") }
+  tab.press("enter")
+  expect is_on(tab, "Clamp at 0.5 m")
 
-    tab.press("enter")
-    expect is_on(tab, clamp)
-  }
+  for _ in 0..4 { tab.press("ctrl+up") }
+  for _ in 0..3 { tab.press("up") }
+  tab.press("enter")
+  expect is_on(tab, "Clamp at 0.7 m")
 
+  for _ in 0..20 { tab.press("up") }
+  tab.press("enter")
+  expect is_on(tab, "Clamp at 1.7 m")
   expect tab.texts(css(".screw")) == ["10 cm in", "10 cm in", "10 cm in"]
 }
 
