@@ -23,7 +23,7 @@ You can dress the figure, move it, slow the ripples with syrup, freeze a good mo
 that you missed, and save a photo. From the keyboard, Tab to the mirror, move with the arrow keys
 and hold Space.
 
-These commands check the page and build it. The tests need Chromium, and take over ten minutes.
+These commands check the page and build it. The tests need Chromium, and take about ten minutes.
 
     stet prove           # proves the claims
     stet test            # runs the tests
